@@ -1,6 +1,7 @@
 // Short ways for the tests to write times, sizes and routes.
 import ./dimensions { Dimensions, Metres }
 import ./period { Period }
+import ./plan { Kind, Plan, Requirement }
 import ./route { Leg, Place, Route }
 
 pub fn hour(n: Int) -> Moment { Moment.epoch() + n * 1h }
@@ -25,4 +26,33 @@ pub fn sample_route() -> Route {
     ],
     ["a", "b", "c", "d"].map(name => Leg { name, drive: 2h }),
   )
+}
+
+// `legs` and `needs` are names with spaces between them, and the times are in hours.
+pub fn paper(
+  kind: Kind,
+  name: Str,
+  legs: Str,
+  lifetime: Int = 1000,
+  lead: Int = 0,
+  needs: Str = "",
+) -> Requirement {
+  Requirement {
+    kind,
+    name,
+    legs: legs.words().map(word => copy word),
+    lifetime: lifetime * 1h,
+    lead: lead * 1h,
+    prerequisites: needs.words().map(word => copy word),
+  }
+}
+
+// One chain of paperwork for the whole of the sample route.
+pub fn sample_plan() -> Plan {
+  Plan(sample_route(), [
+    paper(:survey, "survey", "a b c d", lifetime: 200, lead: 10),
+    paper(:permit, "permit", "a b c d", lifetime: 100, lead: 20, needs: "survey"),
+    paper(:escort, "escort", "c d", lifetime: 12, lead: 5, needs: "permit"),
+    paper(:notice, "notice", "d", lifetime: 50, lead: 3, needs: "permit"),
+  ])
 }
