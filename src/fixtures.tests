@@ -1,5 +1,6 @@
 // Short ways for the tests to write times, sizes and routes.
 import ./dimensions { Dimensions, Metres }
+import ./journey { Journey, Terms }
 import ./period { Period }
 import ./plan { Kind, Plan, Requirement }
 import ./route { Leg, Place, Route }
@@ -55,4 +56,19 @@ pub fn sample_plan() -> Plan {
     paper(:escort, "escort", "c d", lifetime: 12, lead: 5, needs: "permit"),
     paper(:notice, "notice", "d", lifetime: 50, lead: 3, needs: "permit"),
   ])
+}
+
+// A convoy of 70 metres, at hour 0.
+pub fn start(plan: Plan) -> Journey { Journey(plan, hour(0), of_length(70)) }
+
+// Logs an approval of each of the names, for a convoy of up to 80 metres.
+pub fn approve(edit trip: Journey, names: Str, from: Int? = none) {
+  terms = Terms { from: from.map(n => hour(n)), dimensions: of_length(80) }
+  for name in names.words() { trip.record(trip.now, :approve(name, terms)) }
+}
+
+pub fn fully_approved() -> Journey {
+  var trip = start(sample_plan())
+  approve(edit trip, "survey permit escort notice")
+  trip
 }

@@ -1,4 +1,5 @@
 // Stretches of time.
+import time
 
 pub type PositiveDuration = Duration where it > 0s
 
@@ -10,3 +11,7 @@ pub fn Period.contains(self, other: Period) -> Bool {
 
 // Two periods that only touch don't overlap.
 pub fn Period.overlaps(self, other: Period) -> Bool { @from < other.until and other.from < @until }
+
+// Dates end with the year 9999. Paperwork has to end by then too, which keeps every cleared leg
+// well short of the point where adding to a Moment stops being exact.
+pub fn Period.is_on_calendar(self) -> Bool { @until <= Moment.from_ms(time.max_millis) }

@@ -1,0 +1,126 @@
+// The log of one journey, and the state that its events add up to.
+import ./dimensions { Dimensions }
+import ./period { Period }
+import ./plan { Clearance, ClearanceId, Plan }
+import ./route { LegId, PlaceId }
+
+// What an approval says. Without `from` it starts as soon as it can, without `until` it lasts its
+// whole lifetime, and without `dimensions` it's for the convoy as it is that day.
+pub data Terms { from: Moment? = none, until: Moment? = none, dimensions: Dimensions? = none }
+
+pub type Event =
+  | approve(clearance: Text, terms: Terms)
+  | trailer(Dimensions)
+  | roadworks(leg: Text, period: Period)
+  | delay(until: Moment)
+  | reached(place: Text)
+
+pub type EventError =
+  | out_of_order
+  | unknown_clearance(Text)
+  | unknown_leg(Text)
+  | unknown_place(Text)
+  | not_ahead(Text)
+  | permit_without_dimensions
+  | survey_in_future
+  | short_notice
+  | empty_period
+  | outlasts_lifetime
+  | off_calendar
+
+pub data Approval { clearance: ClearanceId, period: Period, limit: Dimensions }
+pub data Roadworks { leg: LegId, period: Period }
+
+pub type Journey {
+  pub readonly plan: Plan,
+  pub readonly now: Moment,
+  pub readonly convoy: Dimensions,
+  pub readonly position: PlaceId = 0,
+  pub readonly held_until: Moment? = none,
+  pub readonly approvals: List<Approval> = [],  // In the order that they were logged.
+  pub readonly roadworks: List<Roadworks> = [],
+}
+  claim @position < @plan.route.places.size
+
+// The convoy starts at the route's first place, with no paperwork.
+pub fn Journey.new(take plan: Plan, now: Moment, convoy: Dimensions) -> Journey {
+  Journey { plan, now, convoy }
+}
+
+// The soonest that the convoy can move.
+pub fn Journey.ready(self) -> Moment { max(@now, @held_until else @now) }
+
+// Lets time pass with nothing to report.
+pub fn Journey.advance(edit self, to: Moment) {
+  if to < @now { fail EventError.out_of_order }
+  @now = to
+}
+
+pub fn Journey.record(edit self, at: Moment, event: Event) {
+  claim if fails { identical(self, old self) }
+
+  // No event changes an approval once it's logged, so a new trailer can't stretch a permit.
+  claim (old @approvals).is_prefix_of(@approvals)
+  claim if event is not :approve(_, _) { @approvals == old @approvals }
+
+  // A permit is logged with exactly the dimensions that it states.
+  claim if succeeds and event is :approve(name, terms) {
+    @approvals.size == old @approvals.size + 1
+      and @approvals.last() is some(added)
+      and @plan.clearances.get(added.clearance) is some(clearance)
+      and clearance.name == name
+      and (clearance.kind != :permit or terms.dimensions == added.limit)
+  }
+
+  if at < @now { fail EventError.out_of_order }
+
+  match event {
+    :approve(name, terms) => @approvals.push(@approval(name, terms, at))
+    :trailer(convoy) => @convoy = convoy
+    :roadworks(name, period) => {
+      leg = @plan.route.find_leg(name) else fail EventError.unknown_leg(name)
+      if period.until <= period.from { fail EventError.empty_period }
+      @roadworks.push(Roadworks { leg, period })
+    }
+    :delay(until) => @held_until = until
+    :reached(name) => {
+      place = @plan.route.find_place(name) else fail EventError.unknown_place(name)
+      if place <= @position { fail EventError.not_ahead(name) }
+      @position = place
+      @held_until = none
+    }
+  }
+
+  @now = at
+}
+
+fn Journey.approval(self, name: Str, terms: Terms, at: Moment) -> Approval {
+  id = @plan.find_clearance(name) else fail EventError.unknown_clearance(name)
+  clearance = @plan.clearances[id]
+  if clearance.kind == :permit and terms.dimensions is none {
+    fail EventError.permit_without_dimensions
+  }
+
+  Approval {
+    clearance: id,
+    period: period_granted(clearance, terms, at),
+    limit: terms.dimensions else @convoy,
+  }
+}
+
+fn period_granted(clearance: Clearance, terms: Terms, at: Moment) -> Period {
+  claim if succeeds { result.until <= result.from + clearance.lifetime }
+  claim if succeeds and clearance.kind == :notice { result.from >= at + clearance.lead }
+
+  // A notice's lead time runs after it's logged. Any other's has passed by the time it's approved.
+  soonest = if clearance.kind == :notice { at + clearance.lead } else { at }
+  from = terms.from else soonest
+  if clearance.kind == :notice and from < soonest { fail EventError.short_notice }
+  if clearance.kind == :survey and from > at { fail EventError.survey_in_future }
+
+  period = Period { from, until: terms.until else (from + clearance.lifetime) }
+  if not period.is_on_calendar() { fail EventError.off_calendar }
+  if period.until <= from { fail EventError.empty_period }
+  if period.until > from + clearance.lifetime { fail EventError.outlasts_lifetime }
+  period
+}
