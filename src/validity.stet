@@ -1,0 +1,136 @@
+// Whether paperwork is valid for one leg at one time. Nothing is ever marked as lapsed: validity is
+// worked out afresh for each passage, from all that has been logged.
+import ./journey { Approval, Journey, Roadworks }
+import ./plan { Clearance, ClearanceId }
+import ./route { Passage }
+
+// Why a clearance isn't valid for a passage.
+pub type Flaw =
+  | never_approved
+  | too_small
+  | road_changed
+  | expired(Moment)
+  | not_started(Moment)
+  | lost_prerequisite(ClearanceId)
+
+// An approval is in force for the whole passage, and allows the convoy's size. If it's a survey of
+// this leg, no roadworks have come between it and the passage.
+spec fn stands(trip: Journey, approval: Approval, passage: Passage) -> Bool {
+  clearance = trip.plan.clearances.get(approval.clearance) else return false
+  is_outdated = clearance.kind == :survey
+    and clearance.legs.has(passage.leg)
+    and any works in trip.roadworks {
+      works.leg == passage.leg
+        and approval.period.from < works.period.until
+        and works.period.from < passage.period.until
+    }
+
+  approval.period.from <= passage.period.from
+    and passage.period.until <= approval.period.until
+    and trip.convoy.length <= approval.limit.length
+    and trip.convoy.width <= approval.limit.width
+    and trip.convoy.height <= approval.limit.height
+    and trip.convoy.weight <= approval.limit.weight
+    and not is_outdated
+}
+
+// A clearance is valid if one of its approvals stands, and each of its prerequisites is valid on
+// the approvals that were logged before that one.
+pub spec fn is_valid(trip: Journey, approvals: [Approval], id: Int, passage: Passage) -> Bool {
+  last = approvals.last() else return false
+  clearance = trip.plan.clearances.get(id) else return false
+  earlier = approvals[..approvals.size - 1]
+  is_valid(trip, earlier, id, passage)
+    or (last.clearance == id
+      and stands(trip, last, passage)
+      and every each in clearance.prerequisites { is_valid(trip, earlier, each, passage) })
+}
+
+// The leg is open, and every clearance that the plan lists for it is valid.
+pub spec fn is_allowed(trip: Journey, passage: Passage) -> Bool {
+  is_open = every works in trip.roadworks {
+    works.leg != passage.leg
+      or works.period.until <= passage.period.from
+      or passage.period.until <= works.period.from
+  }
+
+  is_open and every id, clearance in trip.plan.clearances {
+    if clearance.legs.has(passage.leg) { is_valid(trip, trip.approvals, id, passage) }
+  }
+}
+
+pub fn may_drive(trip: Journey, passage: Passage) -> Bool {
+  claim result == is_allowed(trip, passage)
+
+  if trip.roadworks.any(works => closes(works, passage)) { return false }
+
+  valid = valid_clearances(trip, trip.approvals, passage)
+  for id, clearance in trip.plan.clearances {
+    if not valid[id] and clearance.legs.has(passage.leg) { return false }
+  }
+
+  true
+}
+
+// Says for each clearance whether it's valid. `approvals` may include some that are only planned.
+pub fn valid_clearances(trip: Journey, approvals: [Approval], passage: Passage) -> List<Bool> {
+  claim result.size == trip.plan.clearances.size
+  claim every id in 0..result.size { result[id] == is_valid(trip, approvals, id, passage) }
+
+  var valid = List.filled(trip.plan.clearances.size, false)
+  for at, approval in approvals {
+    invariant every id in 0..valid.size {
+      valid[id] == is_valid(trip, approvals[..at], id, passage)
+    }
+
+    prerequisites = trip.plan.clearances[approval.clearance].prerequisites
+    if own_flaw(trip, approval, passage) is none and prerequisites.all(each => valid[each]) {
+      valid[approval.clearance] = true
+    }
+  }
+
+  valid
+}
+
+// Explains why a clearance isn't valid, by what's wrong with its latest approval. Returns none if
+// that approval is valid.
+pub fn latest_flaw(trip: Journey, id: ClearanceId, passage: Passage) -> Flaw? {
+  at = trip.approvals.find_last_where(approval => approval.clearance == id)
+    else return :never_approved
+  if own_flaw(trip, trip.approvals[at], passage) is some(flaw) { return flaw }
+
+  valid = valid_clearances(trip, trip.approvals[..at], passage)
+  :lost_prerequisite(
+    try trip.plan.clearances[id].prerequisites.first_where(each => not valid[each])
+  )
+}
+
+// What's wrong with the approval itself, leaving its prerequisites aside.
+fn own_flaw(trip: Journey, approval: Approval, passage: Passage) -> Flaw? {
+  claim (result is none) == stands(trip, approval, passage)
+
+  clearance = trip.plan.clearances[approval.clearance]
+  if not approval.limit.covers(trip.convoy) { return :too_small }
+  if approval.period.until < passage.period.until { return :expired(approval.period.until) }
+  if passage.period.from < approval.period.from { return :not_started(approval.period.from) }
+
+  for works in trip.roadworks {
+    if has_to_follow(clearance, works, passage) and approval.period.from < works.period.until {
+      return :road_changed
+    }
+  }
+
+  none
+}
+
+pub fn closes(works: Roadworks, passage: Passage) -> Bool {
+  works.leg == passage.leg and works.period.overlaps(passage.period)
+}
+
+// Whether the clearance is a survey that only counts for this passage if it's made after the works.
+pub fn has_to_follow(clearance: Clearance, works: Roadworks, passage: Passage) -> Bool {
+  clearance.kind == :survey
+    and works.leg == passage.leg
+    and works.period.from < passage.period.until
+    and clearance.legs.has(passage.leg)
+}
