@@ -46,6 +46,16 @@ pub spec fn is_valid(trip: Journey, approvals: [Approval], id: Int, passage: Pas
       and every each in clearance.prerequisites { is_valid(trip, earlier, each, passage) })
 }
 
+// Whatever else goes wrong, a valid clearance has an approval to show at the roadside, and so has
+// each of its prerequisites.
+pub proof fn valid_means_approved(trip: Journey, approvals: [Approval], id: Int, passage: Passage) {
+  require is_valid(trip, approvals, id, passage)
+  claim any approval in approvals { approval.clearance == id and stands(trip, approval, passage) }
+  claim every each in trip.plan.clearances[id].prerequisites {
+    is_valid(trip, approvals, each, passage)
+  }
+}
+
 // The leg is open, and every clearance that the plan lists for it is valid.
 pub spec fn is_allowed(trip: Journey, passage: Passage) -> Bool {
   is_open = every works in trip.roadworks {

@@ -1,0 +1,87 @@
+// How far the convoy may go on the paperwork that it holds.
+//
+// It's cleared a stage at a time. A stage runs from one place where the convoy fits to the next, so
+// it's driven without a halt, and is cleared whole or not at all.
+import ./journey { Approval, Journey }
+import ./route { Passage, PlaceId }
+import ./validity { is_allowed, may_drive }
+
+spec fn fits_at(trip: Journey, place: Int) -> Bool {
+  trip.plan.route.places.get(place) is some(there)
+    and there.bay is some(length)
+    and length >= trip.convoy.length
+}
+
+// The passages go leg by leg from where the convoy is. Each takes its leg's driving time, is open
+// and has valid paperwork. The convoy only halts, and only ends up, where it fits.
+pub spec fn is_safe(trip: Journey, passages: [Passage]) -> Bool {
+  ends_safely = passages.size == 0 or fits_at(trip, trip.position + passages.size)
+  ends_safely and every i, passage in passages {
+    passage.leg == trip.position + i
+      and trip.plan.route.legs.get(passage.leg) is some(leg)
+      and passage.period.until == passage.period.from + leg.drive
+      and is_allowed(trip, passage)
+      and if i == 0 {
+        passage.period.from >= trip.ready()
+      } else if fits_at(trip, passage.leg) {
+        passage.period.from >= passages[i - 1].period.until
+      } else {
+        passage.period.from == passages[i - 1].period.until
+      }
+  }
+}
+
+// Returns the timetable to the farthest safe stop. It's empty if the convoy has to stay put.
+pub fn cleared_passages(trip: Journey) -> List<Passage> {
+  claim is_safe(trip, result)
+
+  // Leaving as soon as possible never costs distance, since the convoy can wait at the next stop.
+  var cleared = List<Passage>()
+  loop {
+    invariant is_safe(trip, cleared)
+
+    start = trip.position + cleared.size
+    ready = cleared.last()?.period.until else trip.ready()
+    stop = trip.plan.route.next_stop(start, trip.convoy) else break
+    stage = earliest_drive(trip, start, stop, ready) else break
+    cleared.append(stage)
+  }
+
+  cleared
+}
+
+fn earliest_drive(trip: Journey, start: PlaceId, stop: PlaceId, ready: Moment) -> List<Passage>? {
+  for wait in useful_waits(trip, trip.approvals, trip.plan.route.drive(start, stop, ready)) {
+    passages = trip.plan.route.drive(start, stop, ready + wait)
+    if passages.all(passage => may_drive(trip, passage)) { return passages }
+  }
+
+  none
+}
+
+pub type Wait = Duration where it >= 0s
+
+// The times that it's worth putting these passages off by, shortest first. Waiting only helps if an
+// approval starts or roadworks end, so no wait between two of these is better than the shorter.
+pub fn useful_waits(trip: Journey, approvals: [Approval], passages: [Passage]) -> List<Wait> {
+  var waits: List<Wait> = [0s]
+  for passage in passages {
+    entry = passage.period.from
+    is_needed = trip.plan.needed_on(passage.leg)
+    for approval in approvals {
+      if is_needed[approval.clearance] and approval.period.from > entry {
+        waits.push(approval.period.from - entry)
+      }
+    }
+
+    for works in trip.roadworks {
+      if works.leg == passage.leg and works.period.until > entry {
+        waits.push(works.period.until - entry)
+      }
+    }
+  }
+
+  waits.sort()
+  waits.dedup()
+  waits
+}

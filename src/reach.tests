@@ -1,0 +1,55 @@
+import ./fixtures {
+  approve, fully_approved, hour, hours, of_length, paper, sample_plan, sample_route, start,
+}
+import ./plan { Plan }
+
+// The hour at which the convoy enters each leg that it's cleared onto.
+fn entries(trip: Journey) -> List<Int> {
+  cleared_passages(trip).map(passage => (passage.period.from - hour(0)) / 1h)
+}
+
+test "with no paperwork the convoy stays, and with all of it the convoy gets through" {
+  expect entries(start(sample_plan())) == []
+  expect entries(fully_approved()) == [0, 2, 4, 6]
+}
+
+test "a leg with valid paperwork is refused if the stage's next leg has none" {
+  var trip = fully_approved()
+  trip.record(hour(0), :delay(hour(96)))
+  expect entries(trip) == [96, 98]
+
+  // The permit now ends partway along b, and there's nowhere to stop after a.
+  trip.record(hour(0), :delay(hour(97)))
+  expect entries(trip) == []
+}
+
+test "a longer trailer can't be cleared to a bay that it no longer fits" {
+  var trip = start(sample_plan())
+  approve(edit trip, "survey permit")
+  expect entries(trip) == [0, 2]
+  trip.record(hour(0), :trailer(of_length(70.001)))
+  expect entries(trip) == []
+}
+
+test "the convoy waits for its escort at the last place where it fits" {
+  var trip = start(sample_plan())
+  approve(edit trip, "survey permit notice")
+  approve(edit trip, "escort", from: 20)
+  expect entries(trip) == [0, 2, 20, 22]
+  trip.record(hour(0), :trailer(of_length(75)))
+  expect entries(trip) == [16, 18, 20, 22]
+}
+
+test "roadworks are waited out on a leg that needs no survey" {
+  var trip = start(Plan(sample_route(), [paper(:permit, "permit", "a b c d")]))
+  approve(edit trip, "permit")
+  trip.record(hour(0), :roadworks("b", hours(3, 10)))
+  trip.record(hour(0), :roadworks("a", hours(9, 11)))
+  expect entries(trip) == [11, 13, 15, 17]
+}
+
+test "a convoy that's between stops is cleared from where it is" {
+  var trip = fully_approved()
+  trip.record(hour(7), :reached("junction"))
+  expect entries(trip) == [7, 9]
+}
