@@ -1,6 +1,7 @@
 import ./fixtures {
   approve, fully_approved, hour, hours, of_length, paper, sample_plan, sample_route, start,
 }
+import ./model
 import ./plan { Plan }
 
 // The hour at which the convoy enters each leg that it's cleared onto.
@@ -52,4 +53,26 @@ test "a convoy that's between stops is cleared from where it is" {
   var trip = fully_approved()
   trip.record(hour(7), :reached("junction"))
   expect entries(trip) == [7, 9]
+}
+
+test "no way of driving and waiting gets farther, or gets there sooner" {
+  var stayed = 0, part_way = 0, through = 0
+  for seed in 0..5000 {
+    world = model.random_world(u64(seed))
+    cleared = cleared_passages(world.journey())
+    (stop, arrival) = world.farthest()
+    expect (seed, world.position + cleared.size) == (seed, stop)
+    if cleared.last() is some(last) { expect (seed, last.period.until) == (seed, hour(arrival)) }
+
+    if cleared.is_empty() {
+      stayed += 1
+    } else if stop < world.drives.size {
+      part_way += 1
+    } else {
+      through += 1
+    }
+  }
+
+  // The comparison shows little unless each outcome is common.
+  expect stayed > 500 and part_way > 500 and through > 500
 }
