@@ -1,0 +1,202 @@
+// Plans one run, which is a drive without a halt: when it can leave, and what to apply for first.
+import ./journey { Approval, Journey }
+import ./period { Period }
+import ./plan { Clearance, ClearanceId, Plan }
+import ./reach { useful_waits }
+import ./route { Passage, PlaceId }
+import ./validity { closes, has_to_follow, valid_clearances }
+
+pub data Application {
+  clearance: ClearanceId,
+  apply: Moment,    // When to apply for it, or to give it if it's a notice.
+  granted: Moment,  // When its lead time has run.
+  period: Period,   // When it should be in force.
+}
+
+pub data Run {
+  start: PlaceId,
+  stop: PlaceId,
+  applications: List<Application>,
+  passages: List<Passage>,
+}
+
+// Why no renewals would get the convoy any farther.
+pub type Obstacle = nowhere_to_stop | too_short_lived(ClearanceId) | off_calendar
+
+// What the convoy will hold once the earlier runs' applications are granted.
+type Holdings {
+  approvals: List<Approval>,
+  settled: List<Moment>,  // For each clearance, when those that depend on it can be applied for.
+}
+
+fn Holdings.after(trip: Journey, earlier: [Run]) -> Holdings {
+  var approvals = copy trip.approvals
+  var settled = List.filled(trip.plan.clearances.size, trip.now)
+  for run in earlier {
+    for each in run.applications {
+      approvals.push(Approval {
+        clearance: each.clearance,
+        period: each.period,
+        limit: trip.convoy,
+      })
+
+      settled[each.clearance] = max(settled[each.clearance], each.granted)
+    }
+  }
+
+  Holdings { approvals, settled }
+}
+
+// Returns the run with the fewest applications, and of those, the one that leaves soonest.
+pub fn best_run(
+  trip: Journey,
+  earlier: [Run],
+  start: PlaceId,
+  stop: PlaceId,
+  ready: Moment,
+) -> Run {
+  require start < stop <= trip.plan.route.legs.size
+
+  held = Holdings.after(trip, earlier)
+  var runs = List<Run>(), obstacles = List<Obstacle>()
+  for wait in useful_waits(trip, held.approvals, trip.plan.route.drive(start, stop, ready)) {
+    runs.push(first_run(trip, held, start, stop, ready + wait)) catch obstacle {
+      obstacles.push(obstacle)
+    }
+  }
+
+  runs.min_by(run => (run.applications.size, run.passages[0].period.from)) else fail obstacles[0]
+}
+
+// Puts the departure off until the road is open and the renewals are ready. Each wait may outlast
+// more of the paperwork, so the renewals are worked out again. That ends, because there's only so
+// much paperwork to outlast and so many roadworks to meet.
+fn first_run(trip: Journey, held: Holdings, start: PlaceId, stop: PlaceId, ready: Moment) -> Run {
+  var departure = ready
+  loop {
+    passages = trip.plan.route.drive(start, stop, departure)
+    if not passages.all(each => each.period.is_on_calendar()) { fail Obstacle.off_calendar }
+    if wait_for_roadworks(trip, passages) is some(wait) {
+      departure += wait
+      continue
+    }
+
+    gaps = uncovered(trip, held.approvals, passages)
+    check_lifetimes(trip.plan, gaps, departure)
+
+    // Even the last leg's paperwork has to be in hand before the convoy is cleared onto the first.
+    applications = applications_for(trip, held.settled, gaps, departure)
+    if applications.map(each => each.granted).max() is some(latest) and latest > departure {
+      departure = latest
+      continue
+    }
+
+    if not applications.all(each => each.period.is_on_calendar()) { fail Obstacle.off_calendar }
+    return Run { start, stop, applications, passages }
+  }
+}
+
+fn wait_for_roadworks(trip: Journey, passages: [Passage]) -> Duration? {
+  for passage in passages {
+    if trip.roadworks.first_where(each => closes(each, passage)) is some(works) {
+      return works.period.until - passage.period.from
+    }
+  }
+
+  none
+}
+
+// For each clearance, its gap: the passages that need it, and that it isn't valid for.
+pub fn uncovered(trip: Journey, approvals: [Approval], passages: [Passage]) -> List<List<Passage>> {
+  var gaps = List.filled(trip.plan.clearances.size, List<Passage>())
+  for passage in passages {
+    valid = valid_clearances(trip, approvals, passage)
+    for id, is_needed in trip.plan.needed_on(passage.leg) {
+      if is_needed and not valid[id] { gaps[id].push(passage) }
+    }
+  }
+
+  gaps
+}
+
+fn span(passages: [Passage]) -> Period? {
+  Period { from: (try passages.first()).period.from, until: (try passages.last()).period.until }
+}
+
+// Fails if one approval can't last for a gap. Most can be dated to start when they're needed, but a
+// survey ages while the paperwork that depends on it is obtained.
+fn check_lifetimes(plan: Plan, gaps: [List<Passage>], departure: Moment) {
+  due = deadlines(plan, gaps.map(gap => if gap.is_empty() { none } else { some(departure) }))
+  for id, clearance in plan.clearances {
+    needed = span(gaps[id]) else continue
+    from = if clearance.kind == :survey and due[id] is some(deadline) {
+      deadline
+    } else {
+      needed.from
+    }
+
+    if needed.until - from > clearance.lifetime { fail Obstacle.too_short_lived(id) }
+  }
+}
+
+// Given when some of the clearances are wanted, brings each of those times forward until there's
+// room for the lead times of the ones that depend on it.
+fn deadlines(plan: Plan, take wanted: List<Moment?>) -> List<Moment?> {
+  for id, clearance in reverse plan.clearances {
+    deadline = wanted[id] else continue
+    for each in clearance.prerequisites {
+      wanted[each] = wanted[each].map(time => min(time, deadline - clearance.lead))
+    }
+  }
+
+  wanted
+}
+
+// Plans an application for each gap. Some may be granted too late for this departure.
+fn applications_for(
+  trip: Journey,
+  take settled: List<Moment>,
+  gaps: [List<Passage>],
+  departure: Moment,
+) -> List<Application> {
+  // A survey lasts longer if it's left until the last moment at which it can't hold anything up.
+  unhurried = deadlines(trip.plan, List.filled(gaps.size, some(departure)))
+
+  var applications = List<Application>()
+  for id, clearance in trip.plan.clearances {
+    needed = span(gaps[id]) else continue
+    var granted =
+      (clearance.prerequisites.map(each => settled[each]).max() else trip.now) + clearance.lead
+    var from = needed.from
+    if clearance.kind == :survey {
+      granted = max(granted, unhurried[id] else panic("every clearance was given a time"))
+      granted = survey_time(trip, clearance, gaps[id], granted)
+      from = granted
+    }
+
+    period = Period { from, until: from + clearance.lifetime }
+    applications.push(Application {
+      clearance: id,
+      apply: granted - clearance.lead,
+      granted,
+      period,
+    })
+
+    settled[id] = max(settled[id], granted)
+  }
+
+  applications
+}
+
+// The first time from `soonest` on at which a survey would stay valid through all of the passages.
+fn survey_time(trip: Journey, survey: Clearance, passages: [Passage], soonest: Moment) -> Moment {
+  var made = soonest
+  for passage in passages {
+    made = max(made, passage.period.until - survey.lifetime)
+    for works in trip.roadworks {
+      if has_to_follow(survey, works, passage) { made = max(made, works.period.until) }
+    }
+  }
+
+  made
+}

@@ -1,0 +1,56 @@
+import ./fixtures { approve, fully_approved, hour, hours, paper, sample_plan, sample_route, start }
+
+// The run's applications, each with the hour to apply, and then the hour that it leaves.
+fn outline(trip: Journey, from: PlaceId, stop: PlaceId) -> Text {
+  run = best_run(trip, [], from, stop, trip.ready())
+  steps = run.applications.map(
+    each => "{trip.plan.clearances[each.clearance].name} {(each.apply - hour(0)) / 1h}, "
+  )
+  "{steps.join("")}leave {(run.passages[0].period.from - hour(0)) / 1h}"
+}
+
+test "lead times add up along a chain, and run side by side otherwise" {
+  expect outline(start(sample_plan()), 0, 2) == "survey 0, permit 10, leave 30"
+  expect outline(start(sample_plan()), 3, 4)
+    == "survey 0, permit 10, escort 30, notice 30, leave 35"
+}
+
+test "paperwork that expires during the wait for a renewal is renewed too" {
+  var trip = fully_approved()
+  trip.advance(hour(93))
+  expect outline(trip, 2, 3) == "escort 93, leave 98"
+  trip.advance(hour(94))
+  expect outline(trip, 2, 3) == "permit 94, escort 114, leave 119"
+}
+
+test "a survey is redone once the roadworks are over, and all is granted before the convoy leaves" {
+  var trip = fully_approved()
+  trip.record(hour(0), :roadworks("b", hours(1, 50)))
+  expect outline(trip, 0, 2) == "survey 40, permit 50, leave 70"
+}
+
+test "a booking that starts later is waited for, and not made again" {
+  var trip = start(sample_plan())
+  approve(edit trip, "survey permit")
+  approve(edit trip, "escort", from: 40)
+  expect outline(trip, 3, 4) == "notice 0, leave 40"
+}
+
+test "after a long delay, the survey is left late enough to last" {
+  var trip = fully_approved()
+  trip.record(hour(0), :delay(hour(1000)))
+  expect outline(trip, 0, 2) == "survey 965, permit 975, leave 1000"
+}
+
+test "a survey has to last for its permit's lead time and the drive" {
+  permit = paper(:permit, "permit", "a b c d", lead: 20, needs: "survey")
+  enough = Plan(sample_route(), [paper(:survey, "survey", "a", lifetime: 24), permit])
+  too_short = Plan(sample_route(), [paper(:survey, "survey", "a", lifetime: 23), permit])
+  expect outline(start(enough), 0, 2) == "survey 0, permit 0, leave 20"
+  expect outline(start(too_short), 0, 2) fails :too_short_lived(0)
+}
+
+test "a lead time that runs off the calendar is an obstacle" {
+  slow = Plan(sample_route(), [paper(:permit, "permit", "a b c d", lead: 300_000_000)])
+  expect outline(start(slow), 0, 2) fails :off_calendar
+}
