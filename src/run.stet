@@ -18,7 +18,10 @@ pub data Run {
   stop: PlaceId,
   applications: List<Application>,
   passages: List<Passage>,
-}
+} where passages.size > 0
+
+pub fn Run.departure(self) -> Moment { @passages[0].period.from }
+pub fn Run.arrival(self) -> Moment { @passages[@passages.size - 1].period.until }
 
 // Why no renewals would get the convoy any farther.
 pub type Obstacle = nowhere_to_stop | too_short_lived(ClearanceId) | off_calendar
@@ -65,7 +68,7 @@ pub fn best_run(
     }
   }
 
-  runs.min_by(run => (run.applications.size, run.passages[0].period.from)) else fail obstacles[0]
+  runs.min_by(run => (run.applications.size, run.departure())) else fail obstacles[0]
 }
 
 // Puts the departure off until the road is open and the renewals are ready. Each wait may outlast

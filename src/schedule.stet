@@ -1,0 +1,55 @@
+// Plans the rest of the journey, from the farthest stop that the convoy is cleared to.
+import ./journey { Journey }
+import ./route { PlaceId }
+import ./run { Obstacle, Run, best_run }
+
+// The runs go to the end of the route, unless there's an obstacle after the last of them.
+pub data Schedule { runs: List<Run>, obstacle: Obstacle? = none }
+
+pub fn Schedule.new(trip: Journey, origin: PlaceId, ready: Moment) -> Schedule {
+  var runs = List<Run>(), start = origin
+  while start < trip.plan.route.legs.size {
+    stop = trip.plan.route.next_stop(start, trip.convoy)
+      else return Schedule { runs, obstacle: :nowhere_to_stop }
+    next = best_run(trip, runs, start, stop, ready_after(runs, ready)) catch obstacle {
+      return Schedule { runs, obstacle }
+    }
+
+    runs.push(next)
+    join_repeats(trip, edit runs, ready)
+    start = stop
+  }
+
+  Schedule { runs }
+}
+
+fn ready_after(runs: [Run], ready: Moment) -> Moment {
+  last = runs.last() else return ready
+  last.arrival()
+}
+
+// If the last run applies for something that an earlier one did, it may be better to get it once
+// and drive straight through. This joins the runs if that takes fewer applications.
+fn join_repeats(trip: Journey, edit runs: List<Run>, ready: Moment) {
+  last = runs[runs.size - 1]
+  again = Set.of(last.applications.map(each => each.clearance))
+  first = runs[..runs.size - 1].find_last_where(
+    earlier => earlier.applications.any(each => again.has(each.clearance))
+  ) else return
+
+  before = runs[..first]
+  joined = best_run(
+    trip,
+    before,
+    runs[first].start,
+    last.stop,
+    ready_after(before, ready),
+  ) catch _ {
+    return  // One set of paperwork can't last that far, so the separate runs stay.
+  }
+
+  if joined.applications.size < runs[first..].sum(each => each.applications.size) {
+    runs.truncate(first)
+    runs.push(joined)
+  }
+}

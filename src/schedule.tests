@@ -1,0 +1,135 @@
+import ./fixtures {
+  approve, fully_approved, hour, of_length, paper, sample_plan, sample_route, start,
+}
+import ./journey { Event, Terms }
+import ./model { Grant, World }
+import ./plan { Plan }
+import ./reach { cleared_passages }
+import ./run { Application }
+
+fn from_here(trip: Journey) -> Schedule { Schedule(trip, trip.position, trip.ready()) }
+
+fn hour_of(time: Moment) -> Int { (time - hour(0)) / 1h }
+
+fn outline(trip: Journey) -> List<Text> {
+  from_here(trip).runs.map(each => {
+    names = each.applications.map(one => trip.plan.clearances[one.clearance].name)
+    "{each.start}-{each.stop} at {hour_of(each.departure())} [{names.join(" ")}]"
+  })
+}
+
+test "later runs use the paperwork that earlier ones obtained" {
+  expect outline(start(sample_plan()))
+    == ["0-2 at 30 [survey permit]", "2-3 at 35 [escort]", "3-4 at 37 [notice]"]
+}
+
+test "a permit isn't renewed twice because its survey is about to expire" {
+  var trip = start(Plan(sample_route(), [
+    paper(:survey, "survey", "a b c d", lifetime: 100, lead: 10),
+    paper(:permit, "permit", "a b c d", lead: 20, needs: "survey"),
+  ]))
+  approve(edit trip, "survey")
+  trip.advance(hour(75))
+  expect outline(trip) == ["0-3 at 105 [survey permit]", "3-4 at 111 []"]
+}
+
+test "an escort is booked again if one booking can't last" {
+  trip = start(Plan(sample_route(), [paper(:escort, "escort", "a b c d", lifetime: 5, lead: 1)]))
+  expect outline(trip) == ["0-2 at 1 [escort]", "2-3 at 5 [escort]", "3-4 at 7 []"]
+}
+
+test "no paperwork helps if there's nowhere long enough to stop" {
+  var trip = fully_approved()
+  trip.record(hour(0), :trailer(of_length(101)))
+  expect from_here(trip) == Schedule { runs: [], obstacle: :nowhere_to_stop }
+}
+
+// A notice is logged when it's given, and anything else when it's granted.
+fn logged_at(world: World, application: Application) -> Moment {
+  if world.papers[application.clearance].kind == :notice {
+    application.apply
+  } else {
+    application.granted
+  }
+}
+
+test "by the model's rules, each run can be driven on what has been granted when it leaves" {
+  var finished = 0
+  for seed in 0..5000 {
+    world = model.random_world(u64(seed))
+    planned = from_here(world.journey())
+    applications =
+      planned.runs.flat_map(each => each.applications).sorted_by(each => logged_at(world, each))
+    for each in applications {
+      rules = world.papers[each.clearance]
+      expect each.apply >= hour(0) and each.granted == each.apply + rules.lead * 1h
+      expect each.period.from >= each.granted
+        and each.period.until <= each.period.from + rules.lifetime * 1h
+    }
+
+    var place = world.position, time = world.held_until
+    for next in planned.runs {
+      granted = applications.filter(each => each.granted <= next.departure()).map(each => Grant {
+        paper: each.clearance,
+        from: hour_of(each.period.from),
+        until: hour_of(each.period.until),
+        length: world.length,
+      })
+
+      renewed = World { ..world, grants: world.grants + granted }
+
+      expect next.start == place and hour_of(next.departure()) >= time
+      time = hour_of(next.departure())
+      for leg in next.start..next.stop {
+        expect (seed, renewed.may_enter(leg, time)) == (seed, true)
+        time += world.drives[leg]
+      }
+
+      place = next.stop
+      expect world.bays[place] >= world.length
+    }
+
+    expect (planned.obstacle is none) == (place == world.drives.size)
+    if planned.obstacle is none and applications.size > 1 { finished += 1 }
+  }
+
+  expect finished > 500
+}
+
+test "a planner who logs the schedule as it happens is cleared for each run in turn" {
+  for seed in 0..2000 {
+    world = model.random_world(u64(seed))
+    var trip = world.journey()
+    runs = from_here(trip).runs
+
+    var log = List<(Moment, Event)>()
+    for next in runs {
+      log.push((next.arrival(), :reached("place{next.stop}")))
+      for each in next.applications {
+        terms = Terms { from: each.period.from, until: each.period.until, dimensions: trip.convoy }
+        log.push((logged_at(world, each), :approve("paper{each.clearance}", terms)))
+      }
+    }
+
+    log.sort_by(entry => entry.0)
+
+    var logged = 0
+    for next in runs {
+      while log.get(logged) is some((at, event)) and at <= next.departure() {
+        trip.record(at, event)
+        logged += 1
+      }
+
+      trip.advance(next.departure())
+      expect (seed, cleared_passages(trip).first_items(next.passages.size) == next.passages)
+        == (seed, true)
+    }
+  }
+}
+
+test "with long lifetimes and room at the end, there's always a schedule" (seed: u64) {
+  var world = model.random_world(seed)
+  for edit each in world.papers { each.lifetime += 50 }
+  world.bays[world.drives.size] = 3
+  expect from_here(world.journey()).obstacle is none
+}
