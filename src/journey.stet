@@ -2,7 +2,7 @@
 import ./dimensions { Dimensions }
 import ./period { Period }
 import ./plan { Clearance, ClearanceId, Plan }
-import ./route { LegId, PlaceId }
+import ./route { LegId, Passage, PlaceId }
 
 // What an approval says. Without `from` it starts as soon as it can, without `until` it lasts its
 // whole lifetime, and without `dimensions` it's for the convoy as it is that day.
@@ -49,6 +49,11 @@ pub fn Journey.new(take plan: Plan, now: Moment, convoy: Dimensions) -> Journey 
 
 // The soonest that the convoy can move.
 pub fn Journey.ready(self) -> Moment { max(@now, @held_until else @now) }
+
+// The soonest that it can move on once it has driven these passages.
+pub fn Journey.ready_after(self, passages: [Passage]) -> Moment {
+  passages.last()?.period.until else @ready()
+}
 
 // Lets time pass with nothing to report.
 pub fn Journey.advance(edit self, to: Moment) {

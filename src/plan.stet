@@ -1,7 +1,7 @@
 // What the planner supplies: the route, and the clearances that each leg needs.
 import graph
 import ./period { PositiveDuration }
-import ./route { LegId, Route }
+import ./route { LegId, PlaceId, Route }
 
 pub type Kind = survey | permit | escort | notice
 pub type LeadTime = Duration where it >= 0s
@@ -98,7 +98,15 @@ pub fn Plan.find_clearance(self, name: Str) -> ClearanceId? {
 
 // Says for each clearance whether the leg needs it, directly or as a prerequisite.
 pub fn Plan.needed_on(self, leg: LegId) -> List<Bool> {
-  var is_needed = @clearances.map(clearance => clearance.legs.has(leg))
+  @with_prerequisites(@clearances.map(clearance => clearance.legs.has(leg)))
+}
+
+// The same, for all of the legs from a place to the end of the route.
+pub fn Plan.needed_from(self, place: PlaceId) -> List<Bool> {
+  @with_prerequisites(@clearances.map(clearance => clearance.legs.any(leg => leg >= place)))
+}
+
+fn Plan.with_prerequisites(self, take is_needed: List<Bool>) -> List<Bool> {
   for id, clearance in reverse @clearances {
     if not is_needed[id] { continue }
     for prerequisite in clearance.prerequisites { is_needed[prerequisite] = true }

@@ -41,9 +41,8 @@ pub fn cleared_passages(trip: Journey) -> List<Passage> {
     invariant is_safe(trip, cleared)
 
     start = trip.position + cleared.size
-    ready = cleared.last()?.period.until else trip.ready()
     stop = trip.plan.route.next_stop(start, trip.convoy) else break
-    stage = earliest_drive(trip, start, stop, ready) else break
+    stage = earliest_drive(trip, start, stop, trip.ready_after(cleared)) else break
     cleared.append(stage)
   }
 

@@ -111,6 +111,8 @@ fn wait_for_roadworks(trip: Journey, passages: [Passage]) -> Duration? {
 
 // For each clearance, its gap: the passages that need it, and that it isn't valid for.
 pub fn uncovered(trip: Journey, approvals: [Approval], passages: [Passage]) -> List<List<Passage>> {
+  claim result.size == trip.plan.clearances.size
+
   var gaps = List.filled(trip.plan.clearances.size, List<Passage>())
   for passage in passages {
     valid = valid_clearances(trip, approvals, passage)

@@ -1,0 +1,76 @@
+// The library's answer: how far the convoy may go, and which paperwork must be redone.
+import ./journey { Journey }
+import ./plan { ClearanceId }
+import ./reach { cleared_passages, is_safe }
+import ./route { LegId, Passage, PlaceId }
+import ./run { uncovered }
+import ./schedule { Schedule }
+import ./validity { Flaw, latest_flaw }
+
+// A clearance to obtain or redo, with the first leg that it fails on, and why.
+pub data Renewal { clearance: ClearanceId, leg: LegId, flaw: Flaw }
+
+pub type Outlook {
+  pub readonly cleared: List<Passage>,
+  pub readonly stop: PlaceId,  // Where `cleared` ends, or where the convoy is if that's empty.
+  pub readonly surviving: List<ClearanceId>,  // Those that are still needed, and will hold.
+  pub readonly renewals: List<Renewal>,
+  pub readonly schedule: Schedule,  // A forecast from `stop` onward. It clears nothing.
+}
+
+pub fn Outlook.new(trip: Journey) -> Outlook {
+  claim is_safe(trip, result.cleared) and result.stop == trip.position + result.cleared.size
+
+  // No renewal is listed ahead of one of its prerequisites, or twice.
+  claim every i, renewal in result.renewals {
+    every later in result.renewals[i + 1..] {
+      later.clearance != renewal.clearance
+        and not trip.plan.clearances[renewal.clearance].prerequisites.has(later.clearance)
+    }
+  }
+
+  cleared = cleared_passages(trip)
+  stop = trip.position + cleared.size
+  schedule = Schedule(trip, stop, trip.ready_after(cleared))
+  gaps = uncovered(trip, trip.approvals, forecast(trip, cleared, schedule))
+  Outlook {
+    cleared,
+    stop,
+    surviving: survivors(trip, gaps),
+    renewals: renewals_for(trip, gaps),
+    schedule,
+  }
+}
+
+// When the convoy expects to be on each leg ahead. Past an obstacle nobody can say, so this
+// supposes that it drives straight on.
+fn forecast(trip: Journey, cleared: [Passage], schedule: Schedule) -> List<Passage> {
+  road = trip.plan.route
+  planned = cleared + schedule.runs.flat_map(each => each.passages)
+  planned + road.drive(trip.position + planned.size, road.legs.size, trip.ready_after(planned))
+}
+
+fn renewals_for(trip: Journey, gaps: [List<Passage>]) -> List<Renewal> {
+  claim every i, renewal in result {
+    renewal.clearance < gaps.size
+      and every earlier in result[..i] { earlier.clearance < renewal.clearance }
+  }
+
+  var renewals = List<Renewal>()
+  for clearance, gap in gaps {
+    passage = gap.first() else continue
+    flaw = latest_flaw(trip, clearance, passage) else panic("no approval is valid in a gap")
+    renewals.push(Renewal { clearance, leg: passage.leg, flaw })
+  }
+
+  renewals
+}
+
+fn survivors(trip: Journey, gaps: [List<Passage>]) -> List<ClearanceId> {
+  var surviving = List<ClearanceId>()
+  for id, is_needed in trip.plan.needed_from(trip.position) {
+    if is_needed and gaps[id].is_empty() { surviving.push(id) }
+  }
+
+  surviving
+}

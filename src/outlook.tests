@@ -1,0 +1,81 @@
+import ./fixtures {
+  approve, fully_approved, hour, hours, of_length, paper, sample_plan, sample_route, start,
+}
+import ./journey { Terms }
+import ./model { World }
+import ./plan { Plan }
+
+fn outline(trip: Journey) -> Text {
+  view = Outlook(trip)
+  kept = view.surviving.map(id => trip.plan.clearances[id].name).join(" ")
+  redone = view.renewals.map(each => trip.plan.clearances[each.clearance].name).join(" ")
+  "to {trip.plan.route.places[view.stop].name}, keep [{kept}], redo [{redone}]"
+}
+
+test "a longer delay costs more of the paperwork" {
+  var trip = fully_approved()
+  expect outline(trip) == "to site, keep [survey permit escort notice], redo []"
+  trip.record(hour(0), :delay(hour(5)))
+  expect outline(trip) == "to yard, keep [survey permit notice], redo [escort]"
+  trip.record(hour(0), :delay(hour(60)))
+  expect outline(trip) == "to layby, keep [survey permit], redo [escort notice]"
+  trip.record(hour(0), :delay(hour(300)))
+  expect outline(trip) == "to port, keep [], redo [survey permit escort notice]"
+}
+
+test "a survey with room to spare survives a trailer that its permit doesn't" {
+  var trip = start(sample_plan())
+  approve(edit trip, "survey")
+  trip.record(hour(0), :approve("permit", Terms { dimensions: of_length(70) }))
+  approve(edit trip, "escort notice")
+  trip.record(hour(0), :trailer(of_length(72)))
+  expect outline(trip) == "to port, keep [survey], redo [permit escort notice]"
+  expect Outlook(trip).renewals == [
+    Renewal { clearance: 1, leg: 0, flaw: :too_small },
+    Renewal { clearance: 2, leg: 2, flaw: :expired(hour(12)) },  // A permit takes 20 hours.
+    Renewal { clearance: 3, leg: 3, flaw: :lost_prerequisite(1) },
+  ]
+}
+
+test "paperwork for legs that are behind the convoy is left alone" {
+  var trip =
+    start(Plan(sample_route(), [paper(:permit, "west", "a b"), paper(:permit, "east", "c d")]))
+  trip.record(hour(4), :reached("layby"))
+  expect outline(trip) == "to layby, keep [], redo [east]"
+  trip.record(hour(8), :reached("site"))
+  expect outline(trip) == "to site, keep [], redo []"
+}
+
+test "renewals are still listed past an obstacle" {
+  var trip = fully_approved()
+  trip.record(hour(0), :trailer(of_length(101)))
+  expect outline(trip) == "to port, keep [], redo [survey permit escort notice]"
+}
+
+fn is_needed(world: World, id: Int, leg: Int) -> Bool {
+  for other, dependent in world.papers {
+    if dependent.needs.has(id) and is_needed(world, other, leg) { return true }
+  }
+
+  world.papers[id].legs.has(leg)
+}
+
+test "the renewals are just what the model finds invalid, and just what the schedule applies for" {
+  for seed in 0..5000 {
+    world = model.random_world(u64(seed))
+    view = Outlook(world.journey())
+    if view.schedule.obstacle is not none { continue }
+
+    timetable = view.cleared + view.schedule.runs.flat_map(each => each.passages)
+    applications = view.schedule.runs.flat_map(each => each.applications)
+    for id in 0..world.papers.size {
+      needing = timetable.filter(each => is_needed(world, id, each.leg))
+      holds = needing.all(each => world.has_valid(id, each.leg, (each.period.from - hour(0)) / 1h))
+      expect (seed, view.surviving.has(id)) == (seed, holds and needing.size > 0)
+      expect (seed, view.renewals.any(each => each.clearance == id)) == (seed, not holds)
+      expect (seed, applications.any(each => each.clearance == id)) == (seed, not holds)
+    }
+
+    expect view.renewals.is_empty() == (view.stop == world.drives.size)
+  }
+}
