@@ -10,8 +10,13 @@ pub data BadLine { message: Text }
 // A mistake in a file. It has no line number if it's in how the lines fit together.
 pub data BadFile { line: Int? = none, message: Text }
 
-// What hasn't been read yet of a line.
-pub type Fields { words: Deque<Text>, pairs: Map<Text, Text> }
+// A line, and the words and pairs in it that haven't been read yet.
+pub type Fields {
+  pub readonly number: Int,
+  pub readonly text: Text,
+  words: Deque<Text>,
+  pairs: Map<Text, Text>,
+}
 
 // Calls `handle` on each line that isn't blank or a comment. It has to read all of the line, so
 // that a misspelled key is never passed over.
@@ -21,7 +26,7 @@ pub fn each_line(text: Str, handle: fn(edit Fields) fails BadLine) {
     if content.is_blank() { continue }
 
     {
-      var fields = Fields(content)
+      var fields = Fields(index + 1, content)
       handle(edit fields)
       fields.check_finished()
     } catch bad {
@@ -30,7 +35,7 @@ pub fn each_line(text: Str, handle: fn(edit Fields) fails BadLine) {
   }
 }
 
-fn Fields.new(line: Str) -> Fields {
+fn Fields.new(number: Int, line: Str) -> Fields {
   var words = Deque<Text>(), pairs = Map<Text, Text>()
   for word in line.words() {
     if word.chars.any(c => c.is_unsafe_to_print()) {
@@ -44,7 +49,7 @@ fn Fields.new(line: Str) -> Fields {
     }
   }
 
-  Fields { words, pairs }
+  Fields { number, text: line.words().list().join(" "), words, pairs }
 }
 
 fn Fields.check_finished(self) {

@@ -1,0 +1,63 @@
+import ./fixtures { hour, hours, of_length, sample_plan }
+
+const first_line = "1970-01-01T01:00 trailer length=70 width=4 height=4 weight=60\n"
+
+test "each kind of event is read" {
+  entries = parse(
+    first_line + """
+      1970-01-01T02:00 approve survey
+      1970-01-01T02:00 approve permit weight=4 height=3 width=2.5 length=1 until=1970-01-01T09:00
+      1970-01-01T03:00 approve escort from=1970-01-02T00:00
+      1970-01-01T04:00 roadworks b from=1970-01-01T05:00 until=1970-01-01T06:00
+      1970-01-01T05:00 delay until=1970-01-01T07:00
+      1970-01-01T09:00   reached junction  # At last.
+      """
+  )
+  stated = Dimensions { length: 1, width: 2.5, height: 3, weight: 4 }
+  expect entries.map(entry => entry.event) == [
+    :trailer(of_length(70)),
+    :approve("survey", Terms {}),
+    :approve("permit", Terms { until: hour(9), dimensions: stated }),
+    :approve("escort", Terms { from: hour(24) }),
+    :roadworks("b", hours(5, 6)),
+    :delay(hour(7)),
+    :reached("junction"),
+  ]
+  expect entries[6].text == "1970-01-01T09:00 reached junction"
+
+  var counts = List<Int>()
+  trip = replay(sample_plan(), entries, (_, so_far) => counts.push(so_far.approvals.size))
+  expect counts == [0, 1, 2, 3, 3, 3, 3]
+  expect trip.now == hour(9) and trip.position == 1
+}
+
+fn mistake(text: Str) -> Text {
+  plan = sample_plan()
+  _ = replay(plan, parse(text), (_, _) => {}) catch bad {
+    return "{bad.line else 0}: {bad.message}"
+  }
+
+  "none"
+}
+
+test "a mistake in an entry is reported with its line" {
+  (line, message) = each(
+    ("approve survey", "expected a time such as 2027-03-01T08:00"),
+    ("1970-01-01T00:59 approve survey", "this is earlier than the entry before it"),
+    ("1970-01-01T02:00 park", "expected trailer, approve, roadworks, delay or reached"),
+    ("1970-01-01T02:00 delay until=noon", "until= should be a time such as 2027-03-01T08:00"),
+    ("1970-01-01T02:00 approve permit length=80 width=4 height=4", "weight= is missing"),
+    (
+      "1970-01-01T02:00 approve permit",
+      "a permit has to state its length, width, height and weight",
+    ),
+    ("1970-01-01T02:00 approve survey untill=1970-01-01T03:00", "didn't expect untill="),
+    ("1970-01-01T02:00 reached port", "the convoy has already reached port"),
+  )
+  expect mistake(first_line + line) == "2: {message}"
+}
+
+test "a log begins with the convoy's size" {
+  expect mistake("# Nothing yet") == "0: nothing has been logged yet"
+  expect mistake("\n1970-01-01T00:00 approve survey") == "2: the first entry has to be a trailer"
+}
