@@ -1,0 +1,122 @@
+// Puts an outlook into words.
+import unicode
+import ./dimensions { Thousandths }
+import ./fields { format_moment }
+import ./journey { Journey }
+import ./outlook { Outlook, Renewal }
+import ./run { Application, Obstacle, Run }
+
+pub fn status(trip: Journey, view: Outlook) -> Text {
+  sections = [
+    situation(trip),
+    "{verdict(trip, view)}\n{timetable(trip, view)}",
+    survivors(trip, view),
+    renewals(trip, view),
+    schedule(trip, view),
+    view.schedule.obstacle.map(each => obstacle(trip, view, each)) else "",
+  ]
+  sections.filter(section => not section.is_empty()).join("\n")
+}
+
+fn situation(trip: Journey) -> Text {
+  size = trip.convoy
+  here = trip.plan.route.places[trip.position]
+  warning = if here.can_hold(size) { "" } else { ", which is NOT a safe stopping place for it" }
+  "As of {format_moment(trip.now)} the convoy is at {here.name}{warning}.\n"
+    + "It is {number(size.length)} m long, {number(size.width)} m wide and "
+    + "{number(size.height)} m high, and weighs {number(size.weight)} t.\n"
+}
+
+fn verdict(trip: Journey, view: Outlook) -> Text {
+  place = trip.plan.route.places[view.stop].name
+  is_at_end = view.stop == trip.plan.route.legs.size
+  last = view.cleared.last() else {
+    return if is_at_end { "Arrived at {place}." } else { "Not cleared to leave {place}." }
+  }
+
+  extent = if is_at_end { "all the way to" } else { "as far as" }
+  "Cleared {extent} {place}, arriving {format_moment(last.period.until)}."
+}
+
+fn timetable(trip: Journey, view: Outlook) -> Text {
+  road = trip.plan.route
+  indented(view.cleared.map(passage => [
+    format_moment(passage.period.from),
+    road.legs[passage.leg].name,
+    "{road.places[passage.leg].name} to {road.places[passage.leg + 1].name}",
+  ]))
+}
+
+fn survivors(trip: Journey, view: Outlook) -> Text {
+  if view.surviving.is_empty() { return "" }
+  "Still good:\n" + indented(view.surviving.map(id => [trip.plan.clearances[id].name]))
+}
+
+fn renewals(trip: Journey, view: Outlook) -> Text {
+  if view.renewals.is_empty() { return "" }
+
+  var rows = List<List<Text>>()
+  for index, renewal in view.renewals {
+    rows.push(["{index + 1}.", trip.plan.clearances[renewal.clearance].name, reason(trip, renewal)])
+  }
+
+  "Renewals, in order:\n" + indented(rows)
+}
+
+fn reason(trip: Journey, renewal: Renewal) -> Text {
+  leg = trip.plan.route.legs[renewal.leg].name
+  match renewal.flaw {
+    :never_approved => "not approved yet, and needed for {leg}"
+    :too_small => "doesn't cover the convoy's dimensions"
+    :road_changed => "out of date after the roadworks on {leg}"
+    :expired(at) => "runs out at {format_moment(at)}, too soon for {leg}"
+    :not_started(at) => "starts at {format_moment(at)}, too late for {leg}"
+    :lost_prerequisite(id) => "has no valid {trip.plan.clearances[id].name} behind it for {leg}"
+  }
+}
+
+fn schedule(trip: Journey, view: Outlook) -> Text {
+  view.schedule.runs.map(each => scheduled_run(trip, each)).join("")
+}
+
+fn scheduled_run(trip: Journey, next: Run) -> Text {
+  places = trip.plan.route.places
+  "Forecast, not cleared: leave {places[next.start].name} {format_moment(next.departure())}, "
+    + "reach {places[next.stop].name} {format_moment(next.arrival())}.\n"
+    + indented(next.applications.map(each => application_row(trip, each)))
+}
+
+fn application_row(trip: Journey, application: Application) -> List<Text> {
+  clearance = trip.plan.clearances[application.clearance]
+  verb = match clearance.kind {
+    :survey => "order"
+    :permit => "apply for"
+    :escort => "book"
+    :notice => "give"
+  }
+
+  [
+    format_moment(application.apply),
+    "{verb} {clearance.name}",
+    "valid from {format_moment(application.period.from)}",
+  ]
+}
+
+fn obstacle(trip: Journey, view: Outlook, found: Obstacle) -> Text {
+  place = trip.plan.route.places[view.schedule.runs.last()?.stop else view.stop].name
+  why = match found {
+    :nowhere_to_stop => "no stopping place after it is {number(trip.convoy.length)} m long"
+    :too_short_lived(id) =>
+      "a new {trip.plan.clearances[id].name} would run out before the next stop"
+    :off_calendar => "the paperwork would run past the year 9999"
+  }
+
+  "There is no forecast past {place}: {why}.\n"
+    + "Paperwork past there is judged as if the convoy drove straight on.\n"
+}
+
+fn number(amount: Thousandths) -> Text { amount.text().without_trailing_zeros() }
+
+fn indented(rows: [List<Text>]) -> Text {
+  unicode.format_table(rows, []).lines().map(line => "  {line}\n").join("")
+}
