@@ -2,9 +2,10 @@
 import cli
 import io
 import system
-import ./fields { BadFile }
-import ./log_file
+import ./fields { BadFile, format_moment, parse_moment }
+import ./log_file { Entry }
 import ./outlook { Outlook }
+import ./plan { Plan }
 import ./plan_file
 import ./report
 
@@ -12,9 +13,22 @@ import ./report
 data Options {
   plan: cli.File,  // the route, and the clearances that it needs
   log: cli.File,   // what has happened so far
+  at: Time?,       // report as of this time, and not as of the last entry
+  replay: Bool,    // first show the verdict after each entry
 }
 
-Options is cli.Cli { plan as "PLAN", log as "LOG" }
+Options is cli.Cli { plan as "PLAN", log as "LOG", at as "--at TIME" }
+
+data Time { moment: Moment }
+
+Time is Shown {
+  fn text(self) -> Text { format_moment(@moment) }
+}
+
+Time is FromText {
+  misfit = "must be a time such as 2027-03-01T08:00"
+  fn read(text: Str) -> Time? { Time { moment: try parse_moment(text) } }
+}
 
 type Failure = mistake(Text) | unreadable(Text)
 
@@ -30,11 +44,24 @@ fn mistake_in(file: Str, bad: BadFile) -> Failure {
 fn answer(options: Options) -> Text {
   (plan_text, log_text) = (read(options.plan), read(options.log))
   plan = plan_file.parse(plan_text) catch bad { fail mistake_in("plan", bad) }
-  trip = log_file.replay(plan, log_file.parse(log_text), (_, _) => {}) catch bad {
-    fail mistake_in("log", bad)
+  report_on(plan, log_file.parse(log_text), options) catch bad { fail mistake_in("log", bad) }
+}
+
+fn report_on(take plan: Plan, take entries: List<Entry>, options: Options) -> Text {
+  if options.at is some(at) { entries.retain(entry => entry.at <= at.moment) }
+
+  var history = ""
+  var trip = log_file.replay(plan, entries, (entry, so_far) => {
+    if options.replay {
+      history.add("{entry.text}\n{report.summary(so_far, Outlook(so_far))}\n")
+    }
+  })
+
+  if options.at is some(at) {
+    trip.advance(at.moment) catch _ { panic("later entries were left out") }
   }
 
-  report.status(trip, Outlook(trip))
+  history + report.status(trip, Outlook(trip))
 }
 
 fn report_error(exit_code: u8, message: Str) -> u8 {

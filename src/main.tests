@@ -40,6 +40,34 @@ test "a convoy that has arrived needs nothing" with scenarios {
   })
 }
 
+test "--at leaves out later entries, and lets time pass after the last" with scenarios {
+  with_example(() => {
+    expect run_command("plan log --at 2027-03-09T15:59").stdout.contains("Cleared all the way")
+    expect run_command("plan log --at 2027-03-09T16:00").stdout.contains("as far as quarry-yard")
+
+    // The bridge notice has run out, and the convoy is too long to wait at the truck stop.
+    late = run_command("plan log --at 2027-03-16T00:00").stdout
+    expect late.contains("Not cleared to leave roundabout.")
+    expect late.contains("bridge-notice  runs out at 2027-03-15T12:00, too soon for river-bridge")
+
+    expect run_command("plan log --at 2027-01-01T00:00")
+      == CommandResult { exit_code: 1, stderr: "convoy: log: nothing has been logged yet\n" }
+    expect run_command("plan log --at noon").exit_code == 2
+  })
+}
+
+test "--replay shows what each entry did, and then the status" with scenarios {
+  with_example(() => {
+    output = run_command("plan log --replay").stdout
+    expect output.ends_with(example_status)
+    expect output.contains("""
+      2027-03-09T16:00 trailer length=78 width=4.2 height=4.6 weight=62
+        Cleared as far as quarry-yard, leaving 2027-03-10T06:00 and arriving 2027-03-10T10:15.
+        Needs moor-permit, police-escort.
+      """)
+  })
+}
+
 test "a mistake in either file prints no clearance" with scenarios {
   with_example(() => {
     expect run_command("plan x")

@@ -18,6 +18,13 @@ pub fn status(trip: Journey, view: Outlook) -> Text {
   sections.filter(section => not section.is_empty()).join("\n")
 }
 
+// The verdict and the renewals alone, to go under an entry of the log.
+pub fn summary(trip: Journey, view: Outlook) -> Text {
+  names = view.renewals.map(renewal => trip.plan.clearances[renewal.clearance].name)
+  needs = if names.is_empty() { "" } else { "  Needs {names.join(", ")}.\n" }
+  "  {verdict(trip, view)}\n{needs}"
+}
+
 fn situation(trip: Journey) -> Text {
   size = trip.convoy
   here = trip.plan.route.places[trip.position]
@@ -35,7 +42,8 @@ fn verdict(trip: Journey, view: Outlook) -> Text {
   }
 
   extent = if is_at_end { "all the way to" } else { "as far as" }
-  "Cleared {extent} {place}, arriving {format_moment(last.period.until)}."
+  "Cleared {extent} {place}, leaving {format_moment(view.cleared[0].period.from)} "
+    + "and arriving {format_moment(last.period.until)}."
 }
 
 fn timetable(trip: Journey, view: Outlook) -> Text {

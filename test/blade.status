@@ -1,7 +1,7 @@
 As of 2027-03-10T07:00 the convoy is at roundabout, which is NOT a safe stopping place for it.
 It is 78 m long, 4.2 m wide and 4.6 m high, and weighs 62 t.
 
-Cleared as far as quarry-yard, arriving 2027-03-10T10:30.
+Cleared as far as quarry-yard, leaving 2027-03-10T07:00 and arriving 2027-03-10T10:30.
   2027-03-10T07:00  bypass        roundabout to truck-stop
   2027-03-10T09:00  river-bridge  truck-stop to quarry-yard
 
