@@ -68,13 +68,16 @@ pub fn Journey.record(edit self, at: Moment, event: Event) {
   claim (old @approvals).is_prefix_of(@approvals)
   claim if event is not :approve(_, _) { @approvals == old @approvals }
 
-  // A permit is logged with exactly the dimensions that it states.
+  // A permit is logged with exactly the dimensions that it states, a notice waits out its lead
+  // time, and no approval outlasts its lifetime.
   claim if succeeds and event is :approve(name, terms) {
     @approvals.size == old @approvals.size + 1
       and @approvals.last() is some(added)
       and @plan.clearances.get(added.clearance) is some(clearance)
       and clearance.name == name
       and (clearance.kind != :permit or terms.dimensions == added.limit)
+      and (clearance.kind != :notice or added.period.from >= at + clearance.lead)
+      and added.period.until <= added.period.from + clearance.lifetime
   }
 
   if at < @now { fail EventError.out_of_order }
@@ -114,9 +117,6 @@ fn Journey.approval(self, name: Str, terms: Terms, at: Moment) -> Approval {
 }
 
 fn period_granted(clearance: Clearance, terms: Terms, at: Moment) -> Period {
-  claim if succeeds { result.until <= result.from + clearance.lifetime }
-  claim if succeeds and clearance.kind == :notice { result.from >= at + clearance.lead }
-
   // A notice's lead time runs after it's logged. Any other's has passed by the time it's approved.
   soonest = if clearance.kind == :notice { at + clearance.lead } else { at }
   from = terms.from else soonest
