@@ -14,3 +14,17 @@ Each has been given the cautious answer for now.
 4. The convoy is never sent into roadworks, or told to pull up where it doesn't fit.
 5. The stopping place that's named is the farthest that the paperwork allows.
 6. If I make the renewals on the dates given, the convoy gets through, and I'm never told to redo paperwork that would have held.
+
+## Other rules that a user would notice
+- A survey, escort or notice that states no dimensions covers the convoy as it was when it was logged.
+- Going back to a smaller trailer makes the paperwork that covered it good again.
+- A new approval adds to the older ones, and doesn't replace them. To withdraw an approval or cancel roadworks, take the line out of the log.
+- An approval only rests on prerequisites that are logged above it. One that's logged too early is accepted, but never counts.
+- A lifetime runs from `from`, which is the entry's time unless it's given, plus the lead time for a notice. `until` can shorten it, but not lengthen it. A survey can be dated earlier than its entry, but not later.
+- Limits are inclusive: a convoy fits a bay of its own length, and may leave a leg at the minute that a permit ends or roadworks begin.
+- The convoy may wait at a bay for any length of time, and waits for paperwork that starts later in preference to applying again.
+- A new delay replaces the last one, and reaching a place ends it.
+- Progress is a fact, so it's accepted even past where the convoy was cleared. It can't go backward. Until it reaches a place, the convoy is taken to be at the last one.
+- A convoy that's standing where it doesn't fit is warned, and is given its soonest way out, even if that means waiting there.
+- In the forecast, all of a run's paperwork is granted before the run leaves, and each clearance is applied for at most once a run. One that can't last for several runs is applied for again.
+- The forecast ends early if no bay ahead is long enough, or if a new approval couldn't last to the next one. Paperwork past there is judged as if the convoy drove straight on.
