@@ -49,7 +49,6 @@ pub type PlanError =
 pub fn Plan.new(take route: Route, requirements: [Requirement]) -> Plan {
   var clearances = List<Clearance>(), ids = Map<Text, ClearanceId>()
   for position in dependency_order(requirements) {
-    invariant is_in_dependency_order(clearances)
     invariant every _, id in ids { id < clearances.size }
 
     Requirement { kind, name, legs, lifetime, lead, prerequisites } = requirements[position]

@@ -38,6 +38,7 @@ pub fn cleared_passages(trip: Journey) -> List<Passage> {
   // Leaving as soon as possible never costs distance, since the convoy can wait at the next stop.
   var cleared = List<Passage>()
   loop {
+    // Only whole stages are added, so the loop may end at any of them.
     invariant is_safe(trip, cleared)
 
     start = trip.position + cleared.size
