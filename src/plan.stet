@@ -32,10 +32,40 @@ pub type Plan { pub readonly route: Route, pub readonly clearances: List<Clearan
   // Each clearance comes after its prerequisites, so one pass over the list follows every chain.
   claim is_in_dependency_order(@clearances)
 
+  // A name in the log can only mean one clearance.
+  claim @clearances.all_distinct(clearance => clearance.name)
+
+  // No leg can be driven without paperwork.
+  claim every leg in 0..@route.legs.size {
+    any each in @clearances { each.legs.has(leg) }
+  }
+
 spec fn is_in_dependency_order(clearances: [Clearance]) -> Bool {
   every id, clearance in clearances {
     every earlier in clearance.prerequisites { earlier < id }
   }
+}
+
+// The clearance says all that the requirement does, and no more: each of its numbers stands for the
+// leg or the prerequisite that the planner named in that position.
+spec fn is_as_written(
+  clearance: Clearance,
+  requirement: Requirement,
+  route: Route,
+  clearances: [Clearance],
+) -> Bool {
+  clearance.kind == requirement.kind
+    and clearance.name == requirement.name
+    and clearance.lifetime == requirement.lifetime
+    and clearance.lead == requirement.lead
+    and clearance.legs.size == requirement.legs.size
+    and clearance.prerequisites.size == requirement.prerequisites.size
+    and (every i, id in clearance.legs {
+      route.legs.get(id) is some(leg) and leg.name == requirement.legs[i]
+    })
+    and (every i, id in clearance.prerequisites {
+      clearances.get(id) is some(other) and other.name == requirement.prerequisites[i]
+    })
 }
 
 pub type PlanError =
@@ -47,9 +77,25 @@ pub type PlanError =
 
 // The requirements may be in any order.
 pub fn Plan.new(take route: Route, requirements: [Requirement]) -> Plan {
+  // Nothing that the planner wrote is dropped or changed, and nothing is added.
+  claim if succeeds {
+    result.route == route and result.clearances.size == requirements.size
+  }
+
+  claim if succeeds {
+    every requirement in requirements {
+      any each in result.clearances { is_as_written(each, requirement, route, result.clearances) }
+    }
+  }
+
+  order = dependency_order(requirements)
   var clearances = List<Clearance>(), ids = Map<Text, ClearanceId>()
-  for position in dependency_order(requirements) {
-    invariant every _, id in ids { id < clearances.size }
+  for done, position in order {
+    invariant clearances.size == done
+    invariant every name, id in ids { id < clearances.size and clearances[id].name == name }
+    invariant every id, clearance in clearances {
+      is_as_written(clearance, requirements[order[id]], route, clearances)
+    }
 
     Requirement { kind, name, legs, lifetime, lead, prerequisites } = requirements[position]
     clearances.push(Clearance {
@@ -76,6 +122,16 @@ pub fn Plan.new(take route: Route, requirements: [Requirement]) -> Plan {
 
 // Returns the positions of the requirements, each after those of its prerequisites.
 fn dependency_order(requirements: [Requirement]) -> List<u32> {
+  claim if succeeds { requirements.all_distinct(requirement => requirement.name) }
+  claim if succeeds {
+    result.size == requirements.size
+      and result.all_distinct(position => position)
+      and (every position in result { position < requirements.size })
+      and (every position in 0..requirements.size {
+        any each in result { each == position }
+      })
+  }
+
   var positions = Map<Text, Int>()
   for position, requirement in requirements {
     if positions.has(requirement.name) { fail PlanError.repeated_clearance(requirement.name) }
@@ -86,9 +142,13 @@ fn dependency_order(requirements: [Requirement]) -> List<u32> {
     positions.get(name) else fail PlanError.unknown_prerequisite(requirement.name, name)
   }))
 
-  graph.Graph.of_lists(edges).reverse_toposort() catch cycle {
+  order = graph.Graph.of_lists(edges).reverse_toposort() catch cycle {
     fail PlanError.circular(cycle.nodes.map(position => requirements[position].name))
   }
+
+  // Every position is there, which leaves no room for one to be there twice.
+  proof pigeonhole(range_list(0, order.size), n => n, order.map(position => Int(position)))
+  order
 }
 
 pub fn Plan.find_clearance(self, name: Str) -> ClearanceId? {

@@ -13,6 +13,17 @@ test "clearances are put after their prerequisites, whatever order they come in"
   expect plan.needed_on(1) == [true, true, false]
 }
 
+test "each leg and each prerequisite is kept" {
+  plan = Plan(sample_route(), [
+    paper(:escort, "escort", "d b", needs: "permit survey"),
+    paper(:permit, "permit", "a b c d"),
+    paper(:survey, "survey", "a"),
+  ])
+  escort = plan.clearances[2]
+  expect escort.legs == [3, 1]
+  expect escort.prerequisites.map(id => plan.clearances[id].name) == ["permit", "survey"]
+}
+
 test "an order that already works is kept" {
   expect sample_plan().clearances.map(each => each.name) == ["survey", "permit", "escort", "notice"]
 }

@@ -16,9 +16,14 @@ pub data Passage { leg: LegId, period: Period }
 pub type Route { pub readonly places: List<Place>, pub readonly legs: List<Leg> }
   claim @places.size == @legs.size + 1
 
+  // A name in the plan or the log can only mean one place, or one leg.
+  claim @places.all_distinct(place => place.name) and @legs.all_distinct(leg => leg.name)
+
 pub type RouteError = no_legs | wrong_place_count | repeated_place(Text) | repeated_leg(Text)
 
 pub fn Route.new(take places: List<Place>, take legs: List<Leg>) -> Route {
+  claim if succeeds { result.places == places and result.legs == legs }
+
   if legs.is_empty() { fail RouteError.no_legs }
   if places.size != legs.size + 1 { fail RouteError.wrong_place_count }
 
