@@ -41,14 +41,26 @@ pub type Journey {
   pub readonly roadworks: List<Roadworks> = [],
 }
   claim @position < @plan.route.places.size
+  claim every approval in @approvals {
+    approval.clearance < @plan.clearances.size and approval.period.is_on_calendar()
+  }
 
 // The convoy starts at the route's first place, with no paperwork.
 pub fn Journey.new(take plan: Plan, now: Moment, convoy: Dimensions) -> Journey {
+  claim result.plan == plan and result.now == now and result.convoy == convoy
+  claim result.position == 0 and result.held_until is none
+  claim result.approvals.is_empty() and result.roadworks.is_empty()
+
   Journey { plan, now, convoy }
 }
 
 // The soonest that the convoy can move.
-pub fn Journey.ready(self) -> Moment { max(@now, @held_until else @now) }
+pub fn Journey.ready(self) -> Moment {
+  claim result >= @now and (if @held_until is some(until) { result >= until })
+  claim result == @now or result == @held_until
+
+  max(@now, @held_until else @now)
+}
 
 // The soonest that it can move on once it has driven these passages.
 pub fn Journey.ready_after(self, passages: [Passage]) -> Moment {
@@ -57,12 +69,55 @@ pub fn Journey.ready_after(self, passages: [Passage]) -> Moment {
 
 // Lets time pass with nothing to report.
 pub fn Journey.advance(edit self, to: Moment) {
+  claim fails == (to < old @now)
+  claim identical(self, Journey { ..old self, now: if fails { old @now } else { to } })
+
   if to < @now { fail EventError.out_of_order }
   @now = to
 }
 
+// When an approval that's logged at `at` starts, and when it ends.
+spec fn start_of(clearance: Clearance, terms: Terms, at: Moment) -> Moment {
+  terms.from else (if clearance.kind == :notice { at + clearance.lead } else { at })
+}
+
+spec fn end_of(clearance: Clearance, terms: Terms, at: Moment) -> Moment {
+  terms.until else (start_of(clearance, terms, at) + clearance.lifetime)
+}
+
+spec fn are_possible_terms(clearance: Clearance, terms: Terms, at: Moment) -> Bool {
+  period = Period { from: start_of(clearance, terms, at), until: end_of(clearance, terms, at) }
+  suits_kind = match clearance.kind {
+    :survey => period.from <= at
+    :permit => terms.dimensions is not none
+    :escort => true
+    :notice => period.from >= at + clearance.lead
+  }
+
+  suits_kind
+    and period.from < period.until <= period.from + clearance.lifetime
+    and period.is_on_calendar()
+}
+
+// The event names things that are in the plan, and could have happened.
+spec fn is_possible(trip: Journey, at: Moment, event: Event) -> Bool {
+  at >= trip.now and match event {
+    :approve(name, terms) => any clearance in trip.plan.clearances {
+      clearance.name == name and are_possible_terms(clearance, terms, at)
+    }
+    :roadworks(name, period) => period.from < period.until
+      and any leg in trip.plan.route.legs { leg.name == name }
+    :reached(name) => any id, place in trip.plan.route.places {
+      place.name == name and id > trip.position
+    }
+    :trailer(_) | :delay(_) => true
+  }
+}
+
 pub fn Journey.record(edit self, at: Moment, event: Event) {
+  claim succeeds == is_possible(old self, at, event)
   claim if fails { identical(self, old self) }
+  claim if succeeds { @plan == old @plan and @now == at }
 
   // No event changes an approval once it's logged, so a new trailer can't stretch a permit.
   claim (old @approvals).is_prefix_of(@approvals)
@@ -78,6 +133,37 @@ pub fn Journey.record(edit self, at: Moment, event: Event) {
       and (clearance.kind != :permit or terms.dimensions == added.limit)
       and (clearance.kind != :notice or added.period.from >= at + clearance.lead)
       and added.period.until <= added.period.from + clearance.lifetime
+  }
+
+  // An approval of any kind keeps the dates and the size that it states.
+  claim if succeeds and event is :approve(_, terms) {
+    @approvals.last() is some(added)
+      and added.period.from == start_of(@plan.clearances[added.clearance], terms, at)
+      and added.period.until == end_of(@plan.clearances[added.clearance], terms, at)
+      and added.limit == (terms.dimensions else old @convoy)
+  }
+
+  // A trailer, roadworks, a delay and progress are each recorded as given, and only by that event.
+  claim if succeeds {
+    @convoy == if event is :trailer(convoy) { convoy } else { old @convoy }
+  }
+
+  claim if succeeds and event is :roadworks(name, period) {
+    @roadworks.last() is some(added)
+      and @roadworks == old @roadworks + [added]
+      and @plan.route.legs.get(added.leg) is some(leg)
+      and leg.name == name
+      and added.period == period
+  } else {
+    @roadworks == old @roadworks
+  }
+
+  claim if succeeds and event is :reached(name) {
+    @plan.route.places[@position].name == name and @held_until is none
+  } else if succeeds and event is :delay(until) {
+    @position == old @position and @held_until == until
+  } else {
+    @position == old @position and @held_until == old @held_until
   }
 
   if at < @now { fail EventError.out_of_order }

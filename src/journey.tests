@@ -13,6 +13,13 @@ test "an approval lasts its lifetime, for the convoy as it was, unless it says o
   expect approved("escort", Terms { from: hour(30), until: hour(35) }).period == hours(30, 35)
 }
 
+test "an approval of any kind ends when it says that it does" {
+  name = each("survey", "permit", "escort", "notice")
+  terms = Terms { until: hour(15), dimensions: of_length(65) }
+  expect approved(name, terms).period.until == hour(15)
+  expect approved(name, terms).limit == of_length(65)
+}
+
 test "a notice only counts once its lead time has run" {
   expect approved("notice", Terms {}).period == hours(13, 63)
   expect approved("notice", Terms { from: hour(13) }).period == hours(13, 63)
