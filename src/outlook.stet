@@ -4,7 +4,7 @@ import ./plan { ClearanceId }
 import ./reach { cleared_passages, is_safe }
 import ./route { LegId, Passage, PlaceId }
 import ./run { uncovered }
-import ./schedule { Schedule }
+import ./schedule { Schedule, is_workable }
 import ./validity { Flaw, latest_flaw }
 
 // A clearance to obtain or redo, with the first leg that it fails on, and why.
@@ -21,13 +21,17 @@ pub type Outlook {
 pub fn Outlook.new(trip: Journey) -> Outlook {
   claim is_safe(trip, result.cleared) and result.stop == trip.position + result.cleared.size
 
-  // No renewal is listed ahead of one of its prerequisites, or twice.
+  // No renewal is listed twice, or ahead of anything that it rests on, however indirectly.
   claim every i, renewal in result.renewals {
     every later in result.renewals[i + 1..] {
       later.clearance != renewal.clearance
         and not trip.plan.clearances[renewal.clearance].prerequisites.has(later.clearance)
+        and not trip.plan.rests_on(renewal.clearance, later.clearance)
     }
   }
+
+  // The same goes for each run of the forecast, whose dates can be kept too.
+  claim is_workable(trip, result.schedule.runs)
 
   cleared = cleared_passages(trip)
   stop = trip.position + cleared.size

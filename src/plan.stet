@@ -155,6 +155,15 @@ pub fn Plan.find_clearance(self, name: Str) -> ClearanceId? {
   @clearances.find_where(clearance => clearance.name == name)
 }
 
+// Whether `other` is a prerequisite of `id`, or of one of its prerequisites, and so on.
+pub spec fn Plan.rests_on(self, id: Int, other: Int) -> Bool {
+  decreases id
+  claim if result { other < id }
+
+  clearance = @clearances.get(id) else return false
+  any each in clearance.prerequisites { each == other or @rests_on(each, other) }
+}
+
 // Says for each clearance whether the leg needs it, directly or as a prerequisite.
 pub fn Plan.needed_on(self, leg: LegId) -> List<Bool> {
   @with_prerequisites(@clearances.map(clearance => clearance.legs.has(leg)))

@@ -1,4 +1,5 @@
 // Plans one run, which is a drive without a halt: when it can leave, and what to apply for first.
+import time
 import ./journey { Approval, Journey }
 import ./period { Period }
 import ./plan { Clearance, ClearanceId, Plan }
@@ -23,6 +24,35 @@ pub data Run {
 pub fn Run.departure(self) -> Moment { @passages[0].period.from }
 pub fn Run.arrival(self) -> Moment { @passages[@passages.size - 1].period.until }
 
+// No application is listed twice, or ahead of anything that it rests on, however indirectly.
+spec fn is_in_order(plan: Plan, applications: [Application]) -> Bool {
+  every i, each in applications {
+    every ahead in applications[..i] {
+      ahead.clearance != each.clearance and not plan.rests_on(ahead.clearance, each.clearance)
+    }
+  }
+}
+
+// The application isn't made until any of the others that are its prerequisites have been granted.
+spec fn waits_for(plan: Plan, application: Application, others: [Application]) -> Bool {
+  plan.clearances.get(application.clearance) is some(clearance) and every other in others {
+    if clearance.prerequisites.has(other.clearance) { other.granted <= application.apply }
+  }
+}
+
+// A planner can work down the run's list. Nothing is dated in the past, or before a prerequisite
+// from this run or an earlier one is granted, and every lead time has run when the convoy leaves.
+pub spec fn can_follow(trip: Journey, earlier: [Run], run: Run) -> Bool {
+  is_in_order(trip.plan, run.applications) and every each in run.applications {
+    trip.plan.clearances.get(each.clearance) is some(clearance)
+      and trip.now <= each.apply
+      and each.apply + clearance.lead == each.granted
+      and each.granted <= run.departure()
+      and waits_for(trip.plan, each, run.applications)
+      and every before in earlier { waits_for(trip.plan, each, before.applications) }
+  }
+}
+
 // Why no renewals would get the convoy any farther.
 pub type Obstacle = nowhere_to_stop | too_short_lived(ClearanceId) | off_calendar
 
@@ -32,11 +62,31 @@ type Holdings {
   settled: List<Moment>,  // For each clearance, when those that depend on it can be applied for.
 }
 
+// Each clearance has a time, which isn't in the past or before any of these runs is granted it.
+spec fn is_settled(trip: Journey, earlier: [Run], settled: [Moment]) -> Bool {
+  settled.size == trip.plan.clearances.size
+    and (every moment in settled { moment >= trip.now })
+    and every run in earlier { are_granted_by(run.applications, settled) }
+}
+
+spec fn are_granted_by(applications: [Application], times: [Moment]) -> Bool {
+  every each in applications {
+    times.get(each.clearance) is some(moment) and each.granted <= moment
+  }
+}
+
 fn Holdings.after(trip: Journey, earlier: [Run]) -> Holdings {
+  claim is_settled(trip, earlier, result.settled)
+
   var approvals = copy trip.approvals
   var settled = List.filled(trip.plan.clearances.size, trip.now)
-  for run in earlier {
-    for each in run.applications {
+  for r, run in earlier {
+    invariant is_settled(trip, earlier[..r], settled)
+
+    for i, each in run.applications {
+      invariant is_settled(trip, earlier[..r], settled)
+      invariant are_granted_by(run.applications[..i], settled)
+
       approvals.push(Approval {
         clearance: each.clearance,
         period: each.period,
@@ -59,22 +109,51 @@ pub fn best_run(
   ready: Moment,
 ) -> Run {
   require start < stop <= trip.plan.route.legs.size
+  claim if succeeds { can_follow(trip, earlier, result) }
 
   held = Holdings.after(trip, earlier)
   var runs = List<Run>(), obstacles = List<Obstacle>()
   for wait in useful_waits(trip, held.approvals, trip.plan.route.drive(start, stop, ready)) {
+    invariant every run in runs { is_ready_in_time(trip, held.settled, run) }
+
     runs.push(first_run(trip, held, start, stop, ready + wait)) catch obstacle {
       obstacles.push(obstacle)
     }
   }
 
-  runs.min_by(run => (run.applications.size, run.departure())) else fail obstacles[0]
+  best = runs.min_by(run => (run.applications.size, run.departure())) else fail obstacles[0]
+  proof ready_means_workable(trip, earlier, held.settled, best)
+  best
+}
+
+spec fn is_ready_in_time(trip: Journey, settled: [Moment], run: Run) -> Bool {
+  are_planned(trip, settled, run.applications)
+    and run.departure() <= Moment.from_ms(time.max_millis)
+    and every each in run.applications { each.granted <= run.departure() }
+}
+
+proof fn ready_means_workable(trip: Journey, earlier: [Run], settled: [Moment], run: Run) {
+  require is_settled(trip, earlier, settled), is_ready_in_time(trip, settled, run)
+  claim can_follow(trip, earlier, run)
+
+  prove is_in_order(trip.plan, run.applications)
+  prove every each in run.applications { trip.now <= each.apply } by {
+    clearance = trip.plan.clearances[each.clearance]
+    prove if clearance.prerequisites.size > 0 { settled[clearance.prerequisites[0]] <= each.apply }
+  }
+
+  prove every each in run.applications { waits_for(trip.plan, each, run.applications) }
+  prove every each in run.applications {
+    every before in earlier { waits_for(trip.plan, each, before.applications) }
+  }
 }
 
 // Puts the departure off until the road is open and the renewals are ready. Each wait may outlast
 // more of the paperwork, so the renewals are worked out again. That ends, because there's only so
 // much paperwork to outlast and so many roadworks to meet.
 fn first_run(trip: Journey, held: Holdings, start: PlaceId, stop: PlaceId, ready: Moment) -> Run {
+  claim if succeeds { is_ready_in_time(trip, held.settled, result) }
+
   var departure = ready
   loop {
     passages = trip.plan.route.drive(start, stop, departure)
@@ -150,11 +229,28 @@ fn deadlines(plan: Plan, take wanted: List<Moment?>) -> List<Moment?> {
   for id, clearance in reverse plan.clearances {
     deadline = wanted[id] else continue
     for each in clearance.prerequisites {
-      wanted[each] = wanted[each].map(time => min(time, deadline - clearance.lead))
+      wanted[each] = wanted[each].map(due => min(due, deadline - clearance.lead))
     }
   }
 
   wanted
+}
+
+// The applications are in the plan's order. Unless one is granted too late for any calendar, it's
+// made once its prerequisites are settled, and once those among these applications are granted.
+spec fn are_planned(trip: Journey, settled: [Moment], applications: [Application]) -> Bool {
+  every i, each in applications {
+    trip.plan.clearances.get(each.clearance) is some(clearance)
+      and (every ahead in applications[..i] { ahead.clearance < each.clearance })
+      and if each.granted <= Moment.from_ms(time.max_millis) {
+        each.apply + clearance.lead == each.granted
+          and (clearance.prerequisites.size > 0 or trip.now <= each.apply)
+          and waits_for(trip.plan, each, applications[..i])
+          and every id in clearance.prerequisites {
+            settled.get(id) is some(moment) and moment <= each.apply
+          }
+      }
+  }
 }
 
 // Plans an application for each gap. Some may be granted too late for this departure.
@@ -164,11 +260,19 @@ fn applications_for(
   gaps: [List<Passage>],
   departure: Moment,
 ) -> List<Application> {
+  claim are_planned(trip, old settled, result)
+
   // A survey lasts longer if it's left until the last moment at which it can't hold anything up.
   unhurried = deadlines(trip.plan, List.filled(gaps.size, some(departure)))
 
   var applications = List<Application>()
   for id, clearance in trip.plan.clearances {
+    invariant settled.size == old settled.size
+    invariant every other in 0..settled.size { settled[other] >= (old settled)[other] }
+    invariant every each in applications { each.clearance < id }
+    invariant are_granted_by(applications, settled)
+    invariant are_planned(trip, old settled, applications)
+
     needed = span(gaps[id]) else continue
     var granted =
       (clearance.prerequisites.map(each => settled[each]).max() else trip.now) + clearance.lead
@@ -195,6 +299,8 @@ fn applications_for(
 
 // The first time from `soonest` on at which a survey would stay valid through all of the passages.
 fn survey_time(trip: Journey, survey: Clearance, passages: [Passage], soonest: Moment) -> Moment {
+  claim result >= soonest
+
   var made = soonest
   for passage in passages {
     made = max(made, passage.period.until - survey.lifetime)

@@ -15,6 +15,15 @@ test "lead times add up along a chain, and run side by side otherwise" {
     == "survey 0, permit 10, escort 30, notice 30, leave 35"
 }
 
+test "an application waits for the slower of two prerequisites" {
+  trip = start(Plan(sample_route(), [
+    paper(:escort, "escort", "a b c d", lead: 1, needs: each("quick slow", "slow quick")),
+    paper(:permit, "quick", "a", lead: 5),
+    paper(:permit, "slow", "a", lead: 20),
+  ]))
+  expect outline(trip, 0, 2).ends_with(" 0, escort 20, leave 21")
+}
+
 test "paperwork that expires during the wait for a renewal is renewed too" {
   var trip = fully_approved()
   trip.advance(hour(93))

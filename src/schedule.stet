@@ -1,14 +1,22 @@
 // Plans the rest of the journey, from the farthest stop that the convoy is cleared to.
 import ./journey { Journey }
 import ./route { PlaceId }
-import ./run { Obstacle, Run, best_run }
+import ./run { Obstacle, Run, best_run, can_follow }
 
 // The runs go to the end of the route, unless there's an obstacle after the last of them.
 pub data Schedule { runs: List<Run>, obstacle: Obstacle? = none }
 
+pub spec fn is_workable(trip: Journey, runs: [Run]) -> Bool {
+  every i, each in runs { can_follow(trip, runs[..i], each) }
+}
+
 pub fn Schedule.new(trip: Journey, origin: PlaceId, ready: Moment) -> Schedule {
+  claim is_workable(trip, result.runs)
+
   var runs = List<Run>(), start = origin
   while start < trip.plan.route.legs.size {
+    invariant is_workable(trip, runs)
+
     stop = trip.plan.route.next_stop(start, trip.convoy)
       else return Schedule { runs, obstacle: :nowhere_to_stop }
     next = best_run(trip, runs, start, stop, ready_after(runs, ready)) catch obstacle {
@@ -31,6 +39,8 @@ fn ready_after(runs: [Run], ready: Moment) -> Moment {
 // If the last run applies for something that an earlier one did, it may be better to get it once
 // and drive straight through. This joins the runs if that takes fewer applications.
 fn join_repeats(trip: Journey, edit runs: List<Run>, ready: Moment) {
+  claim if is_workable(trip, old runs) { is_workable(trip, runs) }
+
   last = runs[runs.size - 1]
   again = Set.of(last.applications.map(each => each.clearance))
   first = runs[..runs.size - 1].find_last_where(

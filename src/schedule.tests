@@ -1,5 +1,5 @@
 import ./fixtures {
-  approve, fully_approved, hour, of_length, paper, sample_plan, sample_route, start,
+  approve, fully_approved, hour, hours, of_length, paper, sample_plan, sample_route, start,
 }
 import ./journey { Event, Terms }
 import ./model { Grant, World }
@@ -31,6 +31,16 @@ test "a permit isn't renewed twice because its survey is about to expire" {
   approve(edit trip, "survey")
   trip.advance(hour(75))
   expect outline(trip) == ["0-3 at 105 [survey permit]", "3-4 at 111 []"]
+}
+
+test "a survey that's good for an early permit is only redone for the later run that needs it" {
+  var trip = start(Plan(sample_route(), [
+    paper(:survey, "survey", "a b c d", lead: 1),
+    paper(:permit, "permit", "a b", lead: 2, needs: "survey"),
+  ]))
+  approve(edit trip, "survey")
+  trip.record(hour(0), :roadworks("d", hours(1, 20)))
+  expect outline(trip) == ["0-2 at 2 [permit]", "2-3 at 6 []", "3-4 at 20 [survey]"]
 }
 
 test "an escort is booked again if one booking can't last" {
