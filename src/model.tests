@@ -1,29 +1,81 @@
-// A slow, plain version of the rules, in whole hours, and random small journeys to try it on. Only
-// `World.journey` calls the real code.
+// A slow, plain version of the rules, in whole ticks, and random small journeys to try it on. It
+// replays a log by itself: only the last part of this file calls the real code.
+import arrays
 import random
 import ./dimensions { Dimensions, Thousandths }
-import ./fixtures { hour, hours }
-import ./journey { Journey, Terms }
+import ./journey { Event, Journey, Terms }
+import ./period { Period }
 import ./plan { Kind, Plan, Requirement }
 import ./route { Leg, Place, Route }
 
-// Nothing that a random world logs starts or ends after this hour.
+// Nothing that a random world logs starts after this tick.
 const horizon = 100
 
+// Length, width, height and weight, each in steps above some usual size.
+pub type Bulk = [Int; 4]
+
 pub data Paper { kind: Kind, legs: List<Int>, lifetime: Int, lead: Int, needs: List<Int> }
-pub data Grant { paper: Int, from: Int, until: Int, length: Int }
+pub data Grant { paper: Int, from: Int, until: Int, limit: Bulk }
 pub data Works { leg: Int, from: Int, until: Int }
 
-// Everything is logged at hour 0. A bay of 0 is no bay.
+pub type Step =
+  | approve(paper: Int, from: Int?, until: Int?, limit: Bulk?)
+  | trailer(Bulk)
+  | roadworks(Works)
+  | delay(Int)
+  | reached(Int)
+
+// A paper only needs those with lower numbers, but the plan gives them in the order of `listing`. A
+// bay of 0 is no bay. The fields after `log` are what it adds up to.
 pub data World {
   bays: List<Int>,
   drives: List<Int>,
   papers: List<Paper>,
-  grants: List<Grant>,
-  works: List<Works>,
-  length: Int,
-  position: Int,
-  held_until: Int,
+  listing: List<Int>,
+  log: List<(Int, Step)> = [],
+  now: Int = 0,
+  grants: List<Grant> = [],
+  works: List<Works> = [],
+  bulk: Bulk = [1; 4],
+  position: Int = 0,
+  held_until: Int = 0,
+}
+
+// Logs the step at `now`.
+pub fn World.record(edit self, step: Step) {
+  @log.push((@now, step))
+  match step {
+    :approve(paper, stated_from, until, limit) => {
+      rules = @papers[paper]
+      from = stated_from else (if rules.kind == :notice { @now + rules.lead } else { @now })
+      @grants.push(Grant {
+        paper,
+        from,
+        until: until else (from + rules.lifetime),
+        limit: limit else @bulk,
+      })
+    }
+    :trailer(bulk) => @bulk = bulk
+    :roadworks(works) => @works.push(works)
+    :delay(until) => @held_until = until
+    :reached(place) => {
+      @position = place
+      @held_until = 0
+    }
+  }
+}
+
+pub fn World.ready(self) -> Int { max(@now, @held_until) }
+
+pub fn World.fits(self, place: Int) -> Bool { @bays[place] >= @bulk[0] }
+
+// Whether the leg needs the paper, itself or for the sake of another.
+pub fn World.is_needed(self, paper: Int, leg: Int) -> Bool {
+  for other, dependent in @papers {
+    if dependent.needs.has(paper) and @is_needed(other, leg) { return true }
+  }
+
+  @papers[paper].legs.has(leg)
 }
 
 // Whether a paper is valid on the first `count` grants, for a convoy that enters `leg` at `entry`.
@@ -31,7 +83,7 @@ fn World.holds(self, count: Int, paper: Int, leg: Int, entry: Int) -> Bool {
   exit = entry + @drives[leg]
   is_survey_here = @papers[paper].kind == :survey and @papers[paper].legs.has(leg)
   for i, grant in @grants[..count] {
-    if grant.paper != paper or grant.length < @length { continue }
+    if grant.paper != paper or [0, 1, 2, 3].any(d => grant.limit[d] < @bulk[d]) { continue }
     if entry < grant.from or exit > grant.until { continue }
     if is_survey_here and @works.any(w => w.leg == leg and w.from < exit and w.until > grant.from) {
       continue
@@ -62,16 +114,14 @@ pub fn World.may_enter(self, leg: Int, entry: Int) -> Bool {
 // Tries every way of driving and waiting. Returns the farthest place that the convoy fits and can
 // get to, and the soonest that it can be there.
 pub fn World.farthest(self) -> (Int, Int) {
-  var best = (@position, @held_until)
-  var times: List<Int> = [@held_until]
+  var best = (@position, @ready())
+  var times: List<Int> = [@ready()]
   for leg in @position..@drives.size {
     soonest = times.min() else break
-    if leg == @position or @bays[leg] >= @length {
-      times = List.filled_by(horizon, wait => soonest + wait)
-    }
+    if leg == @position or @fits(leg) { times = List.filled_by(horizon, wait => soonest + wait) }
 
     times = times.filter(time => @may_enter(leg, time)).map(time => time + @drives[leg])
-    if @bays[leg + 1] >= @length and times.min() is some(arrival) { best = (leg + 1, arrival) }
+    if @fits(leg + 1) and times.min() is some(arrival) { best = (leg + 1, arrival) }
   }
 
   best
@@ -84,89 +134,160 @@ pub fn random_world(seed: u64) -> World {
   for id in 0..1 + rng.below(5) { papers.push(random_paper(edit rng, id, leg_count)) }
   for leg in 0..leg_count { papers[rng.below(papers.size)].legs.push_unique(leg) }
 
-  // Most papers are approved in order, and then a few again in any order.
-  var grants = List<Grant>()
-  for id in 0..papers.size {
-    if rng.below(8) > 0 { grants.push(random_grant(edit rng, papers, id)) }
-  }
-
-  for _ in 0..rng.below(5) {
-    id = rng.below(papers.size)
-    grants.push(random_grant(edit rng, papers, id))
-  }
-
-  var works = List<Works>()
-  for _ in 0..rng.below(3) {
-    from = rng.below(20) - 4
-    works.push(Works { leg: rng.below(leg_count), from, until: from + 1 + rng.below(30) })
-  }
-
-  World {
+  var world = World {
     bays: List.filled_by(leg_count + 1, _ => [0, 1, 2, 3, 3][rng.below(5)]),
     drives: List.filled_by(leg_count, _ => 1 + rng.below(3)),
+    listing: shuffled(edit rng, papers.size),
     papers,
-    grants,
-    works,
-    length: 1 + rng.below(2),
-    position: if rng.below(4) == 0 { rng.below(leg_count + 1) } else { 0 },
-    held_until: rng.below(6),
+    now: 5,  // This leaves room to date things before the first entry.
   }
+
+  // Most papers are approved in order, with anything else happening before, between and after.
+  world.record(:trailer(arrays.map([0; 4], _ => 1 + rng.below(2))))
+  for id in 0..world.papers.size {
+    if rng.below(3) == 0 { add_random_step(edit rng, edit world) }
+    if rng.below(8) > 0 { world.record(random_approval(edit rng, world, id)) }
+  }
+
+  for _ in 0..rng.below(8) { add_random_step(edit rng, edit world) }
+  if rng.below(4) == 0 { world.now += rng.below(6) }
+  world
+}
+
+fn shuffled(edit rng: random.Rng, count: Int) -> List<Int> {
+  var numbers = List.filled_by(count, n => n)
+  rng.shuffle(edit numbers)
+  numbers
 }
 
 fn random_paper(edit rng: random.Rng, id: Int, leg_count: Int) -> Paper {
   Paper {
     kind: Kind.all[rng.below(4)],
-    legs: List.filled_by(leg_count, leg => leg).filter(_ => rng.below(3) == 0),
+    legs: shuffled(edit rng, leg_count).filter(_ => rng.below(3) == 0),
     lifetime: 2 + rng.below(40),
     lead: rng.below(6),
-    needs: List.filled_by(id, earlier => earlier).filter(_ => rng.below(2) == 0),
+    needs: shuffled(edit rng, id).filter(_ => rng.below(2) == 0),
   }
 }
 
-fn random_grant(edit rng: random.Rng, papers: [Paper], id: Int) -> Grant {
-  later = if rng.below(3) == 0 { rng.below(25) } else { 0 }
-  from = match papers[id].kind {
+fn add_random_step(edit rng: random.Rng, edit world: World) {
+  if rng.below(3) == 0 { world.now += 1 + rng.below(2) }
+  legs_left = world.drives.size - world.position
+  step: Step = match rng.below(12) {
+    0 | 1 => {
+      from = world.now + rng.below(20) - 4
+      leg = rng.below(world.drives.size)
+      :roadworks(Works { leg, from, until: from + 1 + rng.below(30) })
+    }
+    2 | 3 => :trailer(with_one_changed(edit rng, world.bulk))
+    4 | 5 => :delay(world.now + rng.below(8) - 2)
+    6 if legs_left > 0 => :reached(world.position + 1 + rng.below(legs_left))
+    else => random_approval(edit rng, world, rng.below(world.papers.size))
+  }
+
+  world.record(step)
+}
+
+fn with_one_changed(edit rng: random.Rng, take bulk: Bulk) -> Bulk {
+  bulk[rng.below(4)] = [1, 1, 2, 2, 3][rng.below(5)]
+  bulk
+}
+
+fn random_approval(edit rng: random.Rng, world: World, id: Int) -> Step {
+  paper = world.papers[id]
+  soonest = if paper.kind == :notice { world.now + paper.lead } else { world.now }
+  is_dated = rng.below(3) > 0
+  shift = match paper.kind {
+    _ if not is_dated => 0
     :survey => -rng.below(3)
-    :notice => papers[id].lead + later
-    :permit | :escort => later
+    _ if rng.below(2) == 0 => rng.below(25)
+    :notice => 0
+    :permit | :escort => -rng.below(3)
   }
 
-  length = if rng.below(8) == 0 { 1 } else { 2 }
-  Grant { paper: id, from, until: from + papers[id].lifetime, length }
+  from = soonest + shift
+  limit = if rng.below(3) == 0 { with_one_changed(edit rng, [2; 4]) } else { [2; 4] }
+  :approve(
+    id,
+    if is_dated { from } else { none },
+    if rng.below(4) == 0 { from + 1 + rng.below(paper.lifetime) } else { none },
+    if paper.kind == :permit or rng.below(2) == 0 { limit } else { none },
+  )
 }
 
-fn sized(length: Int) -> Dimensions {
-  Dimensions { length: Thousandths.units(length), width: 1, height: 1, weight: 1 }
+// The rest of this file gives a world to the library. A tick isn't a whole number of hours, and a
+// step in size is a millimetre or a kilogram, so that any rounding shows.
+pub const tick = 95m
+pub const usual_size = [70, 4, 5, 60]
+
+pub fn moment(ticks: Int) -> Moment { Moment.epoch() + ticks * tick }
+
+pub fn ticks_to(time: Moment) -> Int {
+  require (time - moment(0)) % tick == 0s
+
+  (time - moment(0)) / tick
 }
 
-// The same world, as the library takes it. The papers are in order, so they keep their numbers.
-pub fn World.journey(self) -> Journey {
+fn measure(dimension: Int, steps: Int) -> Thousandths {
+  Thousandths.units(usual_size[dimension] * 1000 + steps)
+}
+
+fn dimensions_of(bulk: Bulk) -> Dimensions {
+  Dimensions {
+    length: measure(0, bulk[0]),
+    width: measure(1, bulk[1]),
+    height: measure(2, bulk[2]),
+    weight: measure(3, bulk[3]),
+  }
+}
+
+pub fn World.plan(self) -> Plan {
   places = List.filled_by(@bays.size, i => Place {
     name: "place{i}",
-    bay: if @bays[i] == 0 { none } else { Thousandths.units(@bays[i]) },
+    bay: if @bays[i] == 0 { none } else { measure(0, @bays[i]) },
   })
 
-  legs = List.filled_by(@drives.size, i => Leg { name: "leg{i}", drive: @drives[i] * 1h })
-  requirements = List.filled_by(@papers.size, i => Requirement {
+  legs = List.filled_by(@drives.size, i => Leg { name: "leg{i}", drive: @drives[i] * tick })
+  requirements = @listing.map(i => Requirement {
     kind: @papers[i].kind,
     name: "paper{i}",
     legs: @papers[i].legs.map(leg => "leg{leg}"),
-    lifetime: @papers[i].lifetime * 1h,
-    lead: @papers[i].lead * 1h,
+    lifetime: @papers[i].lifetime * tick,
+    lead: @papers[i].lead * tick,
     prerequisites: @papers[i].needs.map(need => "paper{need}"),
   })
 
-  var trip = Journey(Plan(Route(places, legs), requirements), hour(0), sized(@length))
-  for grant in @grants {
-    terms = Terms { from: hour(grant.from), dimensions: sized(grant.length) }
-    trip.record(hour(0), :approve("paper{grant.paper}", terms))
-  }
+  Plan(Route(places, legs), requirements)
+}
 
-  for w in @works {
-    trip.record(hour(0), :roadworks("leg{w.leg}", hours(w.from, w.until)))
+pub fn Step.event(self) -> Event {
+  match self {
+    :approve(paper, from, until, limit) => :approve("paper{paper}", Terms {
+      from: from.map(moment),
+      until: until.map(moment),
+      dimensions: limit.map(dimensions_of),
+    })
+    :trailer(bulk) => :trailer(dimensions_of(bulk))
+    :roadworks(w) =>
+      :roadworks("leg{w.leg}", Period { from: moment(w.from), until: moment(w.until) })
+    :delay(until) => :delay(moment(until))
+    :reached(place) => :reached("place{place}")
   }
+}
 
-  if @position > 0 { trip.record(hour(0), :reached("place{@position}")) }
-  trip.record(hour(0), :delay(hour(@held_until)))
+// The log's first entry gives the convoy its real size.
+pub fn World.journey(self) -> Journey {
+  var trip = Journey(@plan(), moment(0), dimensions_of([1; 4]))
+  for (at, step) in @log { trip.record(moment(at), step.event()) }
+  trip.advance(moment(@now))
   trip
+}
+
+// The number in a name such as "paper3". A plan has numbers of its own for its clearances.
+pub fn number_in(name: Str, prefix: Str) -> Int {
+  name.strip_prefix(prefix)?.to_int() else panic("{name} isn't a {prefix}")
+}
+
+pub fn paper_of(trip: Journey, clearance: Int) -> Int {
+  number_in(trip.plan.clearances[clearance].name, "paper")
 }

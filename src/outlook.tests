@@ -2,7 +2,7 @@ import ./fixtures {
   approve, fully_approved, hour, hours, of_length, paper, sample_plan, sample_route, start,
 }
 import ./journey { Terms }
-import ./model { World }
+import ./model { paper_of, ticks_to }
 import ./plan { Plan }
 
 fn outline(trip: Journey) -> Text {
@@ -52,25 +52,19 @@ test "renewals are still listed past an obstacle" {
   expect outline(trip) == "to port, keep [], redo [survey permit escort notice]"
 }
 
-fn is_needed(world: World, id: Int, leg: Int) -> Bool {
-  for other, dependent in world.papers {
-    if dependent.needs.has(id) and is_needed(world, other, leg) { return true }
-  }
-
-  world.papers[id].legs.has(leg)
-}
-
 test "the renewals are just what the model finds invalid, and just what the schedule applies for" {
   for seed in 0..5000 {
     world = model.random_world(u64(seed))
-    view = Outlook(world.journey())
+    trip = world.journey()
+    view = Outlook(trip)
     if view.schedule.obstacle is not none { continue }
 
     timetable = view.cleared + view.schedule.runs.flat_map(each => each.passages)
     applications = view.schedule.runs.flat_map(each => each.applications)
     for id in 0..world.papers.size {
-      needing = timetable.filter(each => is_needed(world, id, each.leg))
-      holds = needing.all(each => world.has_valid(id, each.leg, (each.period.from - hour(0)) / 1h))
+      number = paper_of(trip, id)
+      needing = timetable.filter(each => world.is_needed(number, each.leg))
+      holds = needing.all(each => world.has_valid(number, each.leg, ticks_to(each.period.from)))
       expect (seed, view.surviving.has(id)) == (seed, holds and needing.size > 0)
       expect (seed, view.renewals.any(each => each.clearance == id)) == (seed, not holds)
       expect (seed, applications.any(each => each.clearance == id)) == (seed, not holds)

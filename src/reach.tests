@@ -62,7 +62,9 @@ test "no way of driving and waiting gets farther, or gets there sooner" {
     cleared = cleared_passages(world.journey())
     (stop, arrival) = world.farthest()
     expect (seed, world.position + cleared.size) == (seed, stop)
-    if cleared.last() is some(last) { expect (seed, last.period.until) == (seed, hour(arrival)) }
+    if cleared.last() is some(last) {
+      expect (seed, last.period.until) == (seed, model.moment(arrival))
+    }
 
     if cleared.is_empty() {
       stayed += 1

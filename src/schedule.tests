@@ -2,7 +2,7 @@ import ./fixtures {
   approve, fully_approved, hour, hours, of_length, paper, sample_plan, sample_route, start,
 }
 import ./journey { Event, Terms }
-import ./model { Grant, World }
+import ./model { Grant, moment, paper_of, tick, ticks_to }
 import ./plan { Plan }
 import ./reach { cleared_passages }
 import ./run { Application }
@@ -55,8 +55,8 @@ test "no paperwork helps if there's nowhere long enough to stop" {
 }
 
 // A notice is logged when it's given, and anything else when it's granted.
-fn logged_at(world: World, application: Application) -> Moment {
-  if world.papers[application.clearance].kind == :notice {
+fn logged_at(trip: Journey, application: Application) -> Moment {
+  if trip.plan.clearances[application.clearance].kind == :notice {
     application.apply
   } else {
     application.granted
@@ -67,36 +67,37 @@ test "by the model's rules, each run can be driven on what has been granted when
   var finished = 0
   for seed in 0..5000 {
     world = model.random_world(u64(seed))
-    planned = from_here(world.journey())
+    trip = world.journey()
+    planned = from_here(trip)
     applications =
-      planned.runs.flat_map(each => each.applications).sorted_by(each => logged_at(world, each))
+      planned.runs.flat_map(each => each.applications).sorted_by(each => logged_at(trip, each))
     for each in applications {
-      rules = world.papers[each.clearance]
-      expect each.apply >= hour(0) and each.granted == each.apply + rules.lead * 1h
+      rules = world.papers[paper_of(trip, each.clearance)]
+      expect each.apply >= moment(world.now) and each.granted == each.apply + rules.lead * tick
       expect each.period.from >= each.granted
-        and each.period.until <= each.period.from + rules.lifetime * 1h
+        and each.period.until <= each.period.from + rules.lifetime * tick
     }
 
-    var place = world.position, time = world.held_until
+    var place = world.position, time = world.ready()
     for next in planned.runs {
       granted = applications.filter(each => each.granted <= next.departure()).map(each => Grant {
-        paper: each.clearance,
-        from: hour_of(each.period.from),
-        until: hour_of(each.period.until),
-        length: world.length,
+        paper: paper_of(trip, each.clearance),
+        from: ticks_to(each.period.from),
+        until: ticks_to(each.period.until),
+        limit: world.bulk,
       })
 
-      renewed = World { ..world, grants: world.grants + granted }
+      renewed = model.World { ..world, grants: world.grants + granted }
 
-      expect next.start == place and hour_of(next.departure()) >= time
-      time = hour_of(next.departure())
+      expect next.start == place and ticks_to(next.departure()) >= time
+      time = ticks_to(next.departure())
       for leg in next.start..next.stop {
         expect (seed, renewed.may_enter(leg, time)) == (seed, true)
         time += world.drives[leg]
       }
 
       place = next.stop
-      expect world.bays[place] >= world.length
+      expect world.fits(place)
     }
 
     expect (planned.obstacle is none) == (place == world.drives.size)
@@ -117,7 +118,8 @@ test "a planner who logs the schedule as it happens is cleared for each run in t
       log.push((next.arrival(), :reached("place{next.stop}")))
       for each in next.applications {
         terms = Terms { from: each.period.from, until: each.period.until, dimensions: trip.convoy }
-        log.push((logged_at(world, each), :approve("paper{each.clearance}", terms)))
+        name = trip.plan.clearances[each.clearance].name
+        log.push((logged_at(trip, each), :approve(name, terms)))
       }
     }
 
