@@ -1,4 +1,6 @@
 import ./fixtures { hour, hours, of_length, sample_plan }
+import ./model
+import ./model_text { log_text, writable_world }
 
 const first_line = "1970-01-01T01:00 trailer length=70 width=4 height=4 weight=60\n"
 
@@ -31,6 +33,19 @@ test "each kind of event is read" {
   expect trip.now == hour(9) and trip.position == 1
 }
 
+test "a random log is read just as it was written, and all of it is replayed" {
+  for seed in 0..2000 {
+    world = writable_world(u64(seed))
+    entries = parse(log_text(world))
+    expect entries.map(entry => (entry.at, entry.event))
+      == world.log.map(((at, step)) => (model.moment(at), step.event()))
+
+    var trip = replay(world.plan(), entries, (_, _) => {})
+    trip.advance(model.moment(world.now))
+    expect trip == world.journey()
+  }
+}
+
 fn mistake(text: Str) -> Text {
   plan = sample_plan()
   _ = replay(plan, parse(text), (_, _) => {}) catch bad {
@@ -53,8 +68,38 @@ test "a mistake in an entry is reported with its line" {
     ),
     ("1970-01-01T02:00 approve survey untill=1970-01-01T03:00", "didn't expect untill="),
     ("1970-01-01T02:00 reached port", "the convoy has already reached port"),
+    ("1970-01-01T02:00 reached moon", "the plan has no place called moon"),
+    (
+      "1970-01-01T02:00 roadworks e from=1970-01-01T03:00 until=1970-01-01T04:00",
+      "the plan has no leg called e",
+    ),
+    (
+      "1970-01-01T02:00 approve survey from=1970-01-01T02:01",
+      "a survey can't be dated later than its entry",
+    ),
+    (
+      "1970-01-01T02:00 approve notice from=1970-01-01T04:59",
+      "a notice can't start until its lead time has run",
+    ),
+    ("1970-01-01T02:00 approve notice until=1970-01-01T05:00", "this has to end after it starts"),
+    (
+      "1970-01-01T02:00 approve escort until=1970-01-01T14:01",
+      "this would last longer than the lifetime in the plan",
+    ),
+    ("9999-12-31T23:00 approve escort", "this would last past the year 9999"),
   )
   expect mistake(first_line + line) == "2: {message}"
+}
+
+test "a size that's only partly stated is refused, and isn't taken to be the convoy's" {
+  (stated, missing) = each(
+    ("length=1", "width"),
+    ("width=1", "length"),
+    ("height=1", "length"),
+    ("weight=1", "length"),
+  )
+  expect mistake(first_line + "1970-01-01T02:00 approve survey {stated}")
+    == "2: {missing}= is missing"
 }
 
 test "a log begins with the convoy's size" {

@@ -1,4 +1,5 @@
 import ./fixtures { sample_plan }
+import ./model_text { plan_text, writable_world }
 
 test "a plan is read with its comments, blank lines and keys in any order" {
   read = parse("""
@@ -21,6 +22,19 @@ test "a plan is read with its comments, blank lines and keys in any order" {
   sample = sample_plan()
   expect read.route.places == sample.route.places and read.route.legs == sample.route.legs
   expect read.clearances == sample.clearances
+}
+
+test "a random plan is read just as it was written" {
+  var with_several_needs = 0
+  for seed in 0..2000 {
+    world = writable_world(u64(seed))
+    (read, written) = (parse(plan_text(world)), world.plan())
+    expect read.route.places == written.route.places and read.route.legs == written.route.legs
+    expect read.clearances == written.clearances
+    if world.papers.any(paper => paper.needs.size > 2) { with_several_needs += 1 }
+  }
+
+  expect with_several_needs > 100
 }
 
 const smallest = "place x\nleg a drive=1h\nplace y\npermit p legs=a lifetime=1d lead=0m\n"
@@ -46,6 +60,12 @@ test "a mistake in a line is reported with its number" {
     ("leg \u{1b}b drive=1h", "there's a control character in the line"),
     ("escort e legs=a, lifetime=1d lead=1d", "legs= should be names with commas between them"),
     ("escort e legs=a lifetime=1d lead=1d need=p", "didn't expect need="),
+    ("escort e legs=a lifetime=1d lead=1d needs=p needs=q", "needs= is given twice"),
+    ("escort e legs=a lifetime=1d lead=1d needs=p q", "didn't expect 'q'"),
+    (
+      "escort e legs=a lifetime=1d lead=1d needs=",
+      "needs= should be names with commas between them",
+    ),
   )
   expect mistake(smallest + line) == "5: {message}"
 }
@@ -63,4 +83,16 @@ test "lines that don't fit together are reported by name" {
   expect mistake(smallest + "leg b drive=1h\nplace z") == "0: no clearance is listed for b"
   expect mistake(smallest + "survey s legs=a lifetime=1d lead=1d needs=s")
     == "0: prerequisites go in a circle: s needs s"
+  expect mistake(smallest + "leg b drive=1h\nplace x") == "0: two places are called x"
+  expect mistake(smallest + "leg a drive=1h\nplace z") == "0: two legs are called a"
+  expect mistake(smallest + "survey p legs=a lifetime=1d lead=1d")
+    == "0: two clearances are called p"
+}
+
+test "a misspelled name is refused wherever it is in a list" {
+  survey = "survey s lifetime=1d lead=1d"
+  expect mistake(smallest + "{survey} legs={each("a,z", "z,a")}")
+    == "0: s is for z, which isn't a leg"
+  expect mistake(smallest + "{survey} legs=a needs={each("p,z", "z,p")}")
+    == "0: s needs z, which isn't a clearance"
 }
