@@ -78,17 +78,21 @@ pub fn World.is_needed(self, paper: Int, leg: Int) -> Bool {
   @papers[paper].legs.has(leg)
 }
 
-// Whether a paper is valid on the first `count` grants, for a convoy that enters `leg` at `entry`.
-fn World.holds(self, count: Int, paper: Int, leg: Int, entry: Int) -> Bool {
-  exit = entry + @drives[leg]
-  is_survey_here = @papers[paper].kind == :survey and @papers[paper].legs.has(leg)
-  for i, grant in @grants[..count] {
-    if grant.paper != paper or [0, 1, 2, 3].any(d => grant.limit[d] < @bulk[d]) { continue }
-    if entry < grant.from or exit > grant.until { continue }
-    if is_survey_here and @works.any(w => w.leg == leg and w.from < exit and w.until > grant.from) {
-      continue
-    }
+pub fn World.is_too_small(self, grant: Grant) -> Bool {
+  [0, 1, 2, 3].any(dimension => grant.limit[dimension] < @bulk[dimension])
+}
 
+pub fn World.is_outdated(self, grant: Grant, leg: Int, entry: Int) -> Bool {
+  @papers[grant.paper].kind == :survey
+    and @papers[grant.paper].legs.has(leg)
+    and @works.any(w => w.leg == leg and w.from < entry + @drives[leg] and w.until > grant.from)
+}
+
+// Whether a paper is valid on the first `count` grants, for a convoy that enters `leg` at `entry`.
+pub fn World.holds(self, count: Int, paper: Int, leg: Int, entry: Int) -> Bool {
+  for i, grant in @grants[..count] {
+    if grant.paper != paper or @is_too_small(grant) or @is_outdated(grant, leg, entry) { continue }
+    if entry < grant.from or entry + @drives[leg] > grant.until { continue }
     if @papers[paper].needs.all(need => @holds(i, need, leg, entry)) { return true }
   }
 

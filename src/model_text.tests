@@ -19,6 +19,12 @@ pub fn time_text(ticks: Int) -> Text {
   "1970-01-{(day + 1).zero_pad(2)}T{hour.zero_pad(2)}:{(minutes % 60).zero_pad(2)}"
 }
 
+pub fn ticks_in(text: Str) -> Int {
+  [1970, 1, day, hour, minute] = text.split_in(ascii_set("-T:")).filter_map(part => part.to_int())
+    else panic("{text} isn't a time in January 1970")
+  model.ticks_to(Moment.epoch() + (day - 1) * 24h + hour * 1h + minute * 1m)
+}
+
 fn duration_text(ticks: Int) -> Text {
   minutes = ticks * (tick / 1m)
   if ticks % 2 == 0 { return "{minutes}m" }

@@ -1,0 +1,205 @@
+// These tests go from the text of a plan and a log to the text of the report. They read it as a
+// planner would, and judge it by the model alone.
+import ./log_file
+import ./model { World, moment, number_in }
+import ./model_text { log_text, measure_text, plan_text, ticks_in, time_text, writable_world }
+import ./plan_file
+
+data Row { apply: Int, verb: Text, paper: Int, from: Int }
+data Forecast { start: Int, leave: Int, stop: Int, reach: Int, rows: List<Row> = [] }
+
+data Printed {
+  prose: List<Text> = [],
+  timetable: List<Text> = [],
+  still_good: List<Int> = [],
+  renewals: List<(Int, Text)> = [],  // Each paper, and the reason that's given.
+  forecasts: List<Forecast> = [],
+}
+
+fn journey_from_text(world: World) -> Journey {
+  plan = plan_file.parse(plan_text(world))
+  var trip = log_file.replay(plan, log_file.parse(log_text(world)), (_, _) => {})
+  trip.advance(moment(world.now))
+  trip
+}
+
+fn printed_for(world: World) -> Printed {
+  trip = journey_from_text(world)
+  var read = Printed {}, heading = ""
+  for line in status(trip, Outlook(trip)).lines() {
+    words = line.words().map(word => word.trim_chars(ascii_set(".,")))
+    if line.is_empty() { continue }
+    if not line.starts_with("  ") { heading = words[0] }
+    match words {
+      ["Still", "good:"] | ["Renewals", "in", "order:"] => {}
+      ["Forecast", "not", "cleared:", "leave", start, leave, "reach", stop, reach] =>
+        read.forecasts.push(Forecast {
+          start: number_in(start, "place"),
+          leave: ticks_in(leave),
+          stop: number_in(stop, "place"),
+          reach: ticks_in(reach),
+        })
+      _ if not line.starts_with("  ") => read.prose.push(line)
+      _ if heading == "Cleared" => read.timetable.push(words.join(" "))
+      [name] if heading == "Still" => read.still_good.push(number_in(name, "paper"))
+      [number, name, ..] if heading == "Renewals" and number == "{read.renewals.size + 1}" =>
+        read.renewals.push((number_in(name, "paper"), words[2..].join(" ")))
+      _ if heading == "Forecast" => read.forecasts[read.forecasts.size - 1].rows.push(row_of(words))
+      else => panic("can't read this line: {line}")
+    }
+  }
+
+  read
+}
+
+fn row_of(words: [Str]) -> Row {
+  [name, "valid", "from", from] = words.last_items(4) else panic("can't read an application")
+  Row {
+    apply: ticks_in(words[0]),
+    verb: words[1..words.size - 4].join(" "),
+    paper: number_in(name, "paper"),
+    from: ticks_in(from),
+  }
+}
+
+fn Printed.cleared_entries(self) -> List<Int> { @timetable.map(row => ticks_in(row.cut(' ').0)) }
+
+// When the convoy enters each leg ahead: as it's cleared, then as forecast, and then straight on.
+fn Printed.entries(self, world: World) -> List<(Int, Int)> {
+  var entries = List<(Int, Int)>(), time = world.ready()
+  for leg in world.position..world.drives.size {
+    if @forecasts.first_where(each => each.start == leg) is some(next) { time = next.leave }
+    time = @cleared_entries().get(leg - world.position) else time
+    entries.push((leg, time))
+    time += world.drives[leg]
+  }
+
+  entries
+}
+
+test "the printed timetable is safe, and goes as far and as soon as any could" {
+  for seed in 0..2000 {
+    world = writable_world(u64(seed))
+    read = printed_for(world)
+    var place = world.position, time = world.ready()
+    for i, entry in read.cleared_entries() {
+      expect read.timetable[i] == "{time_text(entry)} leg{place} place{place} to place{place + 1}"
+      expect entry == time or (entry > time and (i == 0 or world.fits(place)))
+      expect (seed, world.may_enter(place, entry)) == (seed, true)
+      time = entry + world.drives[place]
+      place += 1
+    }
+
+    expect (seed, place, time) == (seed, world.farthest().0, world.farthest().1)
+
+    is_at_end = place == world.drives.size
+    verdict = if read.cleared_entries().first() is some(first) {
+      "Cleared {if is_at_end { "all the way to" } else { "as far as" }} place{place}, "
+        + "leaving {time_text(first)} and arriving {time_text(time)}."
+    } else if is_at_end {
+      "Arrived at place{place}."
+    } else {
+      "Not cleared to leave place{place}."
+    }
+
+    warning = if world.fits(world.position) {
+      ""
+    } else {
+      ", which is NOT a safe stopping place for it"
+    }
+
+    size = List.filled_by(4, i => measure_text(i, world.bulk[i]))
+    expect read.prose[..3] == [
+      "As of {time_text(world.now)} the convoy is at place{world.position}{warning}.",
+      "It is {size[0]} m long, {size[1]} m wide and {size[2]} m high, and weighs {size[3]} t.",
+      verdict,
+    ]
+  }
+}
+
+// All that's wrong with the paper's latest grant, in the report's words without their commas.
+fn true_reasons(world: World, paper: Int, leg: Int, entry: Int) -> List<Text> {
+  latest = world.grants.find_last_where(each => each.paper == paper)
+    else return ["not approved yet and needed for leg{leg}"]
+  grant = world.grants[latest]
+  var reasons = List<Text>()
+  if world.is_too_small(grant) { reasons.push("doesn't cover the convoy's dimensions") }
+  if world.is_outdated(grant, leg, entry) {
+    reasons.push("out of date after the roadworks on leg{leg}")
+  }
+
+  if grant.until < entry + world.drives[leg] {
+    reasons.push("runs out at {time_text(grant.until)} too soon for leg{leg}")
+  }
+
+  if grant.from > entry {
+    reasons.push("starts at {time_text(grant.from)} too late for leg{leg}")
+  }
+
+  for need in world.papers[paper].needs {
+    if not world.holds(latest, need, leg, entry) {
+      reasons.push("has no valid paper{need} behind it for leg{leg}")
+    }
+  }
+
+  reasons
+}
+
+test "each paper that's needed is printed as still good, or as a renewal with a true reason" {
+  var kinds_of_reason = Set<Text>()
+  for seed in 0..2000 {
+    world = writable_world(u64(seed))
+    read = printed_for(world)
+    for paper in 0..world.papers.size {
+      needing = read.entries(world).filter(((leg, _)) => world.is_needed(paper, leg))
+      gap = needing.filter(((leg, entry)) => not world.has_valid(paper, leg, entry))
+      reasons = read.renewals.filter(each => each.0 == paper).map(each => each.1)
+      is_good = gap.is_empty() and not needing.is_empty()
+      expect (seed, read.still_good.count(each => each == paper))
+        == (seed, if is_good { 1 } else { 0 })
+      expect (seed, reasons.size) == (seed, min(gap.size, 1))
+      if gap.first() is some((leg, entry)) {
+        expect (seed, true_reasons(world, paper, leg, entry).has(reasons[0])) == (seed, true)
+        kinds_of_reason.add(reasons[0].cut(' ').0)
+      }
+    }
+  }
+
+  expect kinds_of_reason.size == 6
+}
+
+fn rests_on(world: World, paper: Int, other: Int) -> Bool {
+  world.papers[paper].needs.any(need => need == other or rests_on(world, need, other))
+}
+
+fn is_in_order(world: World, papers: [Int]) -> Bool {
+  for i, paper in papers {
+    if papers[..i].any(ahead => rests_on(world, ahead, paper)) { return false }
+  }
+
+  true
+}
+
+test "no printed list has a paper ahead of one that it rests on" {
+  var reordered = 0
+  for seed in 0..2000 {
+    world = writable_world(u64(seed))
+    read = printed_for(world)
+    renewed = read.renewals.map(each => each.0)
+    expect (seed, is_in_order(world, renewed)) == (seed, true)
+    for next in read.forecasts {
+      expect (seed, is_in_order(world, next.rows.map(row => row.paper))) == (seed, true)
+    }
+
+    // --replay prints the same verdict, and the same renewals.
+    trip = journey_from_text(world)
+    names = renewed.map(paper => "paper{paper}").join(", ")
+    needs = if renewed.is_empty() { "" } else { "  Needs {names}.\n" }
+    expect summary(trip, Outlook(trip)) == "  {read.prose[2]}\n{needs}"
+
+    if not is_in_order(world, world.listing.filter(each => renewed.has(each))) { reordered += 1 }
+  }
+
+  // Printing them in the plan's own order would often be wrong.
+  expect reordered > 200
+}
