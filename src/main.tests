@@ -1,6 +1,8 @@
 // These tests run the real main on a simulated machine.
 import tasks
 import server/scenarios { CommandResult, run_command, write_file }
+import ./model
+import ./model_text { log_text, plan_text, time_text, writable_world }
 
 const example_plan: Str = embed "../examples/blade.plan"
 const example_log: Str = embed "../examples/blade.log"
@@ -65,6 +67,72 @@ test "--replay shows what each entry did, and then the status" with scenarios {
         Cleared as far as quarry-yard, leaving 2027-03-10T06:00 and arriving 2027-03-10T10:15.
         Needs moor-permit, police-escort.
       """)
+  })
+}
+
+test "the command reports on a random journey as of any time, as if its log ended there" (
+  seed: u64,
+  entry: u8,
+) with scenarios {
+  world = writable_world(seed)
+  now = world.log[Int(entry) % world.log.size].0 + Int(entry) % 2
+  trip = model.World { ..world, now, log: world.log.filter(each => each.0 <= now) }.journey()
+  with_example(() => {
+    write_file("plan", plan_text(world))
+    write_file("log", log_text(world))
+    expect run_command("plan log --at {time_text(now)}")
+      == CommandResult { stdout: report.status(trip, Outlook(trip)) }
+  })
+}
+
+const one_leg = "place x bay=80\nleg a drive=1h\nplace y bay=80\n"
+const trailer = "2027-03-01T00:00 trailer length=70 width=4 height=4 weight=60\n"
+
+fn status_for(clearances: Str, entries: Str) -> Text {
+  write_file("plan", one_leg + clearances)
+  write_file("log", trailer + entries)
+  run_command("plan log").stdout
+}
+
+test "a convoy isn't cleared on the first of two prerequisites" with scenarios {
+  with_example(() => {
+    write_file(
+      "plan",
+      """
+        place x bay=80
+        leg a drive=1h
+        place y bay=80
+        leg b drive=1h
+        place z bay=80
+        notice police legs=a lifetime=9d lead=0m needs=road,bridge
+        survey road legs=a lifetime=9d lead=1d
+        survey bridge legs=b lifetime=9d lead=1d
+        """,
+    )
+    write_file("log", trailer + "2027-03-01T00:00 approve road\n2027-03-01T00:00 approve police")
+    expect run_command("plan log --replay").stdout.contains("""
+      2027-03-01T00:00 approve police
+        Not cleared to leave x.
+        Needs bridge, police.
+      """)
+  })
+}
+
+test "a convoy isn't cleared on a notice that ends before it leaves the leg" with scenarios {
+  with_example(() => {
+    notice = "notice n legs=a lifetime=9d lead=0m"
+    expect status_for(notice, "2027-03-01T00:00 approve n until=2027-03-01T01:00")
+      .contains("Cleared all the way to y")
+    expect status_for(notice, "2027-03-01T00:00 approve n until=2027-03-01T00:59")
+      .contains("Not cleared to leave x.")
+  })
+}
+
+test "paperwork that would run off the calendar ends the forecast" with scenarios {
+  with_example(() => {
+    times = each("lifetime=3000000d lead=1d", "lifetime=1d lead=3000000d")
+    expect status_for("escort e legs=a {times}", "")
+      .contains("no forecast past x: the paperwork would run past the year 9999.")
   })
 }
 

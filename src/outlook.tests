@@ -52,6 +52,16 @@ test "renewals are still listed past an obstacle" {
   expect outline(trip) == "to port, keep [], redo [survey permit escort notice]"
 }
 
+test "a survey that would hold on a drive straight on isn't a renewal, even if it's the obstacle" {
+  var trip = start(Plan(sample_route(), [
+    paper(:survey, "survey", "a b c d", lifetime: 8),
+    paper(:permit, "permit", "a b c d", lead: 20, needs: "survey"),
+  ]))
+  approve(edit trip, "survey")
+  expect outline(trip) == "to port, keep [survey], redo [permit]"
+  expect Outlook(trip).schedule == Schedule { runs: [], obstacle: :too_short_lived(0) }
+}
+
 test "the renewals are just what the model finds invalid, and just what the schedule applies for" {
   for seed in 0..5000 {
     world = model.random_world(u64(seed))

@@ -1,8 +1,9 @@
 // These tests go from the text of a plan and a log to the text of the report. They read it as a
 // planner would, and judge it by the model alone.
 import ./log_file
-import ./model { World, moment, number_in }
+import ./model { Step, World, moment, number_in }
 import ./model_text { log_text, measure_text, plan_text, ticks_in, time_text, writable_world }
+import ./plan { Kind }
 import ./plan_file
 
 data Row { apply: Int, verb: Text, paper: Int, from: Int }
@@ -202,4 +203,124 @@ test "no printed list has a paper ahead of one that it rests on" {
 
   // Printing them in the plan's own order would often be wrong.
   expect reordered > 200
+}
+
+// What a planner logs who does just as the report says, and is granted each thing on time.
+fn steps_that_follow(world: World, read: Printed) -> List<(Int, Step)> {
+  var steps = List<(Int, Step)>()
+  if read.cleared_entries().last() is some(entry) {
+    stop = world.position + read.timetable.size
+    steps.push((entry + world.drives[stop - 1], :reached(stop)))
+  }
+
+  for next in read.forecasts {
+    steps.push((next.reach, :reached(next.stop)))
+    for row in next.rows {
+      paper = world.papers[row.paper]
+      at = if paper.kind == :notice { row.apply } else { row.apply + paper.lead }
+      steps.push((at, :approve(row.paper, row.from, none, world.bulk)))
+    }
+  }
+
+  steps.sorted_by(step => step.0)
+}
+
+test "a planner who logs what the printed forecast says is cleared for each run, on time" {
+  var renewed_runs = 0
+  for seed in 0..2000 {
+    var world = writable_world(u64(seed))
+    read = printed_for(world)
+    steps = steps_that_follow(world, read)
+    var logged = 0
+    for next in read.forecasts {
+      while steps.get(logged) is some((at, step)) and at <= next.leave {
+        world.now = at
+        world.record(step)
+        logged += 1
+      }
+
+      world.now = next.leave
+      expect (seed, world.position) == (seed, next.start)
+      expect world.fits(next.stop)
+
+      var time = next.leave
+      entries = printed_for(world).cleared_entries()
+      for leg in next.start..next.stop {
+        expect (seed, entries.get(leg - next.start)) == (seed, time)
+        expect (seed, world.may_enter(leg, time)) == (seed, true)
+        time += world.drives[leg]
+      }
+
+      expect time == next.reach
+      if next.rows.size > 1 { renewed_runs += 1 }
+    }
+  }
+
+  expect renewed_runs > 500
+}
+
+table verb_for(kind: Kind) -> Str {
+  :survey => "order"
+  :permit => "apply for"
+  :escort => "book"
+  :notice => "give"
+}
+
+// The longest chain of lead times that waits on the paper, among those that the legs need.
+fn lead_after(world: World, paper: Int, legs: [Int]) -> Int {
+  var longest = 0
+  for other, rules in world.papers {
+    if rules.needs.has(paper) and legs.any(leg => world.is_needed(other, leg)) {
+      longest = max(longest, rules.lead + lead_after(world, other, legs))
+    }
+  }
+
+  longest
+}
+
+// Whether the paper's lifetime is less than the drive from `start` to the next bay could ask of it.
+fn may_not_last(world: World, paper: Int, start: Int) -> Bool {
+  var legs: List<Int> = [start]
+  while not world.fits(start + legs.size) { legs.push(start + legs.size) }
+
+  needing = legs.filter(leg => world.is_needed(paper, leg))
+  last = needing.last() else return false
+  rules = world.papers[paper]
+  rules.lifetime
+    < if rules.kind == :survey {
+      lead_after(world, paper, legs) + world.drives[start..=last].sum()
+    } else {
+      world.drives[needing[0]..=last].sum()
+    }
+}
+
+test "the printed forecast only asks for what its run lacks, and says why if it ends early" {
+  for seed in 0..2000 {
+    world = writable_world(u64(seed))
+    read = printed_for(world)
+    for next in read.forecasts {
+      entries = read.entries(world).filter(((leg, _)) => next.start <= leg < next.stop)
+      for row in next.rows {
+        is_lacking = entries.any(((leg, entry)) => {
+          world.is_needed(row.paper, leg) and not world.has_valid(row.paper, leg, entry)
+        })
+
+        expect (seed, is_lacking) == (seed, true)
+        expect row.verb == verb_for(world.papers[row.paper].kind)
+      }
+    }
+
+    end = read.forecasts.last()?.stop else (world.position + read.timetable.size)
+    opening = "There is no forecast past place{end}:"
+    if end == world.drives.size {
+      expect read.prose.size == 3
+    } else if world.bays[end + 1..].all(bay => bay < world.bulk[0]) {
+      length = measure_text(0, world.bulk[0])
+      expect read.prose[3] == "{opening} no stopping place after it is {length} m long."
+    } else {
+      expect world.listing.filter(paper => may_not_last(world, paper, end)).any(paper => {
+        read.prose[3] == "{opening} a new paper{paper} would run out before the next stop."
+      })
+    }
+  }
 }
