@@ -1,6 +1,5 @@
 // A slow, plain version of the rules, in whole ticks, and random small journeys to try it on. It
 // replays a log by itself: only the last part of this file calls the real code.
-import arrays
 import random
 import ./dimensions { Dimensions, Thousandths }
 import ./journey { Event, Journey, Terms }
@@ -146,8 +145,11 @@ pub fn random_world(seed: u64) -> World {
     now: 5,  // This leaves room to date things before the first entry.
   }
 
+  var bulk: Bulk = [1; 4]
+  for edit steps in bulk { steps += rng.below(2) }
+  world.record(:trailer(bulk))
+
   // Most papers are approved in order, with anything else happening before, between and after.
-  world.record(:trailer(arrays.map([0; 4], _ => 1 + rng.below(2))))
   for id in 0..world.papers.size {
     if rng.below(3) == 0 { add_random_step(edit rng, edit world) }
     if rng.below(8) > 0 { world.record(random_approval(edit rng, world, id)) }
