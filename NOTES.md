@@ -27,5 +27,6 @@ Each has been given the cautious answer for now.
 - Progress is a fact, so it's accepted even past where the convoy was cleared. It can't go backward. Until it reaches a place, the convoy is taken to be at the last one.
 - A convoy that's standing where it doesn't fit is warned, and is given its soonest way out, even if that means waiting there.
 - In the forecast, all of a run's paperwork is granted before the run leaves, and each clearance is applied for at most once a run. One that can't last for several runs is applied for again.
+- If two runs would apply for the same thing, they're joined into one when that takes fewer applications in all. Paperwork that wouldn't last for the joined run is then renewed too.
 - The forecast is in order run by run. If a prerequisite is still good for one run and only has to be redone for a later one, it's listed under the later run, below paperwork that rests on the old approval. The list of renewals always has it first.
 - The forecast ends early if no bay ahead is long enough, or if a new approval couldn't last to the next one. Paperwork past there is judged as if the convoy drove straight on.

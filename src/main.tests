@@ -136,6 +136,17 @@ test "paperwork that would run off the calendar ends the forecast" with scenario
   })
 }
 
+test "--at doesn't hide an entry that's out of order" with scenarios {
+  with_example(() => {
+    write_file("plan", one_leg + "escort e legs=a lifetime=9d lead=0m")
+    mistyped = "2027-04-01T01:00 trailer length=99 width=4 height=4 weight=60\n"
+    write_file("log", trailer + mistyped + "2027-03-01T02:00 approve e")
+    ran = run_command("plan log --at 2027-03-02T00:00")
+    expect ran.stdout == ""
+    expect ran.stderr == "convoy: log, line 3: this is earlier than the entry before it\n"
+  })
+}
+
 test "a mistake in either file prints no clearance" with scenarios {
   with_example(() => {
     expect run_command("plan x")

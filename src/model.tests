@@ -8,7 +8,7 @@ import ./plan { Kind, Plan, Requirement }
 import ./route { Leg, Place, Route }
 
 // Nothing that a random world logs starts after this tick.
-const horizon = 100
+pub const horizon = 100
 
 // Length, width, height and weight, each in steps above some usual size.
 pub type Bulk = [Int; 4]

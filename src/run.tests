@@ -38,6 +38,15 @@ test "a survey is redone once the roadworks are over, and all is granted before 
   expect outline(trip, 0, 2) == "survey 40, permit 50, leave 70"
 }
 
+test "a run reaches a leg just as it reopens, and a survey of another leg doesn't wait for that" {
+  var trip = start(Plan(sample_route(), [
+    paper(:survey, "survey", "a", lead: 1),
+    paper(:permit, "permit", "a b c d", lead: 5, needs: "survey"),
+  ]))
+  trip.record(hour(0), :roadworks("b", hours(7, 50)))
+  expect outline(trip, 0, 2) == "survey 42, permit 43, leave 48"
+}
+
 test "a booking that starts later is waited for, and not made again" {
   var trip = start(sample_plan())
   approve(edit trip, "survey permit")

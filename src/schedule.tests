@@ -48,6 +48,16 @@ test "an escort is booked again if one booking can't last" {
   expect outline(trip) == ["0-2 at 1 [escort]", "2-3 at 5 [escort]", "3-4 at 7 []"]
 }
 
+test "runs aren't joined at the cost of a good permit, unless that saves an application" {
+  var trip = start(Plan(sample_route(), [
+    paper(:permit, "west", "a b", lifetime: 10),
+    paper(:permit, "east", "c d", lead: 20),
+    paper(:escort, "escort", "a b c d", lifetime: 10, lead: 1),
+  ]))
+  approve(edit trip, "west")
+  expect outline(trip) == ["0-2 at 1 [escort]", "2-3 at 20 [east escort]", "3-4 at 22 []"]
+}
+
 test "no paperwork helps if there's nowhere long enough to stop" {
   var trip = fully_approved()
   trip.record(hour(0), :trailer(of_length(101)))
@@ -60,6 +70,15 @@ fn logged_at(trip: Journey, application: Application) -> Moment {
     application.apply
   } else {
     application.granted
+  }
+}
+
+fn grant_for(world: model.World, trip: Journey, application: Application) -> Grant {
+  Grant {
+    paper: paper_of(trip, application.clearance),
+    from: ticks_to(application.period.from),
+    until: ticks_to(application.period.until),
+    limit: world.bulk,
   }
 }
 
@@ -80,12 +99,9 @@ test "by the model's rules, each run can be driven on what has been granted when
 
     var place = world.position, time = world.ready()
     for next in planned.runs {
-      granted = applications.filter(each => each.granted <= next.departure()).map(each => Grant {
-        paper: paper_of(trip, each.clearance),
-        from: ticks_to(each.period.from),
-        until: ticks_to(each.period.until),
-        limit: world.bulk,
-      })
+      granted = applications
+        .filter(each => each.granted <= next.departure())
+        .map(each => grant_for(world, trip, each))
 
       renewed = model.World { ..world, grants: world.grants + granted }
 
@@ -105,6 +121,37 @@ test "by the model's rules, each run can be driven on what has been granted when
   }
 
   expect finished > 500
+}
+
+fn can_drive(world: model.World, next: Run, departure: Int) -> Bool {
+  for leg in next.start..next.stop {
+    if not world.may_enter(leg, departure + world.drives[next.start..leg].sum()) { return false }
+  }
+
+  true
+}
+
+test "if waiting is enough for a run, it applies for nothing, and leaves as soon as it can" {
+  var waited = 0
+  for seed in 0..5000 {
+    var world = model.random_world(u64(seed))
+    trip = world.journey()
+    var ready = world.ready()
+    for next in from_here(trip).runs {
+      times = List.filled_by(model.horizon, wait => ready + wait)
+      soonest = times.first_where(time => can_drive(world, next, time))
+      expect (seed, next.applications.is_empty()) == (seed, soonest is not none)
+      if soonest is some(time) {
+        expect (seed, next.departure()) == (seed, moment(time))
+        if time > ready { waited += 1 }
+      }
+
+      world.grants += next.applications.map(each => grant_for(world, trip, each))
+      ready = ticks_to(next.arrival())
+    }
+  }
+
+  expect waited > 500
 }
 
 test "a planner who logs the schedule as it happens is cleared for each run in turn" {
