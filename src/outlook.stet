@@ -3,7 +3,7 @@ import ./journey { Journey }
 import ./plan { ClearanceId }
 import ./reach { cleared_passages, is_safe }
 import ./route { LegId, Passage, PlaceId }
-import ./run { uncovered }
+import ./run { holds, uncovered }
 import ./schedule { Schedule, is_workable }
 import ./validity { Flaw, latest_flaw }
 
@@ -33,6 +33,16 @@ pub fn Outlook.new(trip: Journey) -> Outlook {
   // The same goes for each run of the forecast, whose dates can be kept too.
   claim is_workable(trip, result.schedule.runs)
 
+  // The renewals are just what wouldn't hold on the way, and none of that is called still good.
+  spec ahead = forecast(trip, result.cleared, result.schedule)
+  claim every id in 0..trip.plan.clearances.size {
+    if holds(trip, trip.approvals, id, ahead) {
+      every renewal in result.renewals { renewal.clearance != id }
+    } else {
+      not result.surviving.has(id) and any renewal in result.renewals { renewal.clearance == id }
+    }
+  }
+
   cleared = cleared_passages(trip)
   stop = trip.position + cleared.size
   schedule = Schedule(trip, stop, trip.ready_after(cleared))
@@ -60,6 +70,10 @@ fn renewals_for(trip: Journey, gaps: [List<Passage>]) -> List<Renewal> {
       and every earlier in result[..i] { earlier.clearance < renewal.clearance }
   }
 
+  claim every id, gap in gaps {
+    gap.is_empty() == every renewal in result { renewal.clearance != id }
+  }
+
   var renewals = List<Renewal>()
   for clearance, gap in gaps {
     passage = gap.first() else continue
@@ -71,6 +85,8 @@ fn renewals_for(trip: Journey, gaps: [List<Passage>]) -> List<Renewal> {
 }
 
 fn survivors(trip: Journey, gaps: [List<Passage>]) -> List<ClearanceId> {
+  claim every id in result { gaps.get(id) is some(gap) and gap.is_empty() }
+
   var surviving = List<ClearanceId>()
   for id, is_needed in trip.plan.needed_from(trip.position) {
     if is_needed and gaps[id].is_empty() { surviving.push(id) }

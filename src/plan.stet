@@ -164,8 +164,23 @@ pub spec fn Plan.rests_on(self, id: Int, other: Int) -> Bool {
   any each in clearance.prerequisites { each == other or @rests_on(each, other) }
 }
 
-// Says for each clearance whether the leg needs it, directly or as a prerequisite.
+// Whether the leg needs the clearance, directly or as a prerequisite.
+pub spec fn Plan.needs(self, leg: LegId, id: Int) -> Bool {
+  decreases @clearances.size - id
+
+  clearance = @clearances.get(id) else return false
+  clearance.legs.has(leg) or any later in id + 1..@clearances.size {
+    @clearances[later].prerequisites.has(id) and @needs(leg, later)
+  }
+}
+
+// Says for each clearance whether the leg needs it.
 pub fn Plan.needed_on(self, leg: LegId) -> List<Bool> {
+  claim result.size == @clearances.size
+  claim every id in 0..result.size { result[id] == @needs(leg, id) } by {
+    spread_is_needed(self, leg, result, 0)
+  }
+
   @with_prerequisites(@clearances.map(clearance => clearance.legs.has(leg)))
 }
 
@@ -174,11 +189,42 @@ pub fn Plan.needed_from(self, place: PlaceId) -> List<Bool> {
   @with_prerequisites(@clearances.map(clearance => clearance.legs.any(leg => leg >= place)))
 }
 
+// `after` marks just what `before` does, and the prerequisites of what it marks from `first` on.
+spec fn is_spread(plan: Plan, before: [Bool], after: [Bool], first: Size) -> Bool {
+  count = plan.clearances.size
+  before.size == count and after.size == count and every id in 0..count {
+    after[id]
+      == (before[id] or any later in first..count {
+        after[later] and plan.clearances[later].prerequisites.has(id)
+      })
+  }
+}
+
 fn Plan.with_prerequisites(self, take is_needed: List<Bool>) -> List<Bool> {
+  proved require is_needed.size == @clearances.size
+  claim is_spread(self, old is_needed, result, 0)
+
   for id, clearance in reverse @clearances {
+    invariant is_spread(self, old is_needed, is_needed, id)
+
     if not is_needed[id] { continue }
-    for prerequisite in clearance.prerequisites { is_needed[prerequisite] = true }
+    spec so_far = is_needed
+    for at, prerequisite in clearance.prerequisites {
+      invariant every other in 0..is_needed.size {
+        is_needed[other] == (so_far[other] or clearance.prerequisites[..at].has(other))
+      }
+
+      is_needed[prerequisite] = true
+    }
   }
 
   is_needed
+}
+
+proof fn spread_is_needed(plan: Plan, leg: LegId, marks: [Bool], first: Size) {
+  require is_spread(plan, plan.clearances.map(clearance => clearance.legs.has(leg)), marks, 0)
+  decreases marks.size - first
+  claim every id in first..marks.size { marks[id] == plan.needs(leg, id) }
+
+  if first < marks.size { spread_is_needed(plan, leg, marks, first + 1) }
 }

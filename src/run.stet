@@ -5,7 +5,7 @@ import ./period { Period }
 import ./plan { Clearance, ClearanceId, Plan }
 import ./reach { useful_waits }
 import ./route { Passage, PlaceId }
-import ./validity { closes, has_to_follow, valid_clearances }
+import ./validity { closes, has_to_follow, is_valid, valid_clearances }
 
 pub data Application {
   clearance: ClearanceId,
@@ -188,14 +188,29 @@ fn wait_for_roadworks(trip: Journey, passages: [Passage]) -> Duration? {
   none
 }
 
+// Whether the clearance is valid for each of the passages that needs it.
+pub spec fn holds(trip: Journey, approvals: [Approval], id: Int, passages: [Passage]) -> Bool {
+  every passage in passages {
+    if trip.plan.needs(passage.leg, id) { is_valid(trip, approvals, id, passage) }
+  }
+}
+
 // For each clearance, its gap: the passages that need it, and that it isn't valid for.
 pub fn uncovered(trip: Journey, approvals: [Approval], passages: [Passage]) -> List<List<Passage>> {
   claim result.size == trip.plan.clearances.size
+  claim every id, gap in result { gap.is_empty() == holds(trip, approvals, id, passages) }
 
   var gaps = List.filled(trip.plan.clearances.size, List<Passage>())
-  for passage in passages {
+  for at, passage in passages {
+    invariant every id, gap in gaps { gap.is_empty() == holds(trip, approvals, id, passages[..at]) }
+
     valid = valid_clearances(trip, approvals, passage)
     for id, is_needed in trip.plan.needed_on(passage.leg) {
+      invariant every other, gap in gaps {
+        gap.is_empty()
+          == holds(trip, approvals, other, passages[..if other < id { at + 1 } else { at }])
+      }
+
       if is_needed and not valid[id] { gaps[id].push(passage) }
     }
   }
