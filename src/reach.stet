@@ -2,9 +2,11 @@
 //
 // It's cleared a stage at a time. A stage runs from one place where the convoy fits to the next, so
 // it's driven without a halt, and is cleared whole or not at all.
-import ./journey { Approval, Journey }
+part waiting
+
+import ./journey { Approval, Journey, Roadworks }
 import ./route { Passage, PlaceId }
-import ./validity { is_allowed, may_drive }
+import ./validity { is_allowed, is_valid, may_drive, valid_means_approved }
 
 spec fn fits_at(trip: Journey, place: Int) -> Bool {
   trip.plan.route.places.get(place) is some(there)
@@ -51,9 +53,37 @@ pub fn cleared_passages(trip: Journey) -> List<Passage> {
 }
 
 fn earliest_drive(trip: Journey, start: PlaceId, stop: PlaceId, ready: Moment) -> List<Passage>? {
-  for wait in useful_waits(trip, trip.approvals, trip.plan.route.drive(start, stop, ready)) {
+  proved require start < stop
+  claim if result is some(found) { is_way(trip, start, stop, ready, found) }
+
+  // If there's any way to drive the stage, one is found that leaves no later.
+  claim every rival: [Passage] {
+    if is_way(trip, start, stop, ready, rival) {
+      result is some(found) and found[0].period.from <= rival[0].period.from
+    }
+  }
+
+  prompt = trip.plan.route.drive(start, stop, ready)
+  waits = useful_waits(trip, trip.approvals, prompt)
+  for at, wait in waits {
+    invariant every rival: [Passage] {
+      if is_way(trip, start, stop, ready, rival) {
+        at < waits.size and waits[at] <= rival[0].period.from - ready
+      }
+    }
+
     passages = trip.plan.route.drive(start, stop, ready + wait)
     if passages.all(passage => may_drive(trip, passage)) { return passages }
+
+    prove every rival: [Passage] {
+      if is_way(trip, start, stop, ready, rival) {
+        at + 1 < waits.size and waits[at + 1] <= rival[0].period.from - ready
+      }
+    } by {
+      if at + 1 == waits.size or waits[at + 1] > rival[0].period.from - ready {
+        allowed_sooner(trip, start, stop, waits, prompt, passages, rival)
+      }
+    }
   }
 
   none
@@ -64,17 +94,29 @@ pub type Wait = Duration where it >= 0s
 // The times that it's worth putting these passages off by, shortest first. Waiting only helps if an
 // approval starts or roadworks end, so no wait between two of these is better than the shorter.
 pub fn useful_waits(trip: Journey, approvals: [Approval], passages: [Passage]) -> List<Wait> {
+  claim result.is_sorted() and result.first() == 0s
+  claim every passage in passages { has_openings(trip, approvals, passage, result) }
+
   var waits: List<Wait> = [0s]
-  for passage in passages {
+  for at, passage in passages {
+    invariant waits.first() == 0s
+    invariant every done in passages[..at] { has_openings(trip, approvals, done, waits) }
+
     entry = passage.period.from
     is_needed = trip.plan.needed_on(passage.leg)
-    for approval in approvals {
+    spec before = waits
+    for i, approval in approvals {
+      invariant before.is_prefix_of(waits) and has_starts(trip, approvals[..i], passage, waits)
+
       if is_needed[approval.clearance] and approval.period.from > entry {
         waits.push(approval.period.from - entry)
       }
     }
 
-    for works in trip.roadworks {
+    for i, works in trip.roadworks {
+      invariant before.is_prefix_of(waits) and has_starts(trip, approvals, passage, waits)
+      invariant has_ends(trip.roadworks[..i], passage, waits)
+
       if works.leg == passage.leg and works.period.until > entry {
         waits.push(works.period.until - entry)
       }

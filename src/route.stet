@@ -55,6 +55,10 @@ pub fn Route.next_stop(self, start: PlaceId, convoy: Dimensions) -> PlaceId? {
     start < stop < @places.size and @places[stop].can_hold(convoy)
   }
 
+  claim every passed in start + 1..(result else @places.size) {
+    not @places[passed].can_hold(convoy)
+  }
+
   for place in start + 1..@places.size {
     if @places[place].can_hold(convoy) { return place }
   }
