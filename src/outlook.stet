@@ -1,7 +1,7 @@
 // The library's answer: how far the convoy may go, and which paperwork must be redone.
 import ./journey { Journey }
 import ./plan { ClearanceId }
-import ./reach { cleared_passages, is_safe }
+import ./reach { cleared_passages, is_farthest, is_safe, is_soonest }
 import ./route { LegId, Passage, PlaceId }
 import ./run { holds, uncovered }
 import ./schedule { Schedule, is_workable }
@@ -20,6 +20,7 @@ pub type Outlook {
 
 pub fn Outlook.new(trip: Journey) -> Outlook {
   claim is_safe(trip, result.cleared) and result.stop == trip.position + result.cleared.size
+  claim is_farthest(trip, result.cleared) and is_soonest(trip, result.cleared)
 
   // No renewal is listed twice, or ahead of anything that it rests on, however indirectly.
   claim every i, renewal in result.renewals {

@@ -2,7 +2,7 @@
 //
 // It's cleared a stage at a time. A stage runs from one place where the convoy fits to the next, so
 // it's driven without a halt, and is cleared whole or not at all.
-part waiting
+part farthest, waiting
 
 import ./journey { Approval, Journey, Roadworks }
 import ./route { Passage, PlaceId }
@@ -33,19 +33,42 @@ pub spec fn is_safe(trip: Journey, passages: [Passage]) -> Bool {
   }
 }
 
+// No safe timetable finishes any of these legs sooner.
+pub spec fn is_soonest(trip: Journey, passages: [Passage]) -> Bool {
+  every rival: [Passage] {
+    if is_safe(trip, rival) { keeps_up(passages, rival) }
+  }
+}
+
+spec fn keeps_up(passages: [Passage], rival: [Passage]) -> Bool {
+  every i in 0..min(passages.size, rival.size) { passages[i].period.until <= rival[i].period.until }
+}
+
+// No safe timetable goes farther, so refusing to clear the convoy won't do.
+pub spec fn is_farthest(trip: Journey, passages: [Passage]) -> Bool {
+  every rival: [Passage] {
+    if is_safe(trip, rival) { rival.size <= passages.size }
+  }
+}
+
 // Returns the timetable to the farthest safe stop. It's empty if the convoy has to stay put.
 pub fn cleared_passages(trip: Journey) -> List<Passage> {
   claim is_safe(trip, result)
+  claim is_farthest(trip, result) and is_soonest(trip, result)
 
   // Leaving as soon as possible never costs distance, since the convoy can wait at the next stop.
   var cleared = List<Passage>()
   loop {
     // Only whole stages are added, so the loop may end at any of them.
     invariant is_safe(trip, cleared)
+    invariant is_soonest(trip, cleared)
 
     start = trip.position + cleared.size
     stop = trip.plan.route.next_stop(start, trip.convoy) else break
-    stage = earliest_drive(trip, start, stop, trip.ready_after(cleared)) else break
+    ready = trip.ready_after(cleared)
+    proof rivals_drive_the_stage(trip, cleared, stop, ready)
+    stage = earliest_drive(trip, start, stop, ready) else break
+    proof stays_soonest(trip, cleared, stop, ready, stage)
     cleared.append(stage)
   }
 
