@@ -205,6 +205,7 @@ fn Plan.with_prerequisites(self, take is_needed: List<Bool>) -> List<Bool> {
   claim is_spread(self, old is_needed, result, 0)
 
   for id, clearance in reverse @clearances {
+    // Prerequisites come earlier, so the marks from `id` on are final.
     invariant is_spread(self, old is_needed, is_needed, id)
 
     if not is_needed[id] { continue }

@@ -61,6 +61,8 @@ pub fn cleared_passages(trip: Journey) -> List<Passage> {
   loop {
     // Only whole stages are added, so the loop may end at any of them.
     invariant is_safe(trip, cleared)
+
+    // No safe timetable is ready for the next stage before this one is.
     invariant is_soonest(trip, cleared)
 
     start = trip.position + cleared.size

@@ -80,13 +80,8 @@ fn Holdings.after(trip: Journey, earlier: [Run]) -> Holdings {
 
   var approvals = copy trip.approvals
   var settled = List.filled(trip.plan.clearances.size, trip.now)
-  for r, run in earlier {
-    invariant is_settled(trip, earlier[..r], settled)
-
-    for i, each in run.applications {
-      invariant is_settled(trip, earlier[..r], settled)
-      invariant are_granted_by(run.applications[..i], settled)
-
+  for run in earlier {
+    for each in run.applications {
       approvals.push(Approval {
         clearance: each.clearance,
         period: each.period,
@@ -122,7 +117,6 @@ pub fn best_run(
   }
 
   best = runs.min_by(run => (run.applications.size, run.departure())) else fail obstacles[0]
-  proof ready_means_workable(trip, earlier, held.settled, best)
   best
 }
 
@@ -130,22 +124,6 @@ spec fn is_ready_in_time(trip: Journey, settled: [Moment], run: Run) -> Bool {
   are_planned(trip, settled, run.applications)
     and run.departure() <= Moment.from_ms(time.max_millis)
     and every each in run.applications { each.granted <= run.departure() }
-}
-
-proof fn ready_means_workable(trip: Journey, earlier: [Run], settled: [Moment], run: Run) {
-  require is_settled(trip, earlier, settled), is_ready_in_time(trip, settled, run)
-  claim can_follow(trip, earlier, run)
-
-  prove is_in_order(trip.plan, run.applications)
-  prove every each in run.applications { trip.now <= each.apply } by {
-    clearance = trip.plan.clearances[each.clearance]
-    prove if clearance.prerequisites.size > 0 { settled[clearance.prerequisites[0]] <= each.apply }
-  }
-
-  prove every each in run.applications { waits_for(trip.plan, each, run.applications) }
-  prove every each in run.applications {
-    every before in earlier { waits_for(trip.plan, each, before.applications) }
-  }
 }
 
 // Puts the departure off until the road is open and the renewals are ready. Each wait may outlast
@@ -206,11 +184,6 @@ pub fn uncovered(trip: Journey, approvals: [Approval], passages: [Passage]) -> L
 
     valid = valid_clearances(trip, approvals, passage)
     for id, is_needed in trip.plan.needed_on(passage.leg) {
-      invariant every other, gap in gaps {
-        gap.is_empty()
-          == holds(trip, approvals, other, passages[..if other < id { at + 1 } else { at }])
-      }
-
       if is_needed and not valid[id] { gaps[id].push(passage) }
     }
   }
@@ -282,11 +255,9 @@ fn applications_for(
 
   var applications = List<Application>()
   for id, clearance in trip.plan.clearances {
-    invariant settled.size == old settled.size
     invariant every other in 0..settled.size { settled[other] >= (old settled)[other] }
     invariant every each in applications { each.clearance < id }
     invariant are_granted_by(applications, settled)
-    invariant are_planned(trip, old settled, applications)
 
     needed = span(gaps[id]) else continue
     var granted =

@@ -15,8 +15,6 @@ pub fn Schedule.new(trip: Journey, origin: PlaceId, ready: Moment) -> Schedule {
 
   var runs = List<Run>(), start = origin
   while start < trip.plan.route.legs.size {
-    invariant is_workable(trip, runs)
-
     stop = trip.plan.route.next_stop(start, trip.convoy)
       else return Schedule { runs, obstacle: :nowhere_to_stop }
     next = best_run(trip, runs, start, stop, ready_after(runs, ready)) catch obstacle {

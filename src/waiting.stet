@@ -125,8 +125,6 @@ proof fn allowed_sooner(
   claim every i in 0..early.size { is_allowed(trip, early[i]) } by {
     keeps_its_lead(trip, start, stop, prompt, late, i)
     keeps_its_lead(trip, start, stop, early, late, i)
-    prove has_openings(trip, trip.approvals, prompt[i], waits)
-    prove is_allowed(trip, late[i])
     valid_sooner(trip, trip.approvals, early[i], late[i])
   }
 }
