@@ -6,6 +6,7 @@ Each has been given the cautious answer for now.
 - **What does a permit cover if it leaves a dimension out?** Nothing, so it's refused. It has to state length, width, height and weight.
 - **What do roadworks undo?** They close their leg while they last. Once they begin, a survey made before they end is no good for that leg. It still counts for its other legs.
 - **May a leg need no paperwork?** No. A plan with such a leg is refused, since a forgotten line would clear the convoy onto it.
+- **Does "after its prerequisites" hold across the forecast's runs?** The forecast is in order run by run. If a prerequisite is still good for one run and only has to be redone for a later one, it's listed under the later run, below paperwork that rests on the old approval. The list of renewals always has it first.
 
 ## Rules that must always hold
 1. The convoy is never cleared onto a leg unless it has valid paperwork all the way to a stopping place long enough for it.
@@ -28,5 +29,4 @@ Each has been given the cautious answer for now.
 - A convoy that's standing where it doesn't fit is warned, and is given its soonest way out, even if that means waiting there.
 - In the forecast, all of a run's paperwork is granted before the run leaves, and each clearance is applied for at most once a run. One that can't last for several runs is applied for again.
 - If two runs would apply for the same thing, they're joined into one when that takes fewer applications in all. Paperwork that wouldn't last for the joined run is then renewed too.
-- The forecast is in order run by run. If a prerequisite is still good for one run and only has to be redone for a later one, it's listed under the later run, below paperwork that rests on the old approval. The list of renewals always has it first.
 - The forecast ends early if no bay ahead is long enough, or if a new approval couldn't last to the next one. Paperwork past there is judged as if the convoy drove straight on.

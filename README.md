@@ -51,21 +51,29 @@ Both have one item on each line, and `#` starts a comment. Times are UTC, as in 
 ## The library
 Build a `Route` and a `Plan`, start a `Journey`, `record` events on it, and ask for its `Outlook`. None of it reads files or the clock. [examples/library.stet](examples/library.stet) is a whole example, and `plan_file` and `log_file` read the formats above.
 
-To read the code, follow src/ in this order: route, plan, journey, validity, reach, run, schedule, outlook.
+To read the code, follow src/ in this order: route, plan, journey, validity, reach, run, schedule, outlook. waiting and farthest hold only the proofs for reach.
 
 ## What's proved, and what's tested
+The proofs start at the requirements and events that the library is given, and stop at the `Outlook`. They cover the calls that return.
+
+Proved, of what goes in:
+- A plan keeps its route, and each requirement's kind, legs, prerequisites, lifetime and lead time. Every leg has paperwork. That a sound plan is accepted is only tested.
+- An event is accepted just when it names things in the plan and could have happened, and a refused one changes nothing. A trailer, roadworks, a delay and progress are each recorded as given.
+- An approval keeps exactly the dates and dimensions that it states, and no later event changes them. None outlasts its lifetime, and no notice counts before its lead time has run.
+
 Proved, of every `Outlook`:
-- Each leg that the convoy is cleared onto is free of roadworks, and has valid paperwork and prerequisites for the whole time that it's driven. The cleared legs follow on from where the convoy is, and end at a bay that's long enough. Once moving, it's only told to wait at such a bay.
-- An approval only counts if the convoy is within all four of its dimensions. A permit is recorded with exactly the dimensions that it states, and no later event changes them.
-- No renewal is listed ahead of one of its prerequisites, or twice.
+- Each leg that the convoy is cleared onto is free of roadworks, and has valid paperwork and prerequisites for the whole time that it's driven. The cleared legs follow on from where the convoy is, after any delay, and end at a bay that's long enough. Once moving, it's only told to wait at such a bay.
+- No timetable that keeps those rules goes farther, or finishes any leg sooner.
+- An approval only counts if the convoy is within all four of its dimensions.
+- The renewals are exactly the needed paperwork that wouldn't hold on the timetable ahead, and none of them is called still good. Laying out that timetable past the cleared stop is only tested.
+- No renewal is listed twice, or ahead of anything that it rests on, however long the chain. The same goes for the applications within each run of the forecast.
+- No application is dated in the past, or before a prerequisite from its own run or an earlier one is granted. Every lead time is over when its run leaves.
 
-It's also proved that a refused event changes nothing, that no approval outlasts its lifetime, and that no notice counts before its lead time has run.
+Only tested, against a slow model on 2,000 to 5,000 random journeys. Their plans come in any order, and their logs have every kind of entry, spread over time:
+- The two files are read just as they were written.
+- The printed report has the right stop and timetable, everything that's still good, a true reason for each renewal, and its lists in order.
+- Following the forecast gets the convoy through, and it only asks for what a run lacks. If waiting is enough for a run, it asks for nothing and leaves as soon as it can. It's planned a stop at a time, so it may not be the quickest or the cheapest overall.
 
-Only tested, against a slow model on 5,000 random journeys:
-- The stop is the farthest possible, and is reached as soon as possible.
-- The renewals are exactly the paperwork that wouldn't hold on the forecast timetable.
-- Following the forecast gets the convoy through. It's planned a stop at a time, so it may not be the quickest or the cheapest overall.
-
-Only tested by examples: reading the files, the rest of what each event records, the reasons given for renewals, and the report's wording.
+Only tested, on fewer cases: `--at` and `--replay`, the messages for mistakes, the exit codes, when runs are joined, and how soon a run that needs renewals can leave.
 
 A report on 500 legs and 2,000 clearances takes under a second with a bay every 50 legs or closer. With no bay on the way and hundreds of different start dates, it takes about ten seconds.
