@@ -58,6 +58,25 @@ test "runs aren't joined at the cost of a good permit, unless that saves an appl
   expect outline(trip) == ["0-2 at 1 [escort]", "2-3 at 20 [east escort]", "3-4 at 22 []"]
 }
 
+test "a convoy isn't left at a junction so that one booking can do for two runs" {
+  var trip = start(Plan(sample_route(), [
+    paper(:escort, "escort", "a b c d", lifetime: 12, lead: 1),
+    paper(:permit, "bridge", "c", lead: 240),
+  ]))
+  trip.record(hour(0), :reached("junction"))
+  expect outline(trip) == ["1-2 at 1 [escort]", "2-3 at 240 [escort bridge]", "3-4 at 242 []"]
+}
+
+test "a convoy isn't left at a junction until an old booking starts" {
+  var trip = start(Plan(sample_route(), [
+    paper(:escort, "escort", "a b", lifetime: 12, lead: 1),
+    paper(:permit, "permit", "a b c d", lead: 2),
+  ]))
+  approve(edit trip, "escort", from: 480)
+  trip.record(hour(0), :reached("junction"))
+  expect outline(trip) == ["1-2 at 2 [escort permit]", "2-3 at 4 []", "3-4 at 6 []"]
+}
+
 test "no paperwork helps if there's nowhere long enough to stop" {
   var trip = fully_approved()
   trip.record(hour(0), :trailer(of_length(101)))
