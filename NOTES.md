@@ -26,7 +26,7 @@ Each has been given the cautious answer for now.
 - The convoy may wait at a bay for any length of time, and waits for paperwork that starts later in preference to applying again.
 - A new delay replaces the last one, and reaching a place ends it.
 - Progress is a fact, so it's accepted even past where the convoy was cleared. It can't go backward. Until it reaches a place, the convoy is taken to be at the last one.
-- A convoy that's standing where it doesn't fit is warned, and is given its soonest way out, even if that means waiting there.
+- A convoy that's standing where it doesn't fit is warned, and is given its soonest way out, even if that means waiting there. That's on the paperwork it holds, if that will ever do. Otherwise it's the soonest that renewals allow, even if a later start would need fewer.
 - In the forecast, all of a run's paperwork is granted before the run leaves, and each clearance is applied for at most once a run. One that can't last for several runs is applied for again.
-- If two runs would apply for the same thing, they're joined into one when that takes fewer applications in all. Paperwork that wouldn't last for the joined run is then renewed too.
+- If two runs would apply for the same thing, they're joined into one when that takes fewer applications in all, and keeps the convoy no longer where it doesn't fit. Paperwork that wouldn't last for the joined run is then renewed too.
 - The forecast ends early if no bay ahead is long enough, or if a new approval couldn't last to the next one. Paperwork past there is judged as if the convoy drove straight on.

@@ -95,7 +95,8 @@ fn Holdings.after(trip: Journey, earlier: [Run]) -> Holdings {
   Holdings { approvals, settled }
 }
 
-// Returns the run with the fewest applications, and of those, the one that leaves soonest.
+// Returns the run with the fewest applications, and of those, the one that leaves soonest. But if
+// the convoy doesn't fit at `start`, leaving soonest comes first.
 pub fn best_run(
   trip: Journey,
   earlier: [Run],
@@ -116,8 +117,13 @@ pub fn best_run(
     }
   }
 
-  best = runs.min_by(run => (run.applications.size, run.departure())) else fail obstacles[0]
-  best
+  best = if trip.plan.route.places[start].can_hold(trip.convoy) {
+    runs.min_by(run => (run.applications.size, run.departure()))
+  } else {
+    runs.min_by(run => (run.departure(), run.applications.size))
+  }
+
+  best else fail obstacles[0]
 }
 
 spec fn is_ready_in_time(trip: Journey, settled: [Moment], run: Run) -> Bool {

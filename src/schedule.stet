@@ -35,7 +35,8 @@ fn ready_after(runs: [Run], ready: Moment) -> Moment {
 }
 
 // If the last run applies for something that an earlier one did, it may be better to get it once
-// and drive straight through. This joins the runs if that takes fewer applications.
+// and drive straight through. This joins the runs if that takes fewer applications, unless it would
+// keep the convoy waiting any longer where it doesn't fit.
 fn join_repeats(trip: Journey, edit runs: List<Run>, ready: Moment) {
   claim if is_workable(trip, old runs) { is_workable(trip, runs) }
 
@@ -55,6 +56,9 @@ fn join_repeats(trip: Journey, edit runs: List<Run>, ready: Moment) {
   ) catch _ {
     return  // One set of paperwork can't last that far, so the separate runs stay.
   }
+
+  may_wait = trip.plan.route.places[joined.start].can_hold(trip.convoy)
+  if not may_wait and joined.departure() > runs[first].departure() { return }
 
   if joined.applications.size < runs[first..].sum(each => each.applications.size) {
     runs.truncate(first)

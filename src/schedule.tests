@@ -77,6 +77,16 @@ test "a convoy isn't left at a junction until an old booking starts" {
   expect outline(trip) == ["1-2 at 2 [escort permit]", "2-3 at 4 []", "3-4 at 6 []"]
 }
 
+test "runs from a junction are still joined if the convoy leaves no later" {
+  var trip = start(Plan(sample_route(), [
+    paper(:survey, "survey", "a b c d", lifetime: 60),
+    paper(:notice, "notice", "d", lead: 58, needs: "survey"),
+  ]))
+  trip.record(hour(0), :reached("junction"))
+  trip.record(hour(0), :delay(hour(100)))
+  expect outline(trip) == ["1-3 at 100 [survey]", "3-4 at 104 [survey notice]"]
+}
+
 test "no paperwork helps if there's nowhere long enough to stop" {
   var trip = fully_approved()
   trip.record(hour(0), :trailer(of_length(101)))
@@ -159,8 +169,12 @@ test "if waiting is enough for a run, it applies for nothing, and leaves as soon
     for next in from_here(trip).runs {
       times = List.filled_by(model.horizon, wait => ready + wait)
       soonest = times.first_where(time => can_drive(world, next, time))
-      expect (seed, next.applications.is_empty()) == (seed, soonest is not none)
-      if soonest is some(time) {
+
+      // Where the convoy doesn't fit, waiting is only enough if renewals would be no quicker.
+      is_enough = soonest is not none
+        and (world.fits(next.start) or soonest == soonest_way_out(world, next.stop))
+      expect (seed, next.applications.is_empty()) == (seed, is_enough)
+      if is_enough and soonest is some(time) {
         expect (seed, next.departure()) == (seed, moment(time))
         if time > ready { waited += 1 }
       }
@@ -210,14 +224,21 @@ fn could_renew_for(world: model.World, stop: Int, departure: Int) -> Bool {
   true
 }
 
+fn soonest_way_out(world: model.World, stop: Int) -> Int? {
+  for departure in world.ready()..world.ready() + 2 * model.horizon {
+    if could_renew_for(world, stop, departure) { return departure }
+  }
+
+  none
+}
+
 test "a convoy that stands where it doesn't fit is forecast to leave as soon as any renewals allow" {
   var with_renewals = 0
   for seed in 0..5000 {
     var world = model.random_world(u64(seed))
     world.bays[world.position] = 0
     ahead = world.bays[world.position..].find_where(bay => bay >= world.bulk[0]) else continue
-    times = List.filled_by(2 * model.horizon, wait => world.ready() + wait)
-    soonest = times.first_where(time => could_renew_for(world, world.position + ahead, time))
+    soonest = soonest_way_out(world, world.position + ahead)
 
     runs = from_here(world.journey()).runs
     expect (seed, runs.first().map(each => ticks_to(each.departure()))) == (seed, soonest)
