@@ -147,6 +147,18 @@ test "--at doesn't hide an entry that's out of order" with scenarios {
   })
 }
 
+test "a trailer change isn't lost in a comment that ends with a bare CR" with scenarios {
+  with_example(() => {
+    write_file("plan", one_leg + "escort e legs=a lifetime=9d lead=0m")
+    longer = "2027-03-01T01:00 trailer length=99 width=4 height=4 weight=60\n"
+    write_file("log", trailer + "2027-03-01T00:00 approve e  # By phone.\r" + longer)
+    expect run_command("plan log") == CommandResult {
+      exit_code: 1,
+      stderr: "convoy: log, line 2: there's a line break here that isn't LF or CR LF\n",
+    }
+  })
+}
+
 test "a mistake in either file prints no clearance" with scenarios {
   with_example(() => {
     expect run_command("plan x")
