@@ -17,6 +17,7 @@ Each has been given the cautious answer for now.
 6. If I make the renewals on the dates given, the convoy gets through, and I'm never told to redo paperwork that would have held.
 
 ## Other rules that a user would notice
+- Lines end with LF or CR LF. Any other line break within a line is refused, even in a comment, where it could hide the next item.
 - A survey, escort or notice that states no dimensions covers the convoy as it was when it was logged.
 - Going back to a smaller trailer makes the paperwork that covered it good again.
 - A new approval adds to the older ones, and doesn't replace them. To withdraw an approval or cancel roadworks, take the line out of the log.

@@ -22,6 +22,11 @@ pub type Fields {
 // that a misspelled key is never passed over.
 pub fn each_line(text: Str, handle: fn(edit Fields) fails BadLine) {
   for index, line in text.trim_prefix("\u{feff}").lines() {
+    // An editor may show what follows one of these as a new line, though it'd be in the comment.
+    if line.trim().chars.any(c => is_other_line_break(c)) {
+      fail BadFile { line: index + 1, message: "there's a line break here that isn't LF or CR LF" }
+    }
+
     (content, _) = line.cut('#')
     if content.is_blank() { continue }
 
@@ -33,6 +38,10 @@ pub fn each_line(text: Str, handle: fn(edit Fields) fails BadLine) {
       fail BadFile { line: index + 1, message: bad.message }
     }
   }
+}
+
+fn is_other_line_break(c: Char) -> Bool {
+  c is '\r' | '\u{b}' | '\u{c}' | '\u{85}' | '\u{2028}' | '\u{2029}'
 }
 
 fn Fields.new(number: Int, line: Str) -> Fields {
