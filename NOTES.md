@@ -1,7 +1,14 @@
 # Notes
 
 ## Open questions about the spec
-Each has been given the cautious answer for now.
+Each says what the program does for now. The first four could put a convoy at risk.
+- **Should a backdated survey cover a trailer that was fitted after it?** It does, if it states no size. A survey dated the 2nd and logged on the 6th covers a bigger trailer from the 5th. It could instead be held to the convoy's size on its own date, or be made to state one.
+- **Does a permit rest on a survey that's dated after the permit starts?** Yes, if the survey is logged above it. The log doesn't say when a permit was granted, so one from before roadworks counts again if it's logged below the new survey. It could instead be refused.
+- **Should a convoy that doesn't fit where it stands be told to renew paperwork that only starts later?** Not if waiting for it is enough, by rule 6. So it can be cleared to leave a roundabout in three weeks, with a warning, though a new escort could come in an hour. The report could show that quicker way as well.
+- **Is paperwork "Still good" past where the forecast ends?** It's judged as if the convoy drove straight on, as the report says. So a survey can be called still good, though it'll run out before the permit that rests on it can be granted. Such paperwork could instead be listed as unknown.
+- **Should the convoy wait at a bay for a late booking, if paperwork farther on lapses meanwhile?** It does, and that paperwork is renewed, even if booking again would have saved it all.
+- **Can paperwork that needs a notice be obtained during the notice's lead time?** Yes, once the notice is logged. Until then the forecast allows for the whole lead time, so logging the notice can bring its dates forward.
+- **May one run use two new approvals of the same clearance?** Not in the forecast, which ends there, though the convoy is cleared if both are logged.
 - **Does a prerequisite matter after its dependent is approved?** Yes. A permit lapses with the survey that it was granted on, even a survey of a leg that's behind the convoy, and a new survey doesn't bring it back.
 - **What does a permit cover if it leaves a dimension out?** Nothing, so it's refused. It has to state length, width, height and weight.
 - **What do roadworks undo?** They close their leg while they last. Once they begin, a survey made before they end is no good for that leg. It still counts for its other legs.
