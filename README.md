@@ -59,21 +59,24 @@ The proofs start at the requirements and events that the library is given, and s
 Proved, of what goes in:
 - A plan keeps its route, and each requirement's kind, legs, prerequisites, lifetime and lead time. Every leg has paperwork. That a sound plan is accepted is only tested.
 - An event is accepted just when it names things in the plan and could have happened, and a refused one changes nothing. A trailer, roadworks, a delay and progress are each recorded as given.
-- An approval keeps exactly the dates and dimensions that it states, and no later event changes them. None outlasts its lifetime, and no notice counts before its lead time has run.
+- An approval keeps exactly the dates and dimensions that it states, and no later event changes them. None outlasts its lifetime, and no notice covers a drive before its lead time has run.
 
 Proved, of every `Outlook`:
-- Each leg that the convoy is cleared onto is free of roadworks, and has valid paperwork and prerequisites for the whole time that it's driven. The cleared legs follow on from where the convoy is, after any delay, and end at a bay that's long enough. Once moving, it's only told to wait at such a bay.
+- Each leg that the convoy is cleared onto is free of roadworks, and has valid paperwork and prerequisites for the whole time that it's driven. The cleared legs follow on from where the convoy is, after any delay, and end at a bay that's long enough. Between them, it only waits at such a bay.
 - No timetable that keeps those rules goes farther, or finishes any leg sooner.
 - An approval only counts if the convoy is within all four of its dimensions.
 - The renewals are exactly the needed paperwork that wouldn't hold on the timetable ahead, and none of them is called still good. Laying out that timetable past the cleared stop is only tested.
 - No renewal is listed twice, or ahead of anything that it rests on, however long the chain. The same goes for the applications within each run of the forecast.
-- No application is dated in the past, or before a prerequisite from its own run or an earlier one is granted. Every lead time is over when its run leaves.
+- No application is dated in the past, or before a direct prerequisite from its own run or an earlier one is granted. Every lead time is over when its run leaves.
+
+Of the forecast, only that order and those dates are proved. That its runs are safe, and that it asks for enough, is only tested.
 
 Only tested, against a slow model on 2,000 to 5,000 random journeys. Their plans come in any order, and their logs have every kind of entry, spread over time:
 - The two files are read just as they were written.
 - The printed report has the right stop and timetable, everything that's still good, a true reason for each renewal, and its lists in order.
-- Following the forecast gets the convoy through, and it only asks for what a run lacks. If waiting is enough for a run, it asks for nothing and leaves as soon as it can. It's planned a stop at a time, so it may not be the quickest or the cheapest overall.
+- Following the forecast gets the convoy through, and it only asks for what a run lacks. If waiting at a bay is enough for a run, it asks for nothing and leaves as soon as it can. It's planned a stop at a time, so it may not be the quickest or the cheapest overall.
+- A run from a place where the convoy doesn't fit leaves as soon as renewals allow.
 
-Only tested, on fewer cases: `--at` and `--replay`, the messages for mistakes, the exit codes, when runs are joined, and how soon a run that needs renewals can leave.
+Only tested, on fewer cases: `--at` and `--replay`, the messages for mistakes, the exit codes, when runs are joined, and how soon a run that needs renewals can leave a bay.
 
-A report on 500 legs and 2,000 clearances takes under a second with a bay every 50 legs or closer. With no bay on the way and hundreds of different start dates, it takes about ten seconds.
+A report on 50 legs and 200 clearances usually takes a hundredth of a second, and `--replay` makes one for each entry. On 500 legs with 2,000 clearances of one leg each, it takes under a second with a bay every 50 legs or closer, and about ten seconds with no bay on the way and hundreds of different start dates. It's much slower if one clearance for the whole route has to be redone for run after run: about five seconds on 500 legs. The worst inputs tried took nearly three minutes on 500 legs, and over a minute for `--replay` on 50.
