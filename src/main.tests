@@ -203,3 +203,57 @@ test "damaged input is answered or refused, with no crash or hang" (
     _ = report.status(trip, Outlook(trip))
   })
 }
+
+fn expect_report(plan_lines: Str, log_lines: Str, expected: Str) {
+  with_example(() => {
+    write_file("plan", plan_lines)
+    write_file("log", log_lines)
+    expect run_command("plan log") == CommandResult { stdout: "{expected}\n" }
+  })
+}
+
+const surveyed_road = """
+  place port bay=100
+  leg road drive=2h
+  place site bay=100
+  survey road-survey legs=road lifetime=30d lead=2d
+  """
+
+test "a survey that's logged late doesn't cover a trailer that was fitted since" with scenarios {
+  log = """
+    2027-03-01T08:00 trailer length=70 width=4 height=5 weight=60
+    2027-03-05T08:00 trailer length=80 width=4 height=5 weight=60
+    2027-03-06T08:00 approve road-survey from=2027-03-02T08:00
+    """
+  expect_report(surveyed_road, log, """
+    As of 2027-03-06T08:00 the convoy is at port.
+    It is 80 m long, 4 m wide and 5 m high, and weighs 60 t.
+
+    Not cleared to leave port.
+
+    Renewals, in order:
+      1.  road-survey  doesn't cover the convoy's dimensions
+
+    Forecast, not cleared: leave port 2027-03-08T08:00, reach site 2027-03-08T10:00.
+      2027-03-06T08:00  order road-survey  valid from 2027-03-08T08:00
+    """)
+}
+
+test "a survey from before the log begins covers the first trailer" with scenarios {
+  log = """
+    2027-03-01T08:00 trailer length=70 width=4 height=5 weight=60
+    2027-03-02T08:00 trailer length=60 width=4 height=5 weight=60
+    2027-03-03T08:00 approve road-survey from=2027-02-20T08:00
+    2027-03-04T08:00 trailer length=70 width=4 height=5 weight=60
+    """
+  expect_report(surveyed_road, log, """
+    As of 2027-03-04T08:00 the convoy is at port.
+    It is 70 m long, 4 m wide and 5 m high, and weighs 60 t.
+
+    Cleared all the way to site, leaving 2027-03-04T08:00 and arriving 2027-03-04T10:00.
+      2027-03-04T08:00  road  port to site
+
+    Still good:
+      road-survey
+    """)
+}
