@@ -1,3 +1,4 @@
+import ./dimensions { Thousandths }
 import ./fixtures { hour, hours, of_length, sample_plan, start }
 
 fn approved(name: Str, terms: Terms) -> Approval {
@@ -11,6 +12,30 @@ test "an approval lasts its lifetime, for the convoy as it was, unless it says o
     == Approval { clearance: 0, period: hours(10, 210), limit: of_length(70) }
   expect approved("survey", Terms { from: hour(4) }).period == hours(4, 204)
   expect approved("escort", Terms { from: hour(30), until: hour(35) }).period == hours(30, 35)
+}
+
+type Hour = Int where 0 <= it <= 5
+type Length = Int where 60 <= it <= 90
+
+// What an approval with no size covers, if it's logged at the end of the hour `logged`.
+fn size_covered(name: Str, date: Hour, logged: Int, trailers: [(Hour, Length)]) -> Dimensions {
+  var trip = start(sample_plan())
+  for (fitted, length) in trailers.filter(each => each.0 <= logged).sorted_by(each => each.0) {
+    trip.record(hour(fitted), :trailer(of_length(Thousandths.units(length * 1000))))
+  }
+
+  trip.record(hour(logged), :approve(name, Terms { from: hour(date) }))
+  trip.approvals[0].limit
+}
+
+test "however late a paper is logged, it covers what it would have on its date" (
+  trailers: List<(Hour, Length)>,
+  date: Hour,
+  lateness: Hour,
+) {
+  name = each("survey", "escort")
+  expect size_covered(name, date, date + lateness, trailers)
+    == size_covered(name, date, date, trailers)
 }
 
 test "an approval of any kind ends when it says that it does" {

@@ -51,7 +51,7 @@ pub fn World.record(edit self, step: Step) {
         paper,
         from,
         until: until else (from + rules.lifetime),
-        limit: limit else @bulk,
+        limit: limit else @bulk_on(min(@now, from)),
       })
     }
     :trailer(bulk) => @bulk = bulk
@@ -62,6 +62,16 @@ pub fn World.record(edit self, step: Step) {
       @held_until = 0
     }
   }
+}
+
+// Plays the trailers back as far as the date. The first counts however early that is.
+fn World.bulk_on(self, date: Int) -> Bulk {
+  var found: Bulk? = none
+  for (at, step) in @log {
+    if step is :trailer(bulk) and (at <= date or found is none) { found = bulk }
+  }
+
+  found else panic("a log starts with a trailer")
 }
 
 pub fn World.ready(self) -> Int { max(@now, @held_until) }
@@ -281,9 +291,9 @@ pub fn Step.event(self) -> Event {
   }
 }
 
-// The log's first entry gives the convoy its real size.
 pub fn World.journey(self) -> Journey {
-  var trip = Journey(@plan(), moment(0), dimensions_of([1; 4]))
+  (began, :trailer(bulk)) = @log[0] else panic("a log starts with a trailer")
+  var trip = Journey(@plan(), moment(began), dimensions_of(bulk))
   for (at, step) in @log { trip.record(moment(at), step.event()) }
   trip.advance(moment(@now))
   trip
