@@ -48,6 +48,9 @@ Both have one item on each line, and `#` starts a comment. Times are UTC, as in 
 | `delay until=TIME` | The convoy won't move before then. This also sets a planned departure. |
 | `reached PLACE` | The convoy is now there. |
 
+An approval's **date** is its entry's time, or its `from` if that's earlier.
+- If it states no SIZE, it covers the convoy as it was on that date: the last trailer that's logged above it at or before that minute, or the first trailer if the date is before the log begins.
+
 ## The library
 Build a `Route` and a `Plan`, start a `Journey`, `record` events on it, and ask for its `Outlook`. None of it reads files or the clock. [examples/library.stet](examples/library.stet) is a whole example, and `plan_file` and `log_file` read the formats above.
 
@@ -59,7 +62,7 @@ The proofs start at the requirements and events that the library is given, and s
 Proved, of what goes in:
 - A plan keeps its route, and each requirement's kind, legs, prerequisites, lifetime and lead time. Every leg has paperwork. That a sound plan is accepted is only tested.
 - An event is accepted just when it names things in the plan and could have happened, and a refused one changes nothing. A trailer, roadworks, a delay and progress are each recorded as given.
-- An approval keeps exactly the dates and dimensions that it states, and no later event changes them. None outlasts its lifetime, and no notice covers a drive before its lead time has run.
+- An approval keeps exactly the dates and dimensions that it states, and no later event changes them. One that states no size gets that of the trailer on its date. None outlasts its lifetime, and no notice covers a drive before its lead time has run.
 
 Proved, of every `Outlook`:
 - Each leg that the convoy is cleared onto is free of roadworks, and has valid paperwork and prerequisites for the whole time that it's driven. The cleared legs follow on from where the convoy is, after any delay, and end at a bay that's long enough. Between them, it only waits at such a bay.

@@ -5,7 +5,8 @@ import ./plan { Clearance, ClearanceId, Plan }
 import ./route { LegId, Passage, PlaceId }
 
 // What an approval says. Without `from` it starts as soon as it can, without `until` it lasts its
-// whole lifetime, and without `dimensions` it's for the convoy as it is that day.
+// whole lifetime, and without `dimensions` it's for the convoy as it was on the approval's date.
+// That's the time of its entry, or `from` if that's earlier.
 pub data Terms { from: Moment? = none, until: Moment? = none, dimensions: Dimensions? = none }
 
 pub type Event =
@@ -29,18 +30,21 @@ pub type EventError =
   | off_calendar
 
 pub data Approval { clearance: ClearanceId, period: Period, limit: Dimensions }
+pub data Trailer { fitted: Moment, convoy: Dimensions }
 pub data Roadworks { leg: LegId, period: Period }
 
 pub type Journey {
   pub readonly plan: Plan,
   pub readonly now: Moment,
   pub readonly convoy: Dimensions,
+  pub readonly trailers: List<Trailer>,  // From the first, to the one that it has now.
   pub readonly position: PlaceId = 0,
   pub readonly held_until: Moment? = none,
   pub readonly approvals: List<Approval> = [],  // In the order that they were logged.
   pub readonly roadworks: List<Roadworks> = [],
 }
   claim @position < @plan.route.places.size
+  claim @trailers.last() is some(latest) and latest.convoy == @convoy and latest.fitted <= @now
   claim every approval in @approvals {
     approval.clearance < @plan.clearances.size and approval.period.is_on_calendar()
   }
@@ -48,10 +52,11 @@ pub type Journey {
 // The convoy starts at the route's first place, with no paperwork.
 pub fn Journey.new(take plan: Plan, now: Moment, convoy: Dimensions) -> Journey {
   claim result.plan == plan and result.now == now and result.convoy == convoy
+  claim result.trailers == [Trailer { fitted: now, convoy }]
   claim result.position == 0 and result.held_until is none
   claim result.approvals.is_empty() and result.roadworks.is_empty()
 
-  Journey { plan, now, convoy }
+  Journey { plan, now, convoy, trailers: [Trailer { fitted: now, convoy }] }
 }
 
 // The soonest that the convoy can move.
@@ -83,6 +88,15 @@ spec fn start_of(clearance: Clearance, terms: Terms, at: Moment) -> Moment {
 
 spec fn end_of(clearance: Clearance, terms: Terms, at: Moment) -> Moment {
   terms.until else (start_of(clearance, terms, at) + clearance.lifetime)
+}
+
+// `size` is that of the last trailer that was fitted by the date, or of the first if none was.
+spec fn was_size_on(trailers: [Trailer], date: Moment, size: Dimensions) -> Bool {
+  any i, trailer in trailers {
+    trailer.convoy == size
+      and (i == 0 or trailer.fitted <= date)
+      and every later in trailers[i + 1..] { later.fitted > date }
+  }
 }
 
 spec fn are_possible_terms(clearance: Clearance, terms: Terms, at: Moment) -> Bool {
@@ -140,12 +154,18 @@ pub fn Journey.record(edit self, at: Moment, event: Event) {
     @approvals.last() is some(added)
       and added.period.from == start_of(@plan.clearances[added.clearance], terms, at)
       and added.period.until == end_of(@plan.clearances[added.clearance], terms, at)
-      and added.limit == (terms.dimensions else old @convoy)
+      and if terms.dimensions is some(stated) {
+        added.limit == stated
+      } else {
+        was_size_on(old @trailers, min(at, added.period.from), added.limit)
+      }
   }
 
   // A trailer, roadworks, a delay and progress are each recorded as given, and only by that event.
-  claim if succeeds {
-    @convoy == if event is :trailer(convoy) { convoy } else { old @convoy }
+  claim if succeeds and event is :trailer(convoy) {
+    @convoy == convoy and @trailers == old @trailers + [Trailer { fitted: at, convoy }]
+  } else {
+    @convoy == old @convoy and @trailers == old @trailers
   }
 
   claim if succeeds and event is :roadworks(name, period) {
@@ -170,7 +190,10 @@ pub fn Journey.record(edit self, at: Moment, event: Event) {
 
   match event {
     :approve(name, terms) => @approvals.push(@approval(name, terms, at))
-    :trailer(convoy) => @convoy = convoy
+    :trailer(convoy) => {
+      @convoy = convoy
+      @trailers.push(Trailer { fitted: at, convoy })
+    }
     :roadworks(name, period) => {
       leg = @plan.route.find_leg(name) else fail EventError.unknown_leg(name)
       if period.until <= period.from { fail EventError.empty_period }
@@ -195,11 +218,14 @@ fn Journey.approval(self, name: Str, terms: Terms, at: Moment) -> Approval {
     fail EventError.permit_without_dimensions
   }
 
-  Approval {
-    clearance: id,
-    period: period_granted(clearance, terms, at),
-    limit: terms.dimensions else @convoy,
-  }
+  period = period_granted(clearance, terms, at)
+  date = min(at, period.from)
+  Approval { clearance: id, period, limit: terms.dimensions else @convoy_on(date) }
+}
+
+// Before the log begins, the convoy is taken to have had its first trailer.
+fn Journey.convoy_on(self, date: Moment) -> Dimensions {
+  @trailers[@trailers.find_last_where(each => each.fitted <= date) else 0].convoy
 }
 
 fn period_granted(clearance: Clearance, terms: Terms, at: Moment) -> Period {
