@@ -257,3 +257,50 @@ test "a survey from before the log begins covers the first trailer" with scenari
       road-survey
     """)
 }
+
+const road_permit = "\npermit road-permit legs=road lifetime=28d lead=5d needs=road-survey"
+
+test "a permit that's logged late doesn't rest on a survey made since" with scenarios {
+  log = """
+    2027-03-01T08:00 trailer length=70 width=4 height=5 weight=60
+    2027-03-01T09:00 approve road-survey
+    2027-03-03T08:00 roadworks road from=2027-03-04T08:00 until=2027-03-06T08:00
+    2027-03-08T08:00 approve road-survey
+    2027-03-08T09:00 approve road-permit length=70 width=4 height=5 weight=60 from=2027-03-02T08:00
+    """
+  expect_report(surveyed_road + road_permit, log, """
+    As of 2027-03-08T09:00 the convoy is at port.
+    It is 70 m long, 4 m wide and 5 m high, and weighs 60 t.
+
+    Not cleared to leave port.
+
+    Still good:
+      road-survey
+
+    Renewals, in order:
+      1.  road-permit  has no valid road-survey behind it for road
+
+    Forecast, not cleared: leave port 2027-03-13T09:00, reach site 2027-03-13T11:00.
+      2027-03-08T09:00  apply for road-permit  valid from 2027-03-13T09:00
+    """)
+}
+
+test "a trailer, its survey and its permit may all date from one minute" with scenarios {
+  log = """
+    2027-03-01T08:00 trailer length=70 width=4 height=5 weight=60
+    2027-03-05T08:00 trailer length=80 width=4 height=5 weight=60
+    2027-03-06T08:00 approve road-survey from=2027-03-05T08:00 #report#17
+    2027-03-06T09:00 approve road-permit length=80 width=4 height=5 weight=60 from=2027-03-05T08:00
+    """
+  expect_report(surveyed_road + road_permit, log, """
+    As of 2027-03-06T09:00 the convoy is at port.
+    It is 80 m long, 4 m wide and 5 m high, and weighs 60 t.
+
+    Cleared all the way to site, leaving 2027-03-06T09:00 and arriving 2027-03-06T11:00.
+      2027-03-06T09:00  road  port to site
+
+    Still good:
+      road-survey
+      road-permit
+    """)
+}
