@@ -6,7 +6,6 @@ import ./route { LegId, Passage, PlaceId }
 
 // What an approval says. Without `from` it starts as soon as it can, without `until` it lasts its
 // whole lifetime, and without `dimensions` it's for the convoy as it was on the approval's date.
-// That's the time of its entry, or `from` if that's earlier.
 pub data Terms { from: Moment? = none, until: Moment? = none, dimensions: Dimensions? = none }
 
 pub type Event =
@@ -29,7 +28,13 @@ pub type EventError =
   | outlasts_lifetime
   | off_calendar
 
-pub data Approval { clearance: ClearanceId, period: Period, limit: Dimensions }
+pub data Approval {
+  clearance: ClearanceId,
+  date: Moment,  // The time of its entry, or the start of its period if that's earlier.
+  period: Period,
+  limit: Dimensions,
+}
+
 pub data Trailer { fitted: Moment, convoy: Dimensions }
 pub data Roadworks { leg: LegId, period: Period }
 
@@ -154,10 +159,11 @@ pub fn Journey.record(edit self, at: Moment, event: Event) {
     @approvals.last() is some(added)
       and added.period.from == start_of(@plan.clearances[added.clearance], terms, at)
       and added.period.until == end_of(@plan.clearances[added.clearance], terms, at)
+      and added.date == min(at, added.period.from)
       and if terms.dimensions is some(stated) {
         added.limit == stated
       } else {
-        was_size_on(old @trailers, min(at, added.period.from), added.limit)
+        was_size_on(old @trailers, added.date, added.limit)
       }
   }
 
@@ -220,7 +226,7 @@ fn Journey.approval(self, name: Str, terms: Terms, at: Moment) -> Approval {
 
   period = period_granted(clearance, terms, at)
   date = min(at, period.from)
-  Approval { clearance: id, period, limit: terms.dimensions else @convoy_on(date) }
+  Approval { clearance: id, date, period, limit: terms.dimensions else @convoy_on(date) }
 }
 
 // Before the log begins, the convoy is taken to have had its first trailer.

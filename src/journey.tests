@@ -9,7 +9,7 @@ fn approved(name: Str, terms: Terms) -> Approval {
 
 test "an approval lasts its lifetime, for the convoy as it was, unless it says otherwise" {
   expect approved("survey", Terms {})
-    == Approval { clearance: 0, period: hours(10, 210), limit: of_length(70) }
+    == Approval { clearance: 0, date: hour(10), period: hours(10, 210), limit: of_length(70) }
   expect approved("survey", Terms { from: hour(4) }).period == hours(4, 204)
   expect approved("escort", Terms { from: hour(30), until: hour(35) }).period == hours(30, 35)
 }

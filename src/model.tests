@@ -14,7 +14,7 @@ pub const horizon = 100
 pub type Bulk = [Int; 4]
 
 pub data Paper { kind: Kind, legs: List<Int>, lifetime: Int, lead: Int, needs: List<Int> }
-pub data Grant { paper: Int, from: Int, until: Int, limit: Bulk }
+pub data Grant { paper: Int, date: Int, from: Int, until: Int, limit: Bulk }
 pub data Works { leg: Int, from: Int, until: Int }
 
 pub type Step =
@@ -47,11 +47,13 @@ pub fn World.record(edit self, step: Step) {
     :approve(paper, stated_from, until, limit) => {
       rules = @papers[paper]
       from = stated_from else (if rules.kind == :notice { @now + rules.lead } else { @now })
+      date = min(@now, from)
       @grants.push(Grant {
         paper,
+        date,
         from,
         until: until else (from + rules.lifetime),
-        limit: limit else @bulk_on(min(@now, from)),
+        limit: limit else @bulk_on(date),
       })
     }
     :trailer(bulk) => @bulk = bulk
@@ -97,19 +99,24 @@ pub fn World.is_outdated(self, grant: Grant, leg: Int, entry: Int) -> Bool {
     and @works.any(w => w.leg == leg and w.from < entry + @drives[leg] and w.until > grant.from)
 }
 
-// Whether a paper is valid on the first `count` grants, for a convoy that enters `leg` at `entry`.
-pub fn World.holds(self, count: Int, paper: Int, leg: Int, entry: Int) -> Bool {
-  for i, grant in @grants[..count] {
+// The grants that the one at `index` may rest on.
+pub fn behind(grants: [Grant], index: Int) -> List<Grant> {
+  grants[..index].filter(each => each.date <= grants[index].date)
+}
+
+// Whether a paper is valid on these grants, for a convoy that enters `leg` at `entry`.
+pub fn World.holds(self, grants: [Grant], paper: Int, leg: Int, entry: Int) -> Bool {
+  for i, grant in grants {
     if grant.paper != paper or @is_too_small(grant) or @is_outdated(grant, leg, entry) { continue }
     if entry < grant.from or entry + @drives[leg] > grant.until { continue }
-    if @papers[paper].needs.all(need => @holds(i, need, leg, entry)) { return true }
+    if @papers[paper].needs.all(need => @holds(behind(grants, i), need, leg, entry)) { return true }
   }
 
   false
 }
 
 pub fn World.has_valid(self, paper: Int, leg: Int, entry: Int) -> Bool {
-  @holds(@grants.size, paper, leg, entry)
+  @holds(@grants, paper, leg, entry)
 }
 
 pub fn World.may_enter(self, leg: Int, entry: Int) -> Bool {

@@ -1,7 +1,7 @@
 // These tests go from the text of a plan and a log to the text of the report. They read it as a
 // planner would, and judge it by the model alone.
 import ./log_file
-import ./model { Step, World, moment, number_in }
+import ./model { Step, World, behind, moment, number_in }
 import ./model_text { log_text, measure_text, plan_text, ticks_in, time_text, writable_world }
 import ./plan { Kind }
 import ./plan_file
@@ -138,7 +138,7 @@ fn true_reasons(world: World, paper: Int, leg: Int, entry: Int) -> List<Text> {
   }
 
   for need in world.papers[paper].needs {
-    if not world.holds(latest, need, leg, entry) {
+    if not world.holds(behind(world.grants, latest), need, leg, entry) {
       reasons.push("has no valid paper{need} behind it for leg{leg}")
     }
   }

@@ -84,6 +84,7 @@ fn Holdings.after(trip: Journey, earlier: [Run]) -> Holdings {
     for each in run.applications {
       approvals.push(Approval {
         clearance: each.clearance,
+        date: each.granted,
         period: each.period,
         limit: trip.convoy,
       })

@@ -105,6 +105,7 @@ fn logged_at(trip: Journey, application: Application) -> Moment {
 fn grant_for(world: model.World, trip: Journey, application: Application) -> Grant {
   Grant {
     paper: paper_of(trip, application.clearance),
+    date: ticks_to(logged_at(trip, application)),
     from: ticks_to(application.period.from),
     until: ticks_to(application.period.until),
     limit: world.bulk,
@@ -210,7 +211,14 @@ fn could_renew_for(world: model.World, stop: Int, departure: Int) -> Bool {
     loop {
       if granted > departure { return false }
       from = if rules.kind == :survey { granted } else { first_entry }
-      grant = Grant { paper: id, from, until: from + rules.lifetime, limit: world.bulk }
+      grant = Grant {
+        paper: id,
+        date: granted,
+        from,
+        until: from + rules.lifetime,
+        limit: world.bulk,
+      }
+
       lasts = lacking.all(
         ((leg, entry, exit)) => exit <= grant.until and not world.is_outdated(grant, leg, entry)
       )

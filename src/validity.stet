@@ -35,15 +35,29 @@ spec fn stands(trip: Journey, approval: Approval, passage: Passage) -> Bool {
 }
 
 // A clearance is valid if one of its approvals stands, and each of its prerequisites is valid on
-// the approvals that were logged before that one.
+// the approvals that were logged before that one, and are dated no later.
 pub spec fn is_valid(trip: Journey, approvals: [Approval], id: Int, passage: Passage) -> Bool {
+  is_valid_by(trip, approvals, id, passage, none)
+}
+
+// The same, leaving out any approval that's dated after `cutoff`.
+pub spec fn is_valid_by(
+  trip: Journey,
+  approvals: [Approval],
+  id: Int,
+  passage: Passage,
+  cutoff: Moment?,
+) -> Bool {
   last = approvals.last() else return false
   clearance = trip.plan.clearances.get(id) else return false
   earlier = approvals[..approvals.size - 1]
-  is_valid(trip, earlier, id, passage)
+  is_valid_by(trip, earlier, id, passage, cutoff)
     or (last.clearance == id
+      and (if cutoff is some(latest) { last.date <= latest })
       and stands(trip, last, passage)
-      and every each in clearance.prerequisites { is_valid(trip, earlier, each, passage) })
+      and every each in clearance.prerequisites {
+        is_valid_by(trip, earlier, each, passage, last.date)
+      })
 }
 
 // Whatever else goes wrong, a valid clearance has an approval to show at the roadside, and so has
