@@ -1,8 +1,7 @@
 # Notes
 
 ## Open questions about the spec
-Each says what the program does for now. The first three could put a convoy at risk.
-- **Does a permit rest on a survey that's dated after the permit starts?** Yes, if the survey is logged above it. The log doesn't say when a permit was granted, so one from before roadworks counts again if it's logged below the new survey. It could instead be refused.
+Each says what the program does for now. The first two could put a convoy at risk.
 - **Should a convoy that doesn't fit where it stands be told to renew paperwork that only starts later?** Not if waiting for it is enough, by rule 6. So it can be cleared to leave a roundabout in three weeks, with a warning, though a new escort could come in an hour. The report could show that quicker way as well.
 - **Is paperwork "Still good" past where the forecast ends?** It's judged as if the convoy drove straight on, as the report says. So a survey can be called still good, though it'll run out before the permit that rests on it can be granted. Such paperwork could instead be listed as unknown.
 - **Should the convoy wait at a bay for a late booking, if paperwork farther on lapses meanwhile?** It does, and that paperwork is renewed, even if booking again would have saved it all.
@@ -21,13 +20,12 @@ Each says what the program does for now. The first three could put a convoy at r
 4. The convoy is never sent into roadworks, or told to pull up where it doesn't fit.
 5. The stopping place that's named is the farthest that the paperwork allows.
 6. If I make the renewals on the dates given, the convoy gets through, and I'm never told to redo paperwork that would have held.
-7. Logging a paper late never makes it cover a trailer that it wouldn't have covered on its date.
+7. Logging a paper late never makes it cover a trailer that it wouldn't have covered on its date, or rest on paperwork dated after it.
 
 ## Other rules that a user would notice
 - Lines end with LF or CR LF. Any other line break within a line is refused, even in a comment, where it could hide the next item.
 - Going back to a smaller trailer makes the paperwork that covered it good again.
 - A new approval adds to the older ones, and doesn't replace them. To withdraw an approval or cancel roadworks, take the line out of the log.
-- An approval only rests on prerequisites that are logged above it. One that's logged too early is accepted, but never counts.
 - A lifetime runs from `from`, which is the entry's time unless it's given, plus the lead time for a notice. `until` can shorten it, but not lengthen it. A survey can be dated earlier than its entry, but not later.
 - Limits are inclusive: a convoy fits a bay of its own length, and may leave a leg at the minute that a permit ends or roadworks begin.
 - The convoy may wait at a bay for any length of time, and waits for paperwork that starts later in preference to applying again.

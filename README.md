@@ -50,6 +50,9 @@ Both have one item on each line, and `#` starts a comment. Times are UTC, as in 
 
 An approval's **date** is its entry's time, or its `from` if that's earlier.
 - If it states no SIZE, it covers the convoy as it was on that date: the last trailer that's logged above it at or before that minute, or the first trailer if the date is before the log begins.
+- It rests only on approvals that are logged above it and dated no later than it. The same minute will do. One that fails this is accepted but doesn't count: it "has no valid … behind it".
+
+The log can't show when a backdated paper was really granted. So **if you log a prerequisite late, date it with `from`**, or it's taken to be as new as its entry. A notice can't be backdated that way, so put its line in the log at the time that it was given.
 
 ## The library
 Build a `Route` and a `Plan`, start a `Journey`, `record` events on it, and ask for its `Outlook`. None of it reads files or the clock. [examples/library.stet](examples/library.stet) is a whole example, and `plan_file` and `log_file` read the formats above.
@@ -67,7 +70,7 @@ Proved, of what goes in:
 Proved, of every `Outlook`:
 - Each leg that the convoy is cleared onto is free of roadworks, and has valid paperwork and prerequisites for the whole time that it's driven. The cleared legs follow on from where the convoy is, after any delay, and end at a bay that's long enough. Between them, it only waits at such a bay.
 - No timetable that keeps those rules goes farther, or finishes any leg sooner.
-- An approval only counts if the convoy is within all four of its dimensions.
+- An approval only counts if the convoy is within all four of its dimensions, and its prerequisites are logged above it and dated no later.
 - The renewals are exactly the needed paperwork that wouldn't hold on the timetable ahead, and none of them is called still good. Laying out that timetable past the cleared stop is only tested.
 - No renewal is listed twice, or ahead of anything that it rests on, however long the chain. The same goes for the applications within each run of the forecast.
 - No application is dated in the past, or before a direct prerequisite from its own run or an earlier one is granted. Every lead time is over when its run leaves.

@@ -6,7 +6,7 @@ part farthest, waiting
 
 import ./journey { Approval, Journey, Roadworks }
 import ./route { Passage, PlaceId }
-import ./validity { is_allowed, is_valid, may_drive, valid_means_approved }
+import ./validity { is_allowed, is_valid_by, may_drive, valid_means_approved }
 
 spec fn fits_at(trip: Journey, place: Int) -> Bool {
   trip.plan.route.places.get(place) is some(there)

@@ -5,7 +5,7 @@ import ./period { Period }
 import ./plan { Clearance, ClearanceId, Plan }
 import ./reach { useful_waits }
 import ./route { Passage, PlaceId }
-import ./validity { closes, has_to_follow, is_valid, valid_clearances }
+import ./validity { closes, has_to_follow, is_valid, valid_since }
 
 pub data Application {
   clearance: ClearanceId,
@@ -84,7 +84,7 @@ fn Holdings.after(trip: Journey, earlier: [Run]) -> Holdings {
     for each in run.applications {
       approvals.push(Approval {
         clearance: each.clearance,
-        date: each.granted,
+        date: each.granted,  // A notice is logged sooner, but what rests on it waits until then.
         period: each.period,
         limit: trip.convoy,
       })
@@ -189,9 +189,9 @@ pub fn uncovered(trip: Journey, approvals: [Approval], passages: [Passage]) -> L
   for at, passage in passages {
     invariant every id, gap in gaps { gap.is_empty() == holds(trip, approvals, id, passages[..at]) }
 
-    valid = valid_clearances(trip, approvals, passage)
+    since = valid_since(trip, approvals, passage)
     for id, is_needed in trip.plan.needed_on(passage.leg) {
-      if is_needed and not valid[id] { gaps[id].push(passage) }
+      if is_needed and since[id] is none { gaps[id].push(passage) }
     }
   }
 

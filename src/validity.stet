@@ -53,20 +53,31 @@ pub spec fn is_valid_by(
   earlier = approvals[..approvals.size - 1]
   is_valid_by(trip, earlier, id, passage, cutoff)
     or (last.clearance == id
-      and (if cutoff is some(latest) { last.date <= latest })
+      and is_by(last.date, cutoff)
       and stands(trip, last, passage)
       and every each in clearance.prerequisites {
         is_valid_by(trip, earlier, each, passage, last.date)
       })
 }
 
+spec fn is_by(date: Moment, cutoff: Moment?) -> Bool { date <= (cutoff else date) }
+
 // Whatever else goes wrong, a valid clearance has an approval to show at the roadside, and so has
-// each of its prerequisites.
-pub proof fn valid_means_approved(trip: Journey, approvals: [Approval], id: Int, passage: Passage) {
-  require is_valid(trip, approvals, id, passage)
-  claim any approval in approvals { approval.clearance == id and stands(trip, approval, passage) }
+// each of its prerequisites. However long the chain, none of them is dated after the cutoff.
+pub proof fn valid_means_approved(
+  trip: Journey,
+  approvals: [Approval],
+  id: Int,
+  passage: Passage,
+  cutoff: Moment?,
+) {
+  require is_valid_by(trip, approvals, id, passage, cutoff)
+  claim any approval in approvals {
+    approval.clearance == id and is_by(approval.date, cutoff) and stands(trip, approval, passage)
+  }
+
   claim every each in trip.plan.clearances[id].prerequisites {
-    is_valid(trip, approvals, each, passage)
+    is_valid_by(trip, approvals, each, passage, cutoff)
   }
 }
 
@@ -88,32 +99,45 @@ pub fn may_drive(trip: Journey, passage: Passage) -> Bool {
 
   if trip.roadworks.any(works => closes(works, passage)) { return false }
 
-  valid = valid_clearances(trip, trip.approvals, passage)
+  since = valid_since(trip, trip.approvals, passage)
   for id, clearance in trip.plan.clearances {
-    if not valid[id] and clearance.legs.has(passage.leg) { return false }
+    if since[id] is none and clearance.legs.has(passage.leg) { return false }
   }
 
   true
 }
 
-// Says for each clearance whether it's valid. `approvals` may include some that are only planned.
-pub fn valid_clearances(trip: Journey, approvals: [Approval], passage: Passage) -> List<Bool> {
+// Gives for each clearance the date of its oldest valid approval, or none if it isn't valid.
+// `approvals` may include some that are only planned.
+pub fn valid_since(trip: Journey, approvals: [Approval], passage: Passage) -> List<Moment?> {
   claim result.size == trip.plan.clearances.size
-  claim every id in 0..result.size { result[id] == is_valid(trip, approvals, id, passage) }
+  claim every id in 0..result.size {
+    (result[id] is not none) == is_valid(trip, approvals, id, passage)
+  }
 
-  var valid = List.filled(trip.plan.clearances.size, false)
+  var since = List<Moment?>.filled(trip.plan.clearances.size, none)
   for at, approval in approvals {
-    invariant every id in 0..valid.size {
-      valid[id] == is_valid(trip, approvals[..at], id, passage)
+    invariant every id in 0..since.size {
+      every cutoff: Moment? {
+        is_valid_by(trip, approvals[..at], id, passage, cutoff)
+          == (since[id] is some(date) and is_by(date, cutoff))
+      }
     }
 
-    prerequisites = trip.plan.clearances[approval.clearance].prerequisites
-    if own_flaw(trip, approval, passage) is none and prerequisites.all(each => valid[each]) {
-      valid[approval.clearance] = true
+    if own_flaw(trip, approval, passage) is none
+        and missing_prerequisite(trip, approval, since) is none {
+      since[approval.clearance] = min(approval.date, since[approval.clearance] else approval.date)
     }
   }
 
-  valid
+  since
+}
+
+// The first prerequisite that has no valid approval as old as this one.
+fn missing_prerequisite(trip: Journey, approval: Approval, since: [Moment?]) -> ClearanceId? {
+  trip.plan.clearances[approval.clearance].prerequisites.first_where(
+    each => not (since[each] is some(date) and date <= approval.date)
+  )
 }
 
 // Explains why a clearance isn't valid, by what's wrong with its latest approval. Returns none if
@@ -123,10 +147,8 @@ pub fn latest_flaw(trip: Journey, id: ClearanceId, passage: Passage) -> Flaw? {
     else return :never_approved
   if own_flaw(trip, trip.approvals[at], passage) is some(flaw) { return flaw }
 
-  valid = valid_clearances(trip, trip.approvals[..at], passage)
-  :lost_prerequisite(
-    try trip.plan.clearances[id].prerequisites.first_where(each => not valid[each])
-  )
+  since = valid_since(trip, trip.approvals[..at], passage)
+  :lost_prerequisite(try missing_prerequisite(trip, trip.approvals[at], since))
 }
 
 // What's wrong with the approval itself, leaving its prerequisites aside.

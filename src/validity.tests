@@ -69,3 +69,15 @@ test "an approval that's logged before its prerequisite doesn't count" {
   approve(edit trip, "permit survey")
   expect latest_flaw(trip, permit, leg_at(0, 0)) == :lost_prerequisite(survey)
 }
+
+test "a backdated permit rests on a survey that's old enough, whichever survey was logged first" {
+  var trip = start(sample_plan())
+  trip.advance(hour(9))
+  for date in each([4, 8], [8, 4]) { approve(edit trip, "survey", from: date) }
+  approve(edit trip, "permit", from: 3)
+  expect latest_flaw(trip, permit, leg_at(0, 9)) == :lost_prerequisite(survey)
+  expect not may_drive(trip, leg_at(0, 9))
+
+  approve(edit trip, "permit", from: 4)
+  expect may_drive(trip, leg_at(0, 9))
+}

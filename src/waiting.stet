@@ -58,8 +58,10 @@ spec fn gains_nothing(trip: Journey, approvals: [Approval], early: Passage, late
 proof fn valid_sooner(trip: Journey, approvals: [Approval], early: Passage, late: Passage) {
   require gains_nothing(trip, approvals, early, late)
   claim every id in 0..trip.plan.clearances.size {
-    if trip.plan.needs(late.leg, id) and is_valid(trip, approvals, id, late) {
-      is_valid(trip, approvals, id, early)
+    every cutoff: Moment? {
+      if trip.plan.needs(late.leg, id) and is_valid_by(trip, approvals, id, late, cutoff) {
+        is_valid_by(trip, approvals, id, early, cutoff)
+      }
     }
   }
 
@@ -78,7 +80,7 @@ proof fn allowed_on_calendar(trip: Journey, passage: Passage) {
   claim passage.period.is_on_calendar()
 
   id = trip.plan.clearances.find_where(each => each.legs.has(passage.leg)) else return
-  valid_means_approved(trip, trip.approvals, id, passage)
+  valid_means_approved(trip, trip.approvals, id, passage, none)
 }
 
 // A drive that leaves sooner than an allowed one stays ahead of it by the same time.
