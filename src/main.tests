@@ -304,3 +304,58 @@ test "a trailer, its survey and its permit may all date from one minute" with sc
       road-permit
     """)
 }
+
+const past_roundabout = """
+  place port bay=100
+  leg dock-road drive=1h
+  place roundabout
+  leg bypass drive=2h
+  place truck-stop bay=100
+  leg moor-road drive=3h
+  place site bay=100
+  escort dock-escort legs=dock-road lifetime=12h lead=1h
+  escort police legs=bypass,moor-road lifetime=12h lead=1h
+  """
+
+test "three weeks on a roundabout come with the offer of a sooner way out" with scenarios {
+  log = """
+    2027-03-01T08:00 trailer length=70 width=4 height=5 weight=60
+    2027-03-01T08:00 approve dock-escort
+    2027-03-01T08:00 approve police from=2027-03-22T08:00
+    2027-03-01T09:00 reached roundabout
+    """
+  expect_report(past_roundabout, log, """
+    As of 2027-03-01T09:00 the convoy is at roundabout, which is NOT a safe stopping place for it.
+    It is 70 m long, 4 m wide and 5 m high, and weighs 60 t.
+
+    Cleared all the way to site, leaving 2027-03-22T08:00 and arriving 2027-03-22T13:00.
+      2027-03-22T08:00  bypass     roundabout to truck-stop
+      2027-03-22T10:00  moor-road  truck-stop to site
+
+    Sooner way out, not cleared: leave roundabout 2027-03-01T10:00, reach truck-stop 2027-03-01T12:00.
+      2027-03-01T09:00  book police  valid from 2027-03-01T10:00
+
+    Still good:
+      police
+    """)
+}
+
+test "no way out is offered if a new escort would come no sooner" with scenarios {
+  log = """
+    2027-03-01T08:00 trailer length=70 width=4 height=5 weight=60
+    2027-03-01T08:00 approve dock-escort
+    2027-03-01T08:00 approve police from=2027-03-01T10:00
+    2027-03-01T09:00 reached roundabout
+    """
+  expect_report(past_roundabout, log, """
+    As of 2027-03-01T09:00 the convoy is at roundabout, which is NOT a safe stopping place for it.
+    It is 70 m long, 4 m wide and 5 m high, and weighs 60 t.
+
+    Cleared all the way to site, leaving 2027-03-01T10:00 and arriving 2027-03-01T15:00.
+      2027-03-01T10:00  bypass     roundabout to truck-stop
+      2027-03-01T12:00  moor-road  truck-stop to site
+
+    Still good:
+      police
+    """)
+}
