@@ -147,6 +147,51 @@ pub fn World.farthest(self) -> (Int, Int) {
   best
 }
 
+// Whether one new approval of each paper that's lacking could be in hand by `departure`, and would
+// see the convoy from where it is to `stop`.
+fn World.could_renew_for(self, stop: Int, departure: Int) -> Bool {
+  drive = List.filled_by(stop - @position, i => {
+    leg = @position + i
+    entry = departure + @drives[@position..leg].sum()
+    (leg, entry, entry + @drives[leg])
+  })
+
+  for (leg, entry, exit) in drive {
+    if @works.any(w => w.leg == leg and w.from < exit and entry < w.until) { return false }
+  }
+
+  var in_hand = List.filled(@papers.size, @now)
+  for id, rules in @papers {
+    lacking =
+      drive.filter(((leg, entry, _)) => @is_needed(id, leg) and not @has_valid(id, leg, entry))
+    (_, first_entry, _) = lacking.first() else continue
+    var granted = (rules.needs.map(need => in_hand[need]).max() else @now) + rules.lead
+    loop {
+      if granted > departure { return false }
+      from = if rules.kind == :survey { granted } else { first_entry }
+      grant = Grant { paper: id, date: granted, from, until: from + rules.lifetime, limit: @bulk }
+
+      lasts = lacking.all(
+        ((leg, entry, exit)) => exit <= grant.until and not @is_outdated(grant, leg, entry)
+      )
+      if lasts { break }
+      granted += 1
+    }
+
+    in_hand[id] = granted
+  }
+
+  true
+}
+
+pub fn World.soonest_way_out(self, stop: Int) -> Int? {
+  for departure in @ready()..@ready() + 2 * horizon {
+    if @could_renew_for(stop, departure) { return departure }
+  }
+
+  none
+}
+
 pub fn random_world(seed: u64) -> World {
   var rng = random.new(seed)
   leg_count = 1 + rng.below(6)

@@ -12,6 +12,7 @@ data Forecast { start: Int, leave: Int, stop: Int, reach: Int, rows: List<Row> =
 data Printed {
   prose: List<Text> = [],
   timetable: List<Text> = [],
+  sooner: List<Forecast> = [],
   still_good: List<Int> = [],
   renewals: List<(Int, Text)> = [],  // Each paper, and the reason that's given.
   forecasts: List<Forecast> = [],
@@ -33,24 +34,30 @@ fn printed_for(world: World) -> Printed {
     if not line.starts_with("  ") { heading = words[0] }
     match words {
       ["Still", "good:"] | ["Renewals", "in", "order:"] => {}
-      ["Forecast", "not", "cleared:", "leave", start, leave, "reach", stop, reach] =>
-        read.forecasts.push(Forecast {
-          start: number_in(start, "place"),
-          leave: ticks_in(leave),
-          stop: number_in(stop, "place"),
-          reach: ticks_in(reach),
-        })
+      ["Sooner", "way", "out", "not", "cleared:", ..] => read.sooner.push(run_of(words[5..]))
+      ["Forecast", "not", "cleared:", ..] => read.forecasts.push(run_of(words[3..]))
       _ if not line.starts_with("  ") => read.prose.push(line)
       _ if heading == "Cleared" => read.timetable.push(words.join(" "))
       [name] if heading == "Still" => read.still_good.push(number_in(name, "paper"))
       [number, name, ..] if heading == "Renewals" and number == "{read.renewals.size + 1}" =>
         read.renewals.push((number_in(name, "paper"), words[2..].join(" ")))
+      _ if heading == "Sooner" => read.sooner[0].rows.push(row_of(words))
       _ if heading == "Forecast" => read.forecasts[read.forecasts.size - 1].rows.push(row_of(words))
       else => panic("can't read this line: {line}")
     }
   }
 
   read
+}
+
+fn run_of(words: [Str]) -> Forecast {
+  ["leave", start, leave, "reach", stop, reach] = words else panic("can't read a run")
+  Forecast {
+    start: number_in(start, "place"),
+    leave: ticks_in(leave),
+    stop: number_in(stop, "place"),
+    reach: ticks_in(reach),
+  }
 }
 
 fn row_of(words: [Str]) -> Row {
@@ -205,6 +212,13 @@ test "no printed list has a paper ahead of one that it rests on" {
   expect reordered > 200
 }
 
+// A notice is logged when it's given, and anything else when it's granted.
+fn step_for(world: World, row: Row) -> (Int, Step) {
+  paper = world.papers[row.paper]
+  at = if paper.kind == :notice { row.apply } else { row.apply + paper.lead }
+  (at, :approve(row.paper, row.from, none, world.bulk))
+}
+
 // What a planner logs who does just as the report says, and is granted each thing on time.
 fn steps_that_follow(world: World, read: Printed) -> List<(Int, Step)> {
   var steps = List<(Int, Step)>()
@@ -215,11 +229,7 @@ fn steps_that_follow(world: World, read: Printed) -> List<(Int, Step)> {
 
   for next in read.forecasts {
     steps.push((next.reach, :reached(next.stop)))
-    for row in next.rows {
-      paper = world.papers[row.paper]
-      at = if paper.kind == :notice { row.apply } else { row.apply + paper.lead }
-      steps.push((at, :approve(row.paper, row.from, none, world.bulk)))
-    }
+    for row in next.rows { steps.push(step_for(world, row)) }
   }
 
   steps.sorted_by(step => step.0)
@@ -257,6 +267,74 @@ test "a planner who logs what the printed forecast says is cleared for each run,
   }
 
   expect renewed_runs > 500
+}
+
+// In three journeys of four, the place where the convoy stands loses its bay.
+fn often_stranded(seed: Int) -> World {
+  var world = writable_world(u64(seed))
+  if seed % 4 > 0 { world.bays[world.position] = 0 }
+  world
+}
+
+test "the soonest way out is offered just when the convoy doesn't fit, and is cleared for later" {
+  var offered = 0, no_sooner = 0
+  for seed in 0..5000 {
+    world = often_stranded(seed)
+    read = printed_for(world)
+    var expected = List<(Int, Int, Int)>()
+    if not world.fits(world.position) and read.cleared_entries().first() is some(cleared) {
+      var stop = world.position + 1
+      while not world.fits(stop) { stop += 1 }
+      if world.soonest_way_out(stop) is some(leave) and leave < cleared {
+        expected.push((world.position, leave, stop))
+        offered += 1
+      } else if cleared > world.ready() {
+        no_sooner += 1
+      }
+    }
+
+    expect (seed, read.sooner.map(way => (way.start, way.leave, way.stop))) == (seed, expected)
+  }
+
+  expect offered > 200 and no_sooner > 200
+}
+
+test "a planner who follows a sooner way out is cleared by its time, and needed all of it" {
+  var chains = 0
+  for seed in 0..5000 {
+    var world = often_stranded(seed)
+    read = printed_for(world)
+    way = read.sooner.first() else continue
+    drive = List.filled_by(way.stop - way.start, i => {
+      (way.start + i, way.leave + world.drives[way.start..way.start + i].sum())
+    })
+
+    papers = way.rows.map(row => row.paper)
+    expect is_in_order(world, papers)
+    for paper in 0..world.papers.size {
+      is_lacking = drive.any(
+        ((leg, entry)) => world.is_needed(paper, leg) and not world.has_valid(paper, leg, entry)
+      )
+      expect (seed, papers.count(each => each == paper)) == (seed, if is_lacking { 1 } else { 0 })
+    }
+
+    for (at, step) in way.rows.map(row => step_for(world, row)).sorted_by(each => each.0) {
+      expect world.now <= at <= way.leave
+      world.now = at
+      world.record(step)
+    }
+
+    cleared = printed_for(world).cleared_entries()
+    for i, (leg, entry) in drive {
+      expect (seed, cleared.get(i), world.may_enter(leg, entry)) == (seed, entry, true)
+    }
+
+    expect world.fits(way.stop)
+    expect way.reach == way.leave + world.drives[way.start..way.stop].sum()
+    if way.rows.size > 1 { chains += 1 }
+  }
+
+  expect chains > 50
 }
 
 table verb_for(kind: Kind) -> Str {

@@ -173,7 +173,7 @@ test "if waiting is enough for a run, it applies for nothing, and leaves as soon
 
       // Where the convoy doesn't fit, waiting is only enough if renewals would be no quicker.
       is_enough = soonest is not none
-        and (world.fits(next.start) or soonest == soonest_way_out(world, next.stop))
+        and (world.fits(next.start) or soonest == world.soonest_way_out(next.stop))
       expect (seed, next.applications.is_empty()) == (seed, is_enough)
       if is_enough and soonest is some(time) {
         expect (seed, next.departure()) == (seed, moment(time))
@@ -188,65 +188,13 @@ test "if waiting is enough for a run, it applies for nothing, and leaves as soon
   expect waited > 500
 }
 
-// Whether one new approval of each paper that's lacking could be in hand by `departure`, and would
-// see the convoy from where it is to `stop`.
-fn could_renew_for(world: model.World, stop: Int, departure: Int) -> Bool {
-  drive = List.filled_by(stop - world.position, i => {
-    leg = world.position + i
-    entry = departure + world.drives[world.position..leg].sum()
-    (leg, entry, entry + world.drives[leg])
-  })
-
-  for (leg, entry, exit) in drive {
-    if world.works.any(w => w.leg == leg and w.from < exit and entry < w.until) { return false }
-  }
-
-  var in_hand = List.filled(world.papers.size, world.now)
-  for id, rules in world.papers {
-    lacking = drive.filter(
-      ((leg, entry, _)) => world.is_needed(id, leg) and not world.has_valid(id, leg, entry)
-    )
-    (_, first_entry, _) = lacking.first() else continue
-    var granted = (rules.needs.map(need => in_hand[need]).max() else world.now) + rules.lead
-    loop {
-      if granted > departure { return false }
-      from = if rules.kind == :survey { granted } else { first_entry }
-      grant = Grant {
-        paper: id,
-        date: granted,
-        from,
-        until: from + rules.lifetime,
-        limit: world.bulk,
-      }
-
-      lasts = lacking.all(
-        ((leg, entry, exit)) => exit <= grant.until and not world.is_outdated(grant, leg, entry)
-      )
-      if lasts { break }
-      granted += 1
-    }
-
-    in_hand[id] = granted
-  }
-
-  true
-}
-
-fn soonest_way_out(world: model.World, stop: Int) -> Int? {
-  for departure in world.ready()..world.ready() + 2 * model.horizon {
-    if could_renew_for(world, stop, departure) { return departure }
-  }
-
-  none
-}
-
 test "a convoy that stands where it doesn't fit is forecast to leave as soon as any renewals allow" {
   var with_renewals = 0
   for seed in 0..5000 {
     var world = model.random_world(u64(seed))
     world.bays[world.position] = 0
     ahead = world.bays[world.position..].find_where(bay => bay >= world.bulk[0]) else continue
-    soonest = soonest_way_out(world, world.position + ahead)
+    soonest = world.soonest_way_out(world.position + ahead)
 
     runs = from_here(world.journey()).runs
     expect (seed, runs.first().map(each => ticks_to(each.departure()))) == (seed, soonest)
