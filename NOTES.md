@@ -1,8 +1,7 @@
 # Notes
 
 ## Open questions about the spec
-Each says what the program does for now. The first two could put a convoy at risk.
-- **Should a convoy that doesn't fit where it stands be told to renew paperwork that only starts later?** Not if waiting for it is enough, by rule 6. So it can be cleared to leave a roundabout in three weeks, with a warning, though a new escort could come in an hour. The report could show that quicker way as well.
+Each says what the program does for now. The first could put a convoy at risk.
 - **Is paperwork "Still good" past where the forecast ends?** It's judged as if the convoy drove straight on, as the report says. So a survey can be called still good, though it'll run out before the permit that rests on it can be granted. Such paperwork could instead be listed as unknown.
 - **Should the convoy wait at a bay for a late booking, if paperwork farther on lapses meanwhile?** It does, and that paperwork is renewed, even if booking again would have saved it all.
 - **Can paperwork that needs a notice be obtained during the notice's lead time?** Yes, once the notice is logged. Until then the forecast allows for the whole lead time, so logging the notice can bring its dates forward.
@@ -19,8 +18,9 @@ Each says what the program does for now. The first two could put a convoy at ris
 3. Every renewal is listed after its prerequisites.
 4. The convoy is never sent into roadworks, or told to pull up where it doesn't fit.
 5. The stopping place that's named is the farthest that the paperwork allows.
-6. If I make the renewals on the dates given, the convoy gets through, and I'm never told to redo paperwork that would have held.
+6. If I make the renewals on the dates given, the convoy gets through, and I'm never told to redo paperwork that would have held. A sooner way out is only an offer, and asks for nothing that would hold on its own dates.
 7. Logging a paper late never makes it cover a trailer that it wouldn't have covered on its date, or rest on paperwork dated after it.
+8. If I follow a sooner way out on the dates given, I'm cleared to leave by the time that it shows, for a bay that's long enough.
 
 ## Other rules that a user would notice
 - Lines end with LF or CR LF. Any other line break within a line is refused, even in a comment, where it could hide the next item.
@@ -31,7 +31,7 @@ Each says what the program does for now. The first two could put a convoy at ris
 - The convoy may wait at a bay for any length of time, and waits for paperwork that starts later in preference to applying again.
 - A new delay replaces the last one, and reaching a place ends it.
 - Progress is a fact, so it's accepted even past where the convoy was cleared. It can't go backward. Until it reaches a place, the convoy is taken to be at the last one.
-- A convoy that's standing where it doesn't fit is warned, and is given its soonest way out, even if that means waiting there. That's on the paperwork it holds, if that will ever do. Otherwise it's the soonest that renewals allow, even if a later start would need fewer.
+- A convoy that's standing where it doesn't fit is warned, and is given its soonest way out, even if that means waiting there. That's on the paperwork it holds, if that will ever do, with any sooner way as an offer. Otherwise it's the soonest that renewals allow, even if a later start would need fewer.
 - In the forecast, all of a run's paperwork is granted before the run leaves, and each clearance is applied for at most once a run. One that can't last for several runs is applied for again.
 - If two runs would apply for the same thing, they're joined into one when that takes fewer applications in all, and keeps the convoy no longer where it doesn't fit. Paperwork that wouldn't last for the joined run is then renewed too.
 - The forecast ends early if no bay ahead is long enough, or if a new approval couldn't last to the next one. Paperwork past there is judged as if the convoy drove straight on.

@@ -31,6 +31,13 @@ Forecast, not cleared: leave quarry-yard 2027-03-18T17:00, reach windy-rigg 2027
 
 The report is as of the log's last entry, and **a clearance holds only for the timetable shown**. Add `--at 2027-03-16T00:00` to ask about another time, or `--replay` to see the verdict after each entry. The exit code is 0 for any report, cleared or not, 1 for a mistake in the plan or the log, 2 for a bad option or an unreadable file, and 3 if output was lost.
 
+If the convoy is cleared, but has to wait where it doesn't fit, and renewals would let it leave sooner, the timetable is followed by an offer. It's one run to the next bay that's long enough, at the soonest time that renewals allow, and it changes nothing else in the report.
+
+```text
+Sooner way out, not cleared: leave roundabout 2027-03-01T10:00, reach truck-stop 2027-03-01T12:00.
+  2027-03-01T09:00  book police  valid from 2027-03-01T10:00
+```
+
 ## The plan and the log
 Both have one item on each line, and `#` starts a comment. Times are UTC, as in `2027-03-01T08:00`. Durations look like `45m`, `2h30m` or `10d`. Sizes are in metres and tonnes. SIZE below stands for all of `length=72 width=4.2 height=4.6 weight=58`.
 
@@ -55,7 +62,7 @@ An approval's **date** is its entry's time, or its `from` if that's earlier.
 The log can't show when a backdated paper was really granted. So **if you log a prerequisite late, date it with `from`**, or it's taken to be as new as its entry. A notice can't be backdated that way, so put its line in the log at the time that it was given.
 
 ## The library
-Build a `Route` and a `Plan`, start a `Journey`, `record` events on it, and ask for its `Outlook`. None of it reads files or the clock. [examples/library.stet](examples/library.stet) is a whole example, and `plan_file` and `log_file` read the formats above.
+Build a `Route` and a `Plan`, start a `Journey`, `record` events on it, and ask for its `Outlook`, and for that outlook's `sooner_way_out`. None of it reads files or the clock. [examples/library.stet](examples/library.stet) is a whole example, and `plan_file` and `log_file` read the formats above.
 
 To read the code, follow src/ in this order: route, plan, journey, validity, reach, run, schedule, outlook. waiting and farthest hold only the proofs for reach.
 
@@ -77,11 +84,14 @@ Proved, of every `Outlook`:
 
 Of the forecast, only that order and those dates are proved. That its runs are safe, and that it asks for enough, is only tested.
 
-Only tested, against a slow model on 2,000 to 5,000 random journeys. Their plans come in any order, and their logs have every kind of entry, spread over time:
+A sooner way out is proved to have that order and those dates too, to be offered only where the convoy doesn't fit, to leave before the cleared timetable does, and to name the next bay that's long enough. That it's offered whenever there is one, and that it works, is only tested.
+
+Only tested, against a slow model on 2,000 to 8,000 random journeys. Their plans come in any order, and their logs have every kind of entry, spread over time:
 - The two files are read just as they were written.
 - The printed report has the right stop and timetable, everything that's still good, a true reason for each renewal, and its lists in order.
 - Following the forecast gets the convoy through, and it only asks for what a run lacks. If waiting at a bay is enough for a run, it asks for nothing and leaves as soon as it can. It's planned a stop at a time, so it may not be the quickest or the cheapest overall.
 - A run from a place where the convoy doesn't fit leaves as soon as renewals allow.
+- A sooner way out is offered whenever there is one, and asks for just what it lacks. Following it gets the convoy cleared for the time that it shows.
 
 Only tested, on fewer cases: `--at` and `--replay`, the messages for mistakes, the exit codes, when runs are joined, and how soon a run that needs renewals can leave a bay.
 

@@ -3,7 +3,7 @@ import ./journey { Journey }
 import ./plan { ClearanceId }
 import ./reach { cleared_passages, is_farthest, is_safe, is_soonest }
 import ./route { LegId, Passage, PlaceId }
-import ./run { holds, uncovered }
+import ./run { Run, best_run, can_follow, holds, uncovered }
 import ./schedule { Schedule, is_workable }
 import ./validity { Flaw, latest_flaw }
 
@@ -55,6 +55,35 @@ pub fn Outlook.new(trip: Journey) -> Outlook {
     renewals: renewals_for(trip, gaps),
     schedule,
   }
+}
+
+// If the convoy is cleared, but has to wait where it doesn't fit, this is the run on new paperwork
+// that would get it away sooner. It's only an offer, and nothing else in the outlook depends on it,
+// so its search is left until it's asked for.
+pub fn Outlook.sooner_way_out(self, trip: Journey) -> Run? {
+  claim if result is some(way) {
+    not trip.plan.route.places[trip.position].can_hold(trip.convoy)
+      and @cleared.first() is some(first)
+      and way.departure() < first.period.from
+  }
+
+  // It leads from here to the next bay that's long enough, and its dates can be kept.
+  claim if result is some(way) {
+    way.start == trip.position
+      and way.stop == trip.plan.route.next_stop(trip.position, trip.convoy)
+      and can_follow(trip, [], way)
+  }
+
+  road = trip.plan.route
+  cleared_at = (try @cleared.first()).period.from
+  if road.places[trip.position].can_hold(trip.convoy) { return none }
+
+  stop = road.next_stop(trip.position, trip.convoy) else panic("a clearance ends at a bay")
+  way = best_run(trip, [], trip.position, stop, trip.ready()) catch _ {
+    panic("the cleared timetable is one way out")
+  }
+
+  if way.departure() < cleared_at { way } else { none }
 }
 
 // When the convoy expects to be on each leg ahead. Past an obstacle nobody can say, so this

@@ -10,6 +10,7 @@ pub fn status(trip: Journey, view: Outlook) -> Text {
   sections = [
     situation(trip),
     "{verdict(trip, view)}\n{timetable(trip, view)}",
+    view.sooner_way_out(trip).map(way => planned_run(trip, "Sooner way out", way)) else "",
     survivors(trip, view),
     renewals(trip, view),
     schedule(trip, view),
@@ -84,12 +85,12 @@ fn reason(trip: Journey, renewal: Renewal) -> Text {
 }
 
 fn schedule(trip: Journey, view: Outlook) -> Text {
-  view.schedule.runs.map(each => scheduled_run(trip, each)).join("")
+  view.schedule.runs.map(each => planned_run(trip, "Forecast", each)).join("")
 }
 
-fn scheduled_run(trip: Journey, next: Run) -> Text {
+fn planned_run(trip: Journey, title: Str, next: Run) -> Text {
   places = trip.plan.route.places
-  "Forecast, not cleared: leave {places[next.start].name} {format_moment(next.departure())}, "
+  "{title}, not cleared: leave {places[next.start].name} {format_moment(next.departure())}, "
     + "reach {places[next.stop].name} {format_moment(next.arrival())}.\n"
     + indented(next.applications.map(each => application_row(trip, each)))
 }

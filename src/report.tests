@@ -278,7 +278,7 @@ fn often_stranded(seed: Int) -> World {
 
 test "the soonest way out is offered just when the convoy doesn't fit, and is cleared for later" {
   var offered = 0, no_sooner = 0
-  for seed in 0..5000 {
+  for seed in 0..8000 {
     world = often_stranded(seed)
     read = printed_for(world)
     var expected = List<(Int, Int, Int)>()
@@ -301,7 +301,7 @@ test "the soonest way out is offered just when the convoy doesn't fit, and is cl
 
 test "a planner who follows a sooner way out is cleared by its time, and needed all of it" {
   var chains = 0
-  for seed in 0..5000 {
+  for seed in 0..8000 {
     var world = often_stranded(seed)
     read = printed_for(world)
     way = read.sooner.first() else continue

@@ -107,18 +107,24 @@ pub fn best_run(
 ) -> Run {
   require start < stop <= trip.plan.route.legs.size
   claim if succeeds { can_follow(trip, earlier, result) }
+  claim if succeeds { result.start == start and result.stop == stop }
 
   held = Holdings.after(trip, earlier)
+  may_wait = trip.plan.route.places[start].can_hold(trip.convoy)
   var runs = List<Run>(), obstacles = List<Obstacle>()
   for wait in useful_waits(trip, held.approvals, trip.plan.route.drive(start, stop, ready)) {
     invariant every run in runs { is_ready_in_time(trip, held.settled, run) }
+    invariant every run in runs { run.start == start and run.stop == stop }
+
+    // The waits only get longer, so none of the rest can beat a run that has left by this one.
+    if not may_wait and runs.any(run => run.departure() <= ready + wait) { break }
 
     runs.push(first_run(trip, held, start, stop, ready + wait)) catch obstacle {
       obstacles.push(obstacle)
     }
   }
 
-  best = if trip.plan.route.places[start].can_hold(trip.convoy) {
+  best = if may_wait {
     runs.min_by(run => (run.applications.size, run.departure()))
   } else {
     runs.min_by(run => (run.departure(), run.applications.size))
