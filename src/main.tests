@@ -359,3 +359,41 @@ test "no way out is offered if a new escort would come no sooner" with scenarios
       police
     """)
 }
+
+const short_lived_survey = """
+  place port bay=100
+  leg dock-road drive=1h
+  place yard bay=100
+  leg road drive=2h
+  place site bay=100
+  escort dock-escort legs=dock-road lifetime=12h lead=1h
+  survey road-survey legs=road lifetime=4d lead=1d
+  permit road-permit legs=road lifetime=28d lead=5d needs=road-survey
+  """
+
+test "a survey that can't last until its permit comes isn't called still good" with scenarios {
+  log = """
+    2027-03-01T08:00 trailer length=70 width=4 height=5 weight=60
+    2027-03-01T09:00 approve dock-escort
+    2027-03-01T09:00 approve road-survey
+    """
+  expect_report(short_lived_survey, log, """
+    As of 2027-03-01T09:00 the convoy is at port.
+    It is 70 m long, 4 m wide and 5 m high, and weighs 60 t.
+
+    Cleared as far as yard, leaving 2027-03-01T09:00 and arriving 2027-03-01T10:00.
+      2027-03-01T09:00  dock-road  port to yard
+
+    Still good:
+      dock-escort
+
+    Not certain, since it's needed past the forecast:
+      road-survey
+
+    Renewals, in order:
+      1.  road-permit  not approved yet, and needed for road
+
+    There is no forecast past yard: a new road-survey would run out before the next stop.
+    Paperwork past there is judged as if the convoy drove straight on.
+    """)
+}
