@@ -14,6 +14,7 @@ data Printed {
   timetable: List<Text> = [],
   sooner: List<Forecast> = [],
   still_good: List<Int> = [],
+  not_certain: List<Int> = [],
   renewals: List<(Int, Text)> = [],  // Each paper, and the reason that's given.
   forecasts: List<Forecast> = [],
 }
@@ -34,11 +35,13 @@ fn printed_for(world: World) -> Printed {
     if not line.starts_with("  ") { heading = words[0] }
     match words {
       ["Still", "good:"] | ["Renewals", "in", "order:"] => {}
+      ["Not", "certain", "since", "it's", "needed", "past", "the", "forecast:"] => {}
       ["Sooner", "way", "out", "not", "cleared:", ..] => read.sooner.push(run_of(words[5..]))
       ["Forecast", "not", "cleared:", ..] => read.forecasts.push(run_of(words[3..]))
       _ if not line.starts_with("  ") => read.prose.push(line)
       _ if heading == "Cleared" => read.timetable.push(words.join(" "))
       [name] if heading == "Still" => read.still_good.push(number_in(name, "paper"))
+      [name] if heading == "Not" => read.not_certain.push(number_in(name, "paper"))
       [number, name, ..] if heading == "Renewals" and number == "{read.renewals.size + 1}" =>
         read.renewals.push((number_in(name, "paper"), words[2..].join(" ")))
       _ if heading == "Sooner" => read.sooner[0].rows.push(row_of(words))
@@ -71,6 +74,10 @@ fn row_of(words: [Str]) -> Row {
 }
 
 fn Printed.cleared_entries(self) -> List<Int> { @timetable.map(row => ticks_in(row.cut(' ').0)) }
+
+fn Printed.forecast_end(self, world: World) -> Int {
+  @forecasts.last()?.stop else (world.position + @timetable.size)
+}
 
 // When the convoy enters each leg ahead: as it's cleared, then as forecast, and then straight on.
 fn Printed.entries(self, world: World) -> List<(Int, Int)> {
@@ -153,8 +160,8 @@ fn true_reasons(world: World, paper: Int, leg: Int, entry: Int) -> List<Text> {
   reasons
 }
 
-test "each paper that's needed is printed as still good, or as a renewal with a true reason" {
-  var kinds_of_reason = Set<Text>()
+test "each paper that's needed is printed as still good, not certain, or a renewal with its reason" {
+  var kinds_of_reason = Set<Text>(), only_as_prerequisite = 0
   for seed in 0..2000 {
     world = writable_world(u64(seed))
     read = printed_for(world)
@@ -163,8 +170,16 @@ test "each paper that's needed is printed as still good, or as a renewal with a 
       gap = needing.filter(((leg, entry)) => not world.has_valid(paper, leg, entry))
       reasons = read.renewals.filter(each => each.0 == paper).map(each => each.1)
       is_good = gap.is_empty() and not needing.is_empty()
+      unforeseen = needing.map(each => each.0).filter(leg => leg >= read.forecast_end(world))
       expect (seed, read.still_good.count(each => each == paper))
-        == (seed, if is_good { 1 } else { 0 })
+        == (seed, if is_good and unforeseen.is_empty() { 1 } else { 0 })
+      expect (seed, read.not_certain.count(each => each == paper))
+        == (seed, if is_good and not unforeseen.is_empty() { 1 } else { 0 })
+      if read.not_certain.has(paper)
+          and not unforeseen.any(leg => world.papers[paper].legs.has(leg)) {
+        only_as_prerequisite += 1
+      }
+
       expect (seed, reasons.size) == (seed, min(gap.size, 1))
       if gap.first() is some((leg, entry)) {
         expect (seed, true_reasons(world, paper, leg, entry).has(reasons[0])) == (seed, true)
@@ -173,7 +188,7 @@ test "each paper that's needed is printed as still good, or as a renewal with a 
     }
   }
 
-  expect kinds_of_reason.size == 6
+  expect kinds_of_reason.size == 6 and only_as_prerequisite > 20
 }
 
 fn rests_on(world: World, paper: Int, other: Int) -> Bool {
@@ -388,7 +403,7 @@ test "the printed forecast only asks for what its run lacks, and says why if it 
       }
     }
 
-    end = read.forecasts.last()?.stop else (world.position + read.timetable.size)
+    end = read.forecast_end(world)
     opening = "There is no forecast past place{end}:"
     if end == world.drives.size {
       expect read.prose.size == 3
