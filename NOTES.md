@@ -1,8 +1,7 @@
 # Notes
 
 ## Open questions about the spec
-Each says what the program does for now. The first could put a convoy at risk.
-- **Is paperwork "Still good" past where the forecast ends?** It's judged as if the convoy drove straight on, as the report says. So a survey can be called still good, though it'll run out before the permit that rests on it can be granted. Such paperwork could instead be listed as unknown.
+Each says what the program does for now.
 - **Should the convoy wait at a bay for a late booking, if paperwork farther on lapses meanwhile?** It does, and that paperwork is renewed, even if booking again would have saved it all.
 - **Can paperwork that needs a notice be obtained during the notice's lead time?** Yes, once the notice is logged. Until then the forecast allows for the whole lead time, so logging the notice can bring its dates forward.
 - **May one run use two new approvals of the same clearance?** Not in the forecast, which ends there, though the convoy is cleared if both are logged.
@@ -34,4 +33,4 @@ Each says what the program does for now. The first could put a convoy at risk.
 - A convoy that's standing where it doesn't fit is warned, and is given its soonest way out, even if that means waiting there. That's on the paperwork it holds, if that will ever do, with any sooner way as an offer. Otherwise it's the soonest that renewals allow, even if a later start would need fewer.
 - In the forecast, all of a run's paperwork is granted before the run leaves, and each clearance is applied for at most once a run. One that can't last for several runs is applied for again.
 - If two runs would apply for the same thing, they're joined into one when that takes fewer applications in all, and keeps the convoy no longer where it doesn't fit. Paperwork that wouldn't last for the joined run is then renewed too.
-- The forecast ends early if no bay ahead is long enough, or if a new approval couldn't last to the next one. Paperwork past there is judged as if the convoy drove straight on.
+- The forecast ends early if no bay ahead is long enough, or if a new approval couldn't last to the next one. Renewals past there are judged as if the convoy drove straight on.

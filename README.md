@@ -38,6 +38,8 @@ Sooner way out, not cleared: leave roundabout 2027-03-01T10:00, reach truck-stop
   2027-03-01T09:00  book police  valid from 2027-03-01T10:00
 ```
 
+If the forecast ends early, paperwork that a leg past its end needs, directly or as a prerequisite, isn't called still good. Unless it's a renewal, it's listed under `Not certain, since it's needed past the forecast:`.
+
 ## The plan and the log
 Both have one item on each line, and `#` starts a comment. Times are UTC, as in `2027-03-01T08:00`. Durations look like `45m`, `2h30m` or `10d`. Sizes are in metres and tonnes. SIZE below stands for all of `length=72 width=4.2 height=4.6 weight=58`.
 
@@ -79,6 +81,7 @@ Proved, of every `Outlook`:
 - No timetable that keeps those rules goes farther, or finishes any leg sooner.
 - An approval only counts if the convoy is within all four of its dimensions, and its prerequisites are logged above it and dated no later.
 - The renewals are exactly the needed paperwork that wouldn't hold on the timetable ahead, and none of them is called still good. Laying out that timetable past the cleared stop is only tested.
+- Nothing is called still good if a leg past the forecast's last stop needs it, directly or as a prerequisite.
 - No renewal is listed twice, or ahead of anything that it rests on, however long the chain. The same goes for the applications within each run of the forecast.
 - No application is dated in the past, or before a direct prerequisite from its own run or an earlier one is granted. Every lead time is over when its run leaves.
 
@@ -88,7 +91,7 @@ A sooner way out is proved to have that order and those dates too, to be offered
 
 Only tested, against a slow model on 2,000 to 8,000 random journeys. Their plans come in any order, and their logs have every kind of entry, spread over time:
 - The two files are read just as they were written.
-- The printed report has the right stop and timetable, everything that's still good, a true reason for each renewal, and its lists in order.
+- The printed report has the right stop and timetable, everything that's still good or not certain, a true reason for each renewal, and its lists in order.
 - Following the forecast gets the convoy through, and it only asks for what a run lacks. If waiting at a bay is enough for a run, it asks for nothing and leaves as soon as it can. It's planned a stop at a time, so it may not be the quickest or the cheapest overall.
 - A run from a place where the convoy doesn't fit leaves as soon as renewals allow.
 - A sooner way out is offered whenever there is one, and asks for just what it lacks. Following it gets the convoy cleared for the time that it shows.

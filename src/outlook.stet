@@ -14,6 +14,7 @@ pub type Outlook {
   pub readonly cleared: List<Passage>,
   pub readonly stop: PlaceId,  // Where `cleared` ends, or where the convoy is if that's empty.
   pub readonly surviving: List<ClearanceId>,  // Those that are still needed, and will hold.
+  pub readonly uncertain: List<ClearanceId>,  // Not renewals, but needed past the forecast's end.
   pub readonly renewals: List<Renewal>,
   pub readonly schedule: Schedule,  // A forecast from `stop` onward. It clears nothing.
 }
@@ -40,21 +41,23 @@ pub fn Outlook.new(trip: Journey) -> Outlook {
     if holds(trip, trip.approvals, id, ahead) {
       every renewal in result.renewals { renewal.clearance != id }
     } else {
-      not result.surviving.has(id) and any renewal in result.renewals { renewal.clearance == id }
+      not result.surviving.has(id)
+        and not result.uncertain.has(id)
+        and any renewal in result.renewals { renewal.clearance == id }
     }
+  }
+
+  // Nothing is called still good if it's needed on a leg that the forecast doesn't get to.
+  claim every id in result.surviving {
+    not trip.plan.needs_from(result.schedule.end(result.stop), id)
   }
 
   cleared = cleared_passages(trip)
   stop = trip.position + cleared.size
   schedule = Schedule(trip, stop, trip.ready_after(cleared))
   gaps = uncovered(trip, trip.approvals, forecast(trip, cleared, schedule))
-  Outlook {
-    cleared,
-    stop,
-    surviving: survivors(trip, gaps),
-    renewals: renewals_for(trip, gaps),
-    schedule,
-  }
+  (surviving, uncertain) = survivors(trip, gaps, schedule.end(stop))
+  Outlook { cleared, stop, surviving, uncertain, renewals: renewals_for(trip, gaps), schedule }
 }
 
 // If the convoy is cleared, but has to wait where it doesn't fit, this is the run on new paperwork
@@ -114,13 +117,21 @@ fn renewals_for(trip: Journey, gaps: [List<Passage>]) -> List<Renewal> {
   renewals
 }
 
-fn survivors(trip: Journey, gaps: [List<Passage>]) -> List<ClearanceId> {
-  claim every id in result { gaps.get(id) is some(gap) and gap.is_empty() }
+// Splits the needed paperwork that has no gap into what will hold, and what's needed past `end`.
+fn survivors(
+  trip: Journey,
+  gaps: [List<Passage>],
+  end: PlaceId,
+) -> (List<ClearanceId>, List<ClearanceId>) {
+  claim every id in result.0 + result.1 { gaps.get(id) is some(gap) and gap.is_empty() }
+  claim every id in result.0 { not trip.plan.needs_from(end, id) }
 
-  var surviving = List<ClearanceId>()
+  is_needed_past = trip.plan.needed_from(end)
+  var surviving = List<ClearanceId>(), uncertain = List<ClearanceId>()
   for id, is_needed in trip.plan.needed_from(trip.position) {
-    if is_needed and gaps[id].is_empty() { surviving.push(id) }
+    if not is_needed or not gaps[id].is_empty() { continue }
+    if is_needed_past[id] { uncertain.push(id) } else { surviving.push(id) }
   }
 
-  surviving
+  (surviving, uncertain)
 }

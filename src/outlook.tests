@@ -58,7 +58,8 @@ test "a survey that would hold on a drive straight on isn't a renewal, even if i
     paper(:permit, "permit", "a b c d", lead: 20, needs: "survey"),
   ]))
   approve(edit trip, "survey")
-  expect outline(trip) == "to port, keep [survey], redo [permit]"
+  expect outline(trip) == "to port, keep [], redo [permit]"
+  expect Outlook(trip).uncertain == [0]
   expect Outlook(trip).schedule == Schedule { runs: [], obstacle: :too_short_lived(0) }
 }
 

@@ -174,6 +174,10 @@ pub spec fn Plan.needs(self, leg: LegId, id: Int) -> Bool {
   }
 }
 
+pub spec fn Plan.needs_from(self, place: PlaceId, id: Int) -> Bool {
+  any leg in place..@route.legs.size { @needs(leg, id) }
+}
+
 // Says for each clearance whether the leg needs it.
 pub fn Plan.needed_on(self, leg: LegId) -> List<Bool> {
   claim result.size == @clearances.size
@@ -186,6 +190,13 @@ pub fn Plan.needed_on(self, leg: LegId) -> List<Bool> {
 
 // The same, for all of the legs from a place to the end of the route.
 pub fn Plan.needed_from(self, place: PlaceId) -> List<Bool> {
+  claim result.size == @clearances.size
+  claim every id in 0..result.size {
+    if @needs_from(place, id) { result[id] }
+  } by {
+    spread_has_needed(self, place, result, 0)
+  }
+
   @with_prerequisites(@clearances.map(clearance => clearance.legs.any(leg => leg >= place)))
 }
 
@@ -228,4 +239,14 @@ proof fn spread_is_needed(plan: Plan, leg: LegId, marks: [Bool], first: Size) {
   claim every id in first..marks.size { marks[id] == plan.needs(leg, id) }
 
   if first < marks.size { spread_is_needed(plan, leg, marks, first + 1) }
+}
+
+proof fn spread_has_needed(plan: Plan, place: PlaceId, marks: [Bool], first: Size) {
+  require is_spread(plan, plan.clearances.map(each => each.legs.any(leg => leg >= place)), marks, 0)
+  decreases marks.size - first
+  claim every id in first..marks.size {
+    if plan.needs_from(place, id) { marks[id] }
+  }
+
+  if first < marks.size { spread_has_needed(plan, place, marks, first + 1) }
 }

@@ -4,6 +4,7 @@ import ./dimensions { Thousandths }
 import ./fields { format_moment }
 import ./journey { Journey }
 import ./outlook { Outlook, Renewal }
+import ./plan { ClearanceId }
 import ./run { Application, Obstacle, Run }
 
 pub fn status(trip: Journey, view: Outlook) -> Text {
@@ -11,7 +12,8 @@ pub fn status(trip: Journey, view: Outlook) -> Text {
     situation(trip),
     "{verdict(trip, view)}\n{timetable(trip, view)}",
     view.sooner_way_out(trip).map(way => planned_run(trip, "Sooner way out", way)) else "",
-    survivors(trip, view),
+    listed(trip, "Still good", view.surviving),
+    listed(trip, "Not certain, since it's needed past the forecast", view.uncertain),
     renewals(trip, view),
     schedule(trip, view),
     view.schedule.obstacle.map(each => obstacle(trip, view, each)) else "",
@@ -56,9 +58,9 @@ fn timetable(trip: Journey, view: Outlook) -> Text {
   ]))
 }
 
-fn survivors(trip: Journey, view: Outlook) -> Text {
-  if view.surviving.is_empty() { return "" }
-  "Still good:\n" + indented(view.surviving.map(id => [trip.plan.clearances[id].name]))
+fn listed(trip: Journey, title: Str, ids: [ClearanceId]) -> Text {
+  if ids.is_empty() { return "" }
+  "{title}:\n" + indented(ids.map(id => [trip.plan.clearances[id].name]))
 }
 
 fn renewals(trip: Journey, view: Outlook) -> Text {
@@ -112,7 +114,7 @@ fn application_row(trip: Journey, application: Application) -> List<Text> {
 }
 
 fn obstacle(trip: Journey, view: Outlook, found: Obstacle) -> Text {
-  place = trip.plan.route.places[view.schedule.runs.last()?.stop else view.stop].name
+  place = trip.plan.route.places[view.schedule.end(view.stop)].name
   why = match found {
     :nowhere_to_stop => "no stopping place after it is {number(trip.convoy.length)} m long"
     :too_short_lived(id) =>

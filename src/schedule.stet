@@ -29,6 +29,9 @@ pub fn Schedule.new(trip: Journey, origin: PlaceId, ready: Moment) -> Schedule {
   Schedule { runs }
 }
 
+// Where the forecast ends, given where it began.
+pub fn Schedule.end(self, origin: PlaceId) -> PlaceId { @runs.last()?.stop else origin }
+
 fn ready_after(runs: [Run], ready: Moment) -> Moment {
   last = runs.last() else return ready
   last.arrival()
