@@ -397,3 +397,17 @@ test "a survey that can't last until its permit comes isn't called still good" w
     Paperwork past there is judged as if the convoy drove straight on.
     """)
 }
+
+test "a # inside a word doesn't drop the rest of its line, in either file" with scenarios {
+  with_example(() => {
+    why = "a # only starts a comment after white space, or at the start of a line"
+    write_file("plan", one_leg + "escort police legs=a lifetime=12h lead=1d")
+    write_file("log", trailer + "2027-03-01T08:00 approve police#2 from=2027-03-20T08:00")
+    expect run_command("plan log")
+      == CommandResult { exit_code: 1, stderr: "convoy: log, line 2: {why}\n" }
+
+    write_file("plan", "place layby#2 bay=100")
+    expect run_command("plan log")
+      == CommandResult { exit_code: 1, stderr: "convoy: plan, line 1: {why}\n" }
+  })
+}
