@@ -32,3 +32,27 @@ test "however its lines end, a file is refused or has every item read" (lines: L
 
   expect read == written
 }
+
+test "every short line is read up to a word that starts with #, or refused for a # in a word" {
+  var line = ""
+  for _ in 0..5 { line += each("a", "é", "#", " ", "\t") }
+  words = line.words().map(word => copy word)
+  written = words[..words.find_where(word => word.starts_with("#")) else words.size]
+
+  var read = List<Text>()
+  each_line("\n{line}", (edit item) => {
+    while not item.words.is_empty() { read.push(item.word("a word")) }
+  }) catch bad {
+    expect written.any(word => word.contains("#")) and bad.line == 2
+    return
+  }
+
+  expect read == written and not written.any(word => word.contains("#"))
+}
+
+test "a comment may be indented by any kind of space" {
+  each_line(
+    "\n{each("\u{a0}", "\u{3000}", "\u{feff}")}# A note.",
+    (edit _) => panic("it's a comment"),
+  )
+}
