@@ -41,7 +41,7 @@ Sooner way out, not cleared: leave roundabout 2027-03-01T10:00, reach truck-stop
 If the forecast ends early, paperwork that a leg past its end needs, directly or as a prerequisite, isn't called still good. Unless it's a renewal, it's listed under `Not certain, since it's needed past the forecast:`.
 
 ## The plan and the log
-Both have one item on each line, and `#` starts a comment. Times are UTC, as in `2027-03-01T08:00`. Durations look like `45m`, `2h30m` or `10d`. Sizes are in metres and tonnes. SIZE below stands for all of `length=72 width=4.2 height=4.6 weight=58`.
+Both have one item on each line. `#` starts a comment at the start of a line or after white space, and anywhere else outside a comment it's a mistake. Times are UTC, as in `2027-03-01T08:00`. Durations look like `45m`, `2h30m` or `10d`. Sizes are in metres and tonnes. SIZE below stands for all of `length=72 width=4.2 height=4.6 weight=58`.
 
 | In the plan | Meaning |
 |-|-|

@@ -27,8 +27,14 @@ pub fn each_line(text: Str, handle: fn(edit Fields) fails BadLine) {
       fail BadFile { line: index + 1, message: "there's a line break here that isn't LF or CR LF" }
     }
 
-    (content, _) = line.cut('#')
+    (content, comment) = line.cut('#')
     if content.is_blank() { continue }
+    if comment is not none and content.chars.last() is some(before) and not before.is_space() {
+      fail BadFile {
+        line: index + 1,
+        message: "a # only starts a comment after white space, or at the start of a line",
+      }
+    }
 
     {
       var fields = Fields(index + 1, content)
