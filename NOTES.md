@@ -1,15 +1,7 @@
 # Notes
 
 ## Open questions about the spec
-Each says what the program does for now.
-- **Should the convoy wait at a bay for a late booking, if paperwork farther on lapses meanwhile?** It does, and that paperwork is renewed, even if booking again would have saved it all.
-- **Can paperwork that needs a notice be obtained during the notice's lead time?** Yes, once the notice is logged. Until then the forecast allows for the whole lead time, so logging the notice can bring its dates forward.
-- **May one run use two new approvals of the same clearance?** Not in the forecast, which ends there, though the convoy is cleared if both are logged.
-- **Does a prerequisite matter after its dependent is approved?** Yes. A permit lapses with the survey that it was granted on, even a survey of a leg that's behind the convoy, and a new survey doesn't bring it back.
-- **What does a permit cover if it leaves a dimension out?** Nothing, so it's refused. It has to state length, width, height and weight.
-- **What do roadworks undo?** They close their leg while they last. Once they begin, a survey made before they end is no good for that leg. It still counts for its other legs.
-- **May a leg need no paperwork?** No. A plan with such a leg is refused, since a forgotten line would clear the convoy onto it.
-- **Does "after its prerequisites" hold across the forecast's runs?** The forecast is in order run by run. If a prerequisite is still good for one run and only has to be redone for a later one, it's listed under the later run, below paperwork that rests on the old approval. The list of renewals always has it first.
+None.
 
 ## Rules that must always hold
 1. The convoy is never cleared onto a leg unless it has valid paperwork all the way to a stopping place long enough for it.
@@ -23,14 +15,21 @@ Each says what the program does for now.
 
 ## Other rules that a user would notice
 - Lines end with LF or CR LF. Any other line break within a line is refused, even in a comment, where it could hide the next item.
+- A plan is refused if a leg needs no paperwork, since a forgotten line would clear the convoy onto it.
+- A permit that leaves out any of its length, width, height and weight is refused.
+- Roadworks close their leg while they last. Once they begin, a survey made before they end is no good for that leg. It still counts for its other legs.
+- Paperwork lapses with the prerequisite that it was granted on, even a survey of a leg that's behind the convoy, and a new survey doesn't bring it back.
+- Paperwork that needs a notice can be obtained during the notice's lead time, once the notice is logged. Until then the forecast allows for the whole lead time, so logging the notice can bring its dates forward.
 - Going back to a smaller trailer makes the paperwork that covered it good again.
 - A new approval adds to the older ones, and doesn't replace them. To withdraw an approval or cancel roadworks, take the line out of the log.
 - A lifetime runs from `from`, which is the entry's time unless it's given, plus the lead time for a notice. `until` can shorten it, but not lengthen it. A survey can be dated earlier than its entry, but not later.
 - Limits are inclusive: a convoy fits a bay of its own length, and may leave a leg at the minute that a permit ends or roadworks begin.
-- The convoy may wait at a bay for any length of time, and waits for paperwork that starts later in preference to applying again.
+- The files give times in whole minutes. If the library is given finer ones, it compares them exactly.
+- The convoy may wait at a bay for any length of time, and waits for paperwork that starts later in preference to applying again. Paperwork that lapses meanwhile is renewed, even if booking again would have saved it all.
 - A new delay replaces the last one, and reaching a place ends it.
 - Progress is a fact, so it's accepted even past where the convoy was cleared. It can't go backward. Until it reaches a place, the convoy is taken to be at the last one.
 - A convoy that's standing where it doesn't fit is warned, and is given its soonest way out, even if that means waiting there. That's on the paperwork it holds, if that will ever do, with any sooner way as an offer. Otherwise it's the soonest that renewals allow, even if a later start would need fewer.
-- In the forecast, all of a run's paperwork is granted before the run leaves, and each clearance is applied for at most once a run. One that can't last for several runs is applied for again.
+- In the forecast, all of a run's paperwork is granted before the run leaves, and each clearance is applied for at most once a run. One that can't last for several runs is applied for again. If a single run would need two, the forecast ends there, though the convoy is cleared if both are logged.
+- The forecast is in order run by run. A prerequisite that only has to be redone for a later run is listed under that run, below paperwork that rests on the old approval. The list of renewals always has it first.
 - If two runs would apply for the same thing, they're joined into one when that takes fewer applications in all, and keeps the convoy no longer where it doesn't fit. Paperwork that wouldn't last for the joined run is then renewed too.
 - The forecast ends early if no bay ahead is long enough, or if a new approval couldn't last to the next one. Renewals past there are judged as if the convoy drove straight on.
