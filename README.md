@@ -98,4 +98,4 @@ Only tested, against a slow model on 2,000 to 8,000 random journeys. Their plans
 
 Only tested, on fewer cases: `--at` and `--replay`, the messages for mistakes, the exit codes, when runs are joined, and how soon a run that needs renewals can leave a bay.
 
-A report on 50 legs and 200 clearances usually takes a hundredth of a second, and `--replay` makes one for each entry. On 500 legs with 2,000 clearances of one leg each, it takes under a second with a bay every 50 legs or closer, and about ten seconds with no bay on the way and hundreds of different start dates. It's much slower if one clearance for the whole route has to be redone for run after run: about five seconds on 500 legs. The worst inputs tried took nearly three minutes on 500 legs, and over a minute for `--replay` on 50.
+A report on 50 legs and 200 clearances usually takes a hundredth of a second, and `--replay` makes one for each entry. On 500 legs with 2,000 clearances of one leg each, it takes under a second with a bay every 50 legs or closer, and about ten seconds with no bay on the way and hundreds of different start dates, whether it's looking for a forecast or a sooner way out. It's much slower if one clearance for the whole route has to be redone for run after run: about five seconds on 500 legs. The worst inputs tried took nearly three minutes on 500 legs, and over a minute for `--replay` on 50.

@@ -46,6 +46,20 @@ test "paperwork for legs that are behind the convoy is left alone" {
   expect outline(trip) == "to site, keep [], redo []"
 }
 
+test "a sooner way out allows for a delay, and leaves the rest of the outlook alone" {
+  var trip = start(Plan(sample_route(), [paper(:escort, "escort", "a b c d", lead: 1)]))
+  approve(edit trip, "escort", from: 480)
+  expect Outlook(trip).sooner_way_out(trip) is none
+
+  trip.record(hour(0), :reached("junction"))
+  trip.record(hour(0), :delay(hour(479)))
+  expect Outlook(trip).sooner_way_out(trip)?.departure() == hour(479)
+  expect outline(trip) == "to site, keep [escort], redo []"
+
+  trip.record(hour(0), :delay(hour(480)))
+  expect Outlook(trip).sooner_way_out(trip) is none
+}
+
 test "renewals are still listed past an obstacle" {
   var trip = fully_approved()
   trip.record(hour(0), :trailer(of_length(101)))

@@ -36,6 +36,11 @@ for gap in ${GAPS:-1 50}; do
   "$PROGRAM" route log > out
   grep -q "^Cleared all the way to p$legs," out
 
+  # With no bay at the start, new escorts would get it away sooner.
+  sed '1s/ bay=100//' route > stranded
+  "$PROGRAM" stranded log > out
+  grep -q "^Sooner way out, not cleared: leave p0 .*, reach p$gap " out
+
   # A year later, all of it has to be redone.
   "$PROGRAM" route log --at 2028-03-01T00:00 > out
   grep -q '^Not cleared to leave p0' out
