@@ -69,7 +69,7 @@ Build a `Route` and a `Plan`, start a `Journey`, `record` events on it, and ask 
 To read the code, follow src/ in this order: route, plan, journey, validity, reach, run, schedule, outlook. waiting and farthest hold only the proofs for reach.
 
 ## What's proved, and what's tested
-The proofs start at the requirements and events that the library is given, and stop at the `Outlook`. They cover the calls that return.
+The proofs start at the requirements and events that the library is given, and stop at the `Outlook` and its sooner way out. They cover the calls that return.
 
 Proved, of what goes in:
 - A plan keeps its route, and each requirement's kind, legs, prerequisites, lifetime and lead time. Every leg has paperwork. That a sound plan is accepted is only tested.

@@ -193,6 +193,7 @@ pub fn uncovered(trip: Journey, approvals: [Approval], passages: [Passage]) -> L
 
   var gaps = List.filled(trip.plan.clearances.size, List<Passage>())
   for at, passage in passages {
+    // The gaps are right for the passages so far.
     invariant every id, gap in gaps { gap.is_empty() == holds(trip, approvals, id, passages[..at]) }
 
     since = valid_since(trip, approvals, passage)

@@ -101,6 +101,7 @@ proof fn keeps_its_lead(
   claim late[i].period.from - early[i].period.from == lead
   claim late[i].period.until - early[i].period.until == lead
 
+  // Off the calendar, adding a drive to both times might not keep them as far apart.
   allowed_on_calendar(trip, late[i])
   if i > 0 { keeps_its_lead(trip, start, stop, early, late, i - 1) }
 }
