@@ -1,17 +1,18 @@
 # Notes
 
 ## Open questions about the spec
-None.
+- If a permit is renewed only for its hours, should new paperwork that rests on it wait for the new permit? It could rest on the old one, which hasn't lapsed, and the convoy might then leave sooner. For now it waits, as it does for any prerequisite that the forecast applies for.
 
 ## Rules that must always hold
 1. The convoy is never cleared onto a leg unless it has valid paperwork all the way to a stopping place long enough for it.
 2. A permit covers only the dimensions it states.
 3. Every renewal is listed after its prerequisites.
 4. The convoy is never sent into roadworks, or told to pull up where it doesn't fit.
-5. The stopping place that's named is the farthest that the paperwork allows.
+5. The stopping place that's named is the farthest, and the cleared timetable the soonest, that all the rules allow.
 6. If I make the renewals on the dates given, the convoy gets through, and I'm never told to redo paperwork that would have held. A sooner way out is only an offer, and asks for nothing that would hold on its own dates.
 7. Logging a paper late never makes it cover a trailer that it wouldn't have covered on its date, or rest on paperwork dated after it.
 8. If I follow a sooner way out on the dates given, I'm cleared to leave by the time that it shows, for a bay that's long enough.
+9. The convoy is never cleared, forecast or offered a drive during any minute that the leg's hours, or its paperwork's, forbid.
 
 ## Other rules that a user would notice
 - Lines end with LF or CR LF. Any other line break within a line is refused, even in a comment, where it could hide the next item.
@@ -25,11 +26,13 @@ None.
 - A lifetime runs from `from`, which is the entry's time unless it's given, plus the lead time for a notice. `until` can shorten it, but not lengthen it. A survey can be dated earlier than its entry, but not later.
 - Limits are inclusive: a convoy fits a bay of its own length, and may leave a leg at the minute that a permit ends or roadworks begin.
 - The files give times in whole minutes. If the library is given finer ones, it compares them exactly.
-- The convoy may wait at a bay for any length of time, and waits for paperwork that starts later in preference to applying again. Paperwork that lapses meanwhile is renewed, even if booking again would have saved it all.
+- The convoy may wait at a bay for any length of time, and waits for paperwork that starts later, or for its next window, in preference to applying again. Paperwork that lapses meanwhile is renewed, even if booking again would have saved it all.
 - A new delay replaces the last one, and reaching a place ends it.
 - Progress is a fact, so it's accepted even past where the convoy was cleared. It can't go backward. Until it reaches a place, the convoy is taken to be at the last one.
 - A convoy that's standing where it doesn't fit is warned, and is given its soonest way out, even if that means waiting there. That's on the paperwork it holds, if that will ever do, with any sooner way as an offer. Otherwise it's the soonest that renewals allow, even if a later start would need fewer.
 - In the forecast, all of a run's paperwork is granted before the run leaves, and each clearance is applied for at most once a run. One that can't last for several runs is applied for again. If a single run would need two, the forecast ends there, though the convoy is cleared if both are logged.
 - The forecast is in order run by run. A prerequisite that only has to be redone for a later run is listed under that run, below paperwork that rests on the old approval. The list of renewals always has it first.
-- If two runs would apply for the same thing, they're joined into one when that takes fewer applications in all, and keeps the convoy no longer where it doesn't fit. Paperwork that wouldn't last for the joined run is then renewed too.
-- The forecast ends early if no bay ahead is long enough, or if a new approval couldn't last to the next one. Renewals past there are judged as if the convoy drove straight on.
+- If two runs would apply for the same thing, they're joined into one when the hours let it be driven without a halt, and that takes fewer applications in all, and keeps the convoy no longer where it doesn't fit. Paperwork that wouldn't last for the joined run is then renewed too.
+- The forecast ends early if no bay ahead is long enough, if a new approval couldn't last to the next one, or if the hours leave no time to get there. Renewals past there are judged as if the convoy drove straight on, and hours are ignored.
+- The hours are blamed for an early end whenever those in the plan never line up for the run, even if a lifetime is too short as well. The run is still forecast if approvals with hours of their own make it possible.
+- A renewal's reason is about the first leg that it fails on. It only names the hours if nothing else is wrong with the latest approval there.
