@@ -411,3 +411,26 @@ test "a # inside a word doesn't drop the rest of its line, in either file" with 
       == CommandResult { exit_code: 1, stderr: "convoy: plan, line 1: {why}\n" }
   })
 }
+
+test "a wait for an escort gets a row, unless it's before the first leg" with scenarios {
+  log = """
+    2027-03-01T08:00 trailer length=70 width=4 height=5 weight=60
+    2027-03-01T08:00 approve dock-escort from=2027-03-01T09:00
+    2027-03-01T08:00 approve police until=2027-03-01T12:00
+    2027-03-01T08:00 approve police from=2027-03-01T12:01
+    """
+  expect_report(past_roundabout, log, """
+    As of 2027-03-01T08:00 the convoy is at port.
+    It is 70 m long, 4 m wide and 5 m high, and weighs 60 t.
+
+    Cleared all the way to site, leaving 2027-03-01T09:00 and arriving 2027-03-01T15:01.
+      2027-03-01T09:00  dock-road  port to roundabout
+      2027-03-01T10:00  bypass     roundabout to truck-stop
+      2027-03-01T12:00  wait       at truck-stop until 2027-03-01T12:01
+      2027-03-01T12:01  moor-road  truck-stop to site
+
+    Still good:
+      dock-escort
+      police
+    """)
+}

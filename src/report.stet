@@ -51,11 +51,18 @@ fn verdict(trip: Journey, view: Outlook) -> Text {
 
 fn timetable(trip: Journey, view: Outlook) -> Text {
   road = trip.plan.route
-  indented(view.cleared.map(passage => [
-    format_moment(passage.period.from),
-    road.legs[passage.leg].name,
-    "{road.places[passage.leg].name} to {road.places[passage.leg + 1].name}",
-  ]))
+  var rows = List<List<Text>>()
+  for i, passage in view.cleared {
+    (here, next) = (road.places[passage.leg].name, road.places[passage.leg + 1].name)
+    entry = format_moment(passage.period.from)
+    if view.cleared.get(i - 1)?.period.until is some(arrival) and arrival < passage.period.from {
+      rows.push([format_moment(arrival), "wait", "at {here} until {entry}"])
+    }
+
+    rows.push([entry, road.legs[passage.leg].name, "{here} to {next}"])
+  }
+
+  indented(rows)
 }
 
 fn listed(trip: Journey, title: Str, ids: [ClearanceId]) -> Text {

@@ -12,6 +12,7 @@ data Forecast { start: Int, leave: Int, stop: Int, reach: Int, rows: List<Row> =
 data Printed {
   prose: List<Text> = [],
   timetable: List<Text> = [],
+  waits: List<(Int, Text)> = [],  // Each row, and how many legs are listed above it.
   sooner: List<Forecast> = [],
   still_good: List<Int> = [],
   not_certain: List<Int> = [],
@@ -39,6 +40,8 @@ fn printed_for(world: World) -> Printed {
       ["Sooner", "way", "out", "not", "cleared:", ..] => read.sooner.push(run_of(words[5..]))
       ["Forecast", "not", "cleared:", ..] => read.forecasts.push(run_of(words[3..]))
       _ if not line.starts_with("  ") => read.prose.push(line)
+      [_, "wait", ..] if heading == "Cleared" =>
+        read.waits.push((read.timetable.size, words.join(" ")))
       _ if heading == "Cleared" => read.timetable.push(words.join(" "))
       [name] if heading == "Still" => read.still_good.push(number_in(name, "paper"))
       [name] if heading == "Not" => read.not_certain.push(number_in(name, "paper"))
@@ -96,8 +99,12 @@ test "the printed timetable is safe, and goes as far and as soon as any could" {
   for seed in 0..2000 {
     world = writable_world(u64(seed))
     read = printed_for(world)
-    var place = world.position, time = world.ready()
+    var place = world.position, time = world.ready(), waits = List<(Int, Text)>()
     for i, entry in read.cleared_entries() {
+      if i > 0 and entry > time {
+        waits.push((i, "{time_text(time)} wait at place{place} until {time_text(entry)}"))
+      }
+
       expect read.timetable[i] == "{time_text(entry)} leg{place} place{place} to place{place + 1}"
       expect entry == time or (entry > time and (i == 0 or world.fits(place)))
       expect (seed, world.may_enter(place, entry)) == (seed, true)
@@ -105,6 +112,7 @@ test "the printed timetable is safe, and goes as far and as soon as any could" {
       place += 1
     }
 
+    expect (seed, read.waits) == (seed, waits)
     expect (seed, place, time) == (seed, world.farthest().0, world.farthest().1)
 
     is_at_end = place == world.drives.size
