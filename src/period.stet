@@ -2,6 +2,7 @@
 import time
 
 pub type PositiveDuration = Duration where it > 0s
+pub type Wait = Duration where it >= 0s
 
 pub data Period { from: Moment, until: Moment }
 

@@ -5,6 +5,7 @@
 part farthest, waiting
 
 import ./journey { Approval, Journey, Roadworks }
+import ./period { Wait }
 import ./route { Passage, PlaceId }
 import ./validity { is_allowed, is_valid_by, may_drive, valid_means_approved }
 
@@ -113,8 +114,6 @@ fn earliest_drive(trip: Journey, start: PlaceId, stop: PlaceId, ready: Moment) -
 
   none
 }
-
-pub type Wait = Duration where it >= 0s
 
 // The times that it's worth putting these passages off by, shortest first. Waiting only helps if an
 // approval starts or roadworks end, so no wait between two of these is better than the shorter.
