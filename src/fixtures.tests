@@ -1,5 +1,6 @@
 // Short ways for the tests to write times, sizes and routes.
 import ./dimensions { Dimensions, Metres }
+import ./hours as weekly { Hours, Window }
 import ./journey { Journey, Terms }
 import ./period { Period }
 import ./plan { Kind, Plan, Requirement }
@@ -8,6 +9,11 @@ import ./route { Leg, Place, Route }
 pub fn hour(n: Int) -> Moment { Moment.epoch() + n * 1h }
 
 pub fn hours(from: Int, until: Int) -> Period { Period { from: hour(from), until: hour(until) } }
+
+// Opens at this hour of each day, for so many hours.
+pub fn daily(opens: Int, length: Int) -> Hours {
+  Hours(List.filled_by(7, day => Window { opens: day * 24h + opens * 1h, length: length * 1h }))
+}
 
 pub fn of_length(length: Metres) -> Dimensions {
   Dimensions { length, width: 4, height: 4, weight: 60 }

@@ -1,12 +1,19 @@
 // The log of one journey, and the state that its events add up to.
 import ./dimensions { Dimensions }
+import ./hours { Hours }
 import ./period { Period }
 import ./plan { Clearance, ClearanceId, Plan }
 import ./route { LegId, Passage, PlaceId }
 
 // What an approval says. Without `from` it starts as soon as it can, without `until` it lasts its
 // whole lifetime, and without `dimensions` it's for the convoy as it was on the approval's date.
-pub data Terms { from: Moment? = none, until: Moment? = none, dimensions: Dimensions? = none }
+// Without `hours` it has those in the plan.
+pub data Terms {
+  from: Moment? = none,
+  until: Moment? = none,
+  dimensions: Dimensions? = none,
+  hours: Hours? = none,
+}
 
 pub type Event =
   | approve(clearance: Text, terms: Terms)
@@ -22,6 +29,7 @@ pub type EventError =
   | unknown_place(Text)
   | not_ahead(Text)
   | permit_without_dimensions
+  | misplaced_hours
   | survey_in_future
   | short_notice
   | empty_period
@@ -33,6 +41,7 @@ pub data Approval {
   date: Moment,  // The time of its entry, or the start of its period if that's earlier.
   period: Period,
   limit: Dimensions,
+  hours: Hours? = none,
 }
 
 pub data Trailer { fitted: Moment, convoy: Dimensions }
@@ -107,10 +116,10 @@ spec fn was_size_on(trailers: [Trailer], date: Moment, size: Dimensions) -> Bool
 spec fn are_possible_terms(clearance: Clearance, terms: Terms, at: Moment) -> Bool {
   period = Period { from: start_of(clearance, terms, at), until: end_of(clearance, terms, at) }
   suits_kind = match clearance.kind {
-    :survey => period.from <= at
+    :survey => period.from <= at and terms.hours is none
     :permit => terms.dimensions is not none
     :escort => true
-    :notice => period.from >= at + clearance.lead
+    :notice => period.from >= at + clearance.lead and terms.hours is none
   }
 
   suits_kind
@@ -154,12 +163,13 @@ pub fn Journey.record(edit self, at: Moment, event: Event) {
       and added.period.until <= added.period.from + clearance.lifetime
   }
 
-  // An approval of any kind keeps the dates and the size that it states.
+  // An approval of any kind keeps the dates, the hours and the size that it states.
   claim if succeeds and event is :approve(_, terms) {
     @approvals.last() is some(added)
       and added.period.from == start_of(@plan.clearances[added.clearance], terms, at)
       and added.period.until == end_of(@plan.clearances[added.clearance], terms, at)
       and added.date == min(at, added.period.from)
+      and added.hours == (terms.hours else @plan.clearances[added.clearance].hours)
       and if terms.dimensions is some(stated) {
         added.limit == stated
       } else {
@@ -224,9 +234,19 @@ fn Journey.approval(self, name: Str, terms: Terms, at: Moment) -> Approval {
     fail EventError.permit_without_dimensions
   }
 
+  if terms.hours is not none and not clearance.kind.may_have_hours() {
+    fail EventError.misplaced_hours
+  }
+
   period = period_granted(clearance, terms, at)
   date = min(at, period.from)
-  Approval { clearance: id, date, period, limit: terms.dimensions else @convoy_on(date) }
+  Approval {
+    clearance: id,
+    date,
+    period,
+    limit: terms.dimensions else @convoy_on(date),
+    hours: terms.hours else clearance.hours,
+  }
 }
 
 // Before the log begins, the convoy is taken to have had its first trailer.

@@ -1,5 +1,5 @@
 import ./dimensions { Thousandths }
-import ./fixtures { hour, hours, of_length, sample_plan, start }
+import ./fixtures { daily, hour, hours, of_length, sample_plan, start }
 
 fn approved(name: Str, terms: Terms) -> Approval {
   var trip = start(sample_plan())
@@ -54,6 +54,12 @@ test "a notice only counts once its lead time has run" {
 test "a permit has to state its dimensions" {
   expect approved("permit", Terms {}) fails :permit_without_dimensions
   expect approved("permit", Terms { dimensions: of_length(65) }).limit == of_length(65)
+}
+
+test "only a permit or an escort may state hours" {
+  terms = Terms { dimensions: of_length(70), hours: daily(22, 7) }
+  expect approved(each("permit", "escort"), terms).hours == daily(22, 7)
+  expect approved(each("survey", "notice"), terms) fails EventError.misplaced_hours
 }
 
 test "terms that can't be right are refused" {

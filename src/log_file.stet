@@ -85,6 +85,7 @@ fn event_message(problem: EventError) -> Text {
     :unknown_place(name) => "the plan has no place called {name}"
     :not_ahead(name) => "the convoy has already reached {name}"
     :permit_without_dimensions => "a permit has to state its length, width, height and weight"
+    :misplaced_hours => "only a permit or an escort can have hours"
     :survey_in_future => "a survey can't be dated later than its entry"
     :short_notice => "a notice can't start until its lead time has run"
     :empty_period => "this has to end after it starts"

@@ -1,10 +1,13 @@
 // What the planner supplies: the route, and the clearances that each leg needs.
 import graph
+import ./hours { Hours }
 import ./period { PositiveDuration }
 import ./route { LegId, PlaceId, Route }
 
 pub type Kind = survey | permit | escort | notice
 pub type LeadTime = Duration where it >= 0s
+
+pub fn Kind.may_have_hours(self) -> Bool { self is :permit | :escort }
 
 // A clearance as the planner describes it, with its legs and prerequisites by name.
 pub data Requirement {
@@ -14,6 +17,7 @@ pub data Requirement {
   lifetime: PositiveDuration,
   lead: LeadTime,  // From applying for it, or giving it if it's a notice, until it can be used.
   prerequisites: List<Text> = [],
+  hours: Hours? = none,  // They go with each approval that doesn't state its own.
 }
 
 // A position in a plan's list of clearances.
@@ -26,6 +30,7 @@ pub data Clearance {
   lifetime: PositiveDuration,
   lead: LeadTime,
   prerequisites: List<ClearanceId>,
+  hours: Hours?,
 }
 
 pub type Plan { pub readonly route: Route, pub readonly clearances: List<Clearance> }
@@ -58,6 +63,7 @@ spec fn is_as_written(
     and clearance.name == requirement.name
     and clearance.lifetime == requirement.lifetime
     and clearance.lead == requirement.lead
+    and clearance.hours == requirement.hours
     and clearance.legs.size == requirement.legs.size
     and clearance.prerequisites.size == requirement.prerequisites.size
     and (every i, id in clearance.legs {
@@ -74,6 +80,7 @@ pub type PlanError =
   | unknown_prerequisite(clearance: Text, prerequisite: Text)
   | circular(List<Text>)
   | leg_without_paperwork(Text)
+  | misplaced_hours(Text)
 
 // The requirements may be in any order.
 pub fn Plan.new(take route: Route, requirements: [Requirement]) -> Plan {
@@ -97,7 +104,9 @@ pub fn Plan.new(take route: Route, requirements: [Requirement]) -> Plan {
       is_as_written(clearance, requirements[order[id]], route, clearances)
     }
 
-    Requirement { kind, name, legs, lifetime, lead, prerequisites } = requirements[position]
+    Requirement { kind, name, legs, lifetime, lead, prerequisites, hours } = requirements[position]
+    if hours is not none and not kind.may_have_hours() { fail PlanError.misplaced_hours(name) }
+
     clearances.push(Clearance {
       kind,
       name,
@@ -107,6 +116,7 @@ pub fn Plan.new(take route: Route, requirements: [Requirement]) -> Plan {
       prerequisites: prerequisites.map(
         each => ids.get(each) else panic("prerequisites come first")
       ),
+      hours,
     })
 
     ids[name] = clearances.size - 1

@@ -1,4 +1,4 @@
-import ./fixtures { paper, sample_plan, sample_route }
+import ./fixtures { daily, paper, sample_plan, sample_route }
 
 test "clearances are put after their prerequisites, whatever order they come in" {
   plan = Plan(sample_route(), [
@@ -43,4 +43,13 @@ test "a plan that can't be followed is refused" {
     paper(:survey, "t", "a", needs: "s"),
   ]) fails :circular(["s", "t"])
   expect Plan(road, [paper(:permit, "most", "a b d")]) fails :leg_without_paperwork("c")
+}
+
+fn with_hours(kind: Kind) -> Plan {
+  Plan(sample_route(), [Requirement { ..paper(kind, "all", "a b c d"), hours: daily(0, 24) }])
+}
+
+test "only a permit or an escort may have hours" {
+  expect with_hours(each(:permit, :escort)).clearances[0].hours == daily(0, 24)
+  expect with_hours(each(:survey, :notice)) fails :misplaced_hours("all")
 }

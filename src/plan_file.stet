@@ -60,5 +60,6 @@ fn plan_message(problem: PlanError) -> Text {
     :unknown_prerequisite(name, other) => "{name} needs {other}, which isn't a clearance"
     :circular(names) => "prerequisites go in a circle: {names.join(" needs ")} needs {names[0]}"
     :leg_without_paperwork(leg) => "no clearance is listed for {leg}"
+    :misplaced_hours(name) => "{name} can't have hours, since it isn't a permit or an escort"
   }
 }

@@ -1,5 +1,6 @@
 // The road: a line of places, with a leg between each and the next.
 import ./dimensions { Dimensions, Metres }
+import ./hours { Hours }
 import ./period { Period, PositiveDuration }
 
 // Positions in a route's lists. Leg n runs from place n to place n + 1.
@@ -8,7 +9,7 @@ pub type LegId = Size
 
 // `bay` is the length of the place's parking. A place that has none can only be driven through.
 pub data Place { name: Text, bay: Metres? = none }
-pub data Leg { name: Text, drive: PositiveDuration }
+pub data Leg { name: Text, drive: PositiveDuration, hours: Hours? = none }
 
 // One leg, and when the convoy is on it.
 pub data Passage { leg: LegId, period: Period }
