@@ -43,6 +43,7 @@ pub fn paper(
   lifetime: Int = 1000,
   lead: Int = 0,
   needs: Str = "",
+  during: Hours? = none,
 ) -> Requirement {
   Requirement {
     kind,
@@ -51,6 +52,7 @@ pub fn paper(
     lifetime: lifetime * 1h,
     lead: lead * 1h,
     prerequisites: needs.words().map(word => copy word),
+    hours: during,
   }
 }
 
@@ -68,8 +70,8 @@ pub fn sample_plan() -> Plan {
 pub fn start(plan: Plan) -> Journey { Journey(plan, hour(0), of_length(70)) }
 
 // Logs an approval of each of the names, for a convoy of up to 80 metres.
-pub fn approve(edit trip: Journey, names: Str, from: Int? = none) {
-  terms = Terms { from: from.map(n => hour(n)), dimensions: of_length(80) }
+pub fn approve(edit trip: Journey, names: Str, from: Int? = none, during: Hours? = none) {
+  terms = Terms { from: from.map(n => hour(n)), dimensions: of_length(80), hours: during }
   for name in names.words() { trip.record(trip.now, :approve(name, terms)) }
 }
 

@@ -2,23 +2,39 @@
 // replays a log by itself: only the last part of this file calls the real code.
 import random
 import ./dimensions { Dimensions, Thousandths }
+import ./hours { Hours, Window }
 import ./journey { Event, Journey, Terms }
 import ./period { Period }
 import ./plan { Kind, Plan, Requirement }
 import ./route { Leg, Place, Route }
 
-// Nothing that a random world logs starts after this tick.
-pub const horizon = 100
+pub const ticks_per_day = 15
+pub const ticks_per_week = 7 * ticks_per_day
+
+// Nothing that a random world logs starts after tick 100, and its hours repeat a week later.
+pub const horizon = 100 + ticks_per_week
+
+// One window as it's written. Monday is day 0, and the times are ticks since midnight. An empty
+// list of these stands for no `hours=`.
+pub data Shift { first_day: Int, last_day: Int, start: Int, end: Int }
 
 // Length, width, height and weight, each in steps above some usual size.
 pub type Bulk = [Int; 4]
 
-pub data Paper { kind: Kind, legs: List<Int>, lifetime: Int, lead: Int, needs: List<Int> }
-pub data Grant { paper: Int, date: Int, from: Int, until: Int, limit: Bulk }
+pub data Paper {
+  kind: Kind,
+  legs: List<Int>,
+  lifetime: Int,
+  lead: Int,
+  needs: List<Int>,
+  hours: List<Shift> = [],
+}
+
+pub data Grant { paper: Int, date: Int, from: Int, until: Int, limit: Bulk, hours: List<Shift> }
 pub data Works { leg: Int, from: Int, until: Int }
 
 pub type Step =
-  | approve(paper: Int, from: Int?, until: Int?, limit: Bulk?)
+  | approve(paper: Int, from: Int?, until: Int?, limit: Bulk?, hours: List<Shift>)
   | trailer(Bulk)
   | roadworks(Works)
   | delay(Int)
@@ -29,6 +45,7 @@ pub type Step =
 pub data World {
   bays: List<Int>,
   drives: List<Int>,
+  leg_hours: List<List<Shift>>,
   papers: List<Paper>,
   listing: List<Int>,
   log: List<(Int, Step)> = [],
@@ -44,7 +61,7 @@ pub data World {
 pub fn World.record(edit self, step: Step) {
   @log.push((@now, step))
   match step {
-    :approve(paper, stated_from, until, limit) => {
+    :approve(paper, stated_from, until, limit, hours) => {
       rules = @papers[paper]
       from = stated_from else (if rules.kind == :notice { @now + rules.lead } else { @now })
       date = min(@now, from)
@@ -54,6 +71,7 @@ pub fn World.record(edit self, step: Step) {
         from,
         until: until else (from + rules.lifetime),
         limit: limit else @bulk_on(date),
+        hours: if hours.is_empty() { rules.hours } else { hours },
       })
     }
     :trailer(bulk) => @bulk = bulk
@@ -104,11 +122,43 @@ pub fn behind(grants: [Grant], index: Int) -> List<Grant> {
   grants[..index].filter(each => each.date <= grants[index].date)
 }
 
+fn Shift.opens_on(self, day: Int) -> Bool {
+  if @first_day <= @last_day {
+    @first_day <= day <= @last_day
+  } else {
+    day >= @first_day or day <= @last_day
+  }
+}
+
+fn Shift.has(self, time: Int) -> Bool {
+  today = (time / ticks_per_day + 3) % 7  // Tick 0 is on a Thursday.
+  clock = time % ticks_per_day
+  if @start < @end { return @opens_on(today) and @start <= clock < @end }
+  (@opens_on(today) and clock >= @start) or (@opens_on((today + 6) % 7) and clock < @end)
+}
+
+pub fn World.is_within(self, hours: [Shift], leg: Int, entry: Int) -> Bool {
+  if hours.is_empty() { return true }
+  for time in entry..entry + @drives[leg] {
+    if not hours.any(shift => shift.has(time)) { return false }
+  }
+
+  true
+}
+
 // Whether a paper is valid on these grants, for a convoy that enters `leg` at `entry`.
-pub fn World.holds(self, grants: [Grant], paper: Int, leg: Int, entry: Int) -> Bool {
+pub fn World.holds(
+  self,
+  grants: [Grant],
+  paper: Int,
+  leg: Int,
+  entry: Int,
+  heeds_hours: Bool = false,
+) -> Bool {
   for i, grant in grants {
     if grant.paper != paper or @is_too_small(grant) or @is_outdated(grant, leg, entry) { continue }
     if entry < grant.from or entry + @drives[leg] > grant.until { continue }
+    if heeds_hours and not @is_within(grant.hours, leg, entry) { continue }
     if @papers[paper].needs.all(need => @holds(behind(grants, i), need, leg, entry)) { return true }
   }
 
@@ -116,7 +166,7 @@ pub fn World.holds(self, grants: [Grant], paper: Int, leg: Int, entry: Int) -> B
 }
 
 pub fn World.has_valid(self, paper: Int, leg: Int, entry: Int) -> Bool {
-  @holds(@grants, paper, leg, entry)
+  @holds(@grants, paper, leg, entry, heeds_hours: @papers[paper].legs.has(leg))
 }
 
 pub fn World.may_enter(self, leg: Int, entry: Int) -> Bool {
@@ -128,7 +178,7 @@ pub fn World.may_enter(self, leg: Int, entry: Int) -> Bool {
     if paper.legs.has(leg) and not @has_valid(id, leg, entry) { return false }
   }
 
-  true
+  @is_within(@leg_hours[leg], leg, entry)
 }
 
 // Tries every way of driving and waiting. Returns the farthest place that the convoy fits and can
@@ -169,7 +219,14 @@ fn World.could_renew_for(self, stop: Int, departure: Int) -> Bool {
     loop {
       if granted > departure { return false }
       from = if rules.kind == :survey { granted } else { first_entry }
-      grant = Grant { paper: id, date: granted, from, until: from + rules.lifetime, limit: @bulk }
+      grant = Grant {
+        paper: id,
+        date: granted,
+        from,
+        until: from + rules.lifetime,
+        limit: @bulk,
+        hours: rules.hours,
+      }
 
       lasts = lacking.all(
         ((leg, entry, exit)) => exit <= grant.until and not @is_outdated(grant, leg, entry)
@@ -192,7 +249,7 @@ pub fn World.soonest_way_out(self, stop: Int) -> Int? {
   none
 }
 
-pub fn random_world(seed: u64) -> World {
+pub fn random_world(seed: u64, has_hours: Bool = false) -> World {
   var rng = random.new(seed)
   leg_count = 1 + rng.below(6)
   var papers = List<Paper>()
@@ -202,6 +259,7 @@ pub fn random_world(seed: u64) -> World {
   var world = World {
     bays: List.filled_by(leg_count + 1, _ => [0, 1, 2, 3, 3][rng.below(5)]),
     drives: List.filled_by(leg_count, _ => 1 + rng.below(3)),
+    leg_hours: List.filled(leg_count, List<Shift>()),
     listing: shuffled(edit rng, papers.size),
     papers,
     now: 5,  // This leaves room to date things before the first entry.
@@ -219,7 +277,40 @@ pub fn random_world(seed: u64) -> World {
 
   for _ in 0..rng.below(8) { add_random_step(edit rng, edit world) }
   if rng.below(4) == 0 { world.now += rng.below(6) }
+  if has_hours { with_hours(edit rng, world) } else { world }
+}
+
+// Replays the journey with hours in some of the places that they can go, and with some papers that
+// last for weeks.
+fn with_hours(edit rng: random.Rng, plain: World) -> World {
+  var world = World { ..plain, log: [], grants: [], works: [] }
+  for edit hours in world.leg_hours { hours = random_hours(edit rng, one_in: 3) }
+  for edit paper in world.papers {
+    if rng.below(3) > 0 { paper.lifetime += rng.below(3 * ticks_per_week) }
+    if paper.kind is :permit | :escort { paper.hours = random_hours(edit rng, one_in: 2) }
+  }
+
+  for (at, step) in plain.log {
+    world.now = at
+    world.record(match step {
+      :approve(id, from, until, limit, _) if plain.papers[id].kind is :permit | :escort =>
+        :approve(id, from, until, limit, random_hours(edit rng, one_in: 2))
+      else => step
+    })
+  }
+
+  world.now = plain.now
   world
+}
+
+fn random_hours(edit rng: random.Rng, one_in: Int) -> List<Shift> {
+  if rng.below(one_in) > 0 { return [] }
+  List.filled_by(1 + rng.below(3), _ => {
+    (first_day, last_day) = if rng.below(3) == 0 { (0, 6) } else { (rng.below(7), rng.below(7)) }
+    start = if rng.below(4) == 0 { 0 } else { rng.below(ticks_per_day) }
+    end = rng.below(ticks_per_day + 1)
+    Shift { first_day, last_day, start, end: if end == start { ticks_per_day } else { end } }
+  })
 }
 
 fn shuffled(edit rng: random.Rng, count: Int) -> List<Int> {
@@ -280,12 +371,13 @@ fn random_approval(edit rng: random.Rng, world: World, id: Int) -> Step {
     if is_dated { from } else { none },
     if rng.below(4) == 0 { from + 1 + rng.below(paper.lifetime) } else { none },
     if paper.kind == :permit or rng.below(2) == 0 { limit } else { none },
+    [],
   )
 }
 
 // The rest of this file gives a world to the library. A tick isn't a whole number of hours, and a
 // step in size is a millimetre or a kilogram, so that any rounding shows.
-pub const tick = 95m
+pub const tick = 24h / ticks_per_day
 pub const usual_size = [70, 4, 5, 60]
 
 pub fn moment(ticks: Int) -> Moment { Moment.epoch() + ticks * tick }
@@ -309,13 +401,32 @@ fn dimensions_of(bulk: Bulk) -> Dimensions {
   }
 }
 
+fn hours_of(shifts: [Shift]) -> Hours? {
+  if shifts.is_empty() { return none }
+  var windows = List<Window>()
+  for shift in shifts {
+    length = shift.end - shift.start + if shift.end < shift.start { ticks_per_day } else { 0 }
+    for day in 0..7 {
+      if not shift.opens_on(day) { continue }
+      windows.push(Window { opens: day * 24h + shift.start * tick, length: length * tick })
+    }
+  }
+
+  Hours(windows)
+}
+
 pub fn World.plan(self) -> Plan {
   places = List.filled_by(@bays.size, i => Place {
     name: "place{i}",
     bay: if @bays[i] == 0 { none } else { measure(0, @bays[i]) },
   })
 
-  legs = List.filled_by(@drives.size, i => Leg { name: "leg{i}", drive: @drives[i] * tick })
+  legs = List.filled_by(@drives.size, i => Leg {
+    name: "leg{i}",
+    drive: @drives[i] * tick,
+    hours: hours_of(@leg_hours[i]),
+  })
+
   requirements = @listing.map(i => Requirement {
     kind: @papers[i].kind,
     name: "paper{i}",
@@ -323,6 +434,7 @@ pub fn World.plan(self) -> Plan {
     lifetime: @papers[i].lifetime * tick,
     lead: @papers[i].lead * tick,
     prerequisites: @papers[i].needs.map(need => "paper{need}"),
+    hours: hours_of(@papers[i].hours),
   })
 
   Plan(Route(places, legs), requirements)
@@ -330,10 +442,11 @@ pub fn World.plan(self) -> Plan {
 
 pub fn Step.event(self) -> Event {
   match self {
-    :approve(paper, from, until, limit) => :approve("paper{paper}", Terms {
+    :approve(paper, from, until, limit, hours) => :approve("paper{paper}", Terms {
       from: from.map(moment),
       until: until.map(moment),
       dimensions: limit.map(dimensions_of),
+      hours: hours_of(hours),
     })
     :trailer(bulk) => :trailer(dimensions_of(bulk))
     :roadworks(w) =>

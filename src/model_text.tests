@@ -90,7 +90,7 @@ pub fn log_text(world: World) -> Text {
 
 fn entry_parts(step: Step) -> (Text, List<Text>) {
   match step {
-    :approve(paper, from, until, limit) => {
+    :approve(paper, from, until, limit, _) => {
       var pairs = List<Text>()
       if limit is some(bulk) { pairs.append(size_pairs(bulk)) }
       if from is some(time) { pairs.push("from={time_text(time)}") }

@@ -4,10 +4,11 @@
 // it's driven without a halt, and is cleared whole or not at all.
 part farthest, waiting
 
+import ./hours { week }
 import ./journey { Approval, Journey, Roadworks }
 import ./period { Wait }
 import ./route { Passage, PlaceId }
-import ./validity { is_allowed, is_valid_by, may_drive, valid_means_approved }
+import ./validity { is_allowed, is_valid_by, valid_means_approved, wait_to_drive }
 
 spec fn fits_at(trip: Journey, place: Int) -> Bool {
   trip.plan.route.places.get(place) is some(there)
@@ -98,25 +99,47 @@ fn earliest_drive(trip: Journey, start: PlaceId, stop: PlaceId, ready: Moment) -
       }
     }
 
-    passages = trip.plan.route.drive(start, stop, ready + wait)
-    if passages.all(passage => may_drive(trip, passage)) { return passages }
-
-    prove every rival: [Passage] {
-      if is_way(trip, start, stop, ready, rival) {
-        at + 1 < waits.size and waits[at + 1] <= rival[0].period.from - ready
-      }
-    } by {
-      if at + 1 == waits.size or waits[at + 1] > rival[0].period.from - ready {
-        allowed_sooner(trip, start, stop, waits, prompt, passages, rival)
-      }
-    }
+    // Until the next of the waits, nothing is gained but the hours, and they repeat each week.
+    limit = min(waits.get(at + 1).map(next => next - wait) else week, week)
+    if drive_in_hours(trip, start, stop, ready + wait, limit) is some(found) { return found }
   }
 
   none
 }
 
-// The times that it's worth putting these passages off by, shortest first. Waiting only helps if an
-// approval starts or roadworks end, so no wait between two of these is better than the shorter.
+// Puts the drive off, for less than `limit`, until its hours line up. It gives up if anything else
+// is in the way.
+fn drive_in_hours(
+  trip: Journey,
+  start: PlaceId,
+  stop: PlaceId,
+  from: Moment,
+  limit: Duration,
+) -> List<Passage>? {
+  var held_back: Wait = 0s
+  while held_back < limit {
+    passages = trip.plan.route.drive(start, stop, from + held_back)
+    wait = try first_wait(trip, passages)
+    if wait == 0s { return passages }
+    held_back += wait
+  }
+
+  none
+}
+
+// The wait for the first of the passages that can't be driven, or 0s if they all can.
+fn first_wait(trip: Journey, passages: [Passage]) -> Wait? {
+  for passage in passages {
+    wait = try wait_to_drive(trip, passage)
+    if wait > 0s { return wait }
+  }
+
+  0s
+}
+
+// The times that it's worth putting these passages off by, shortest first. Hours aside, waiting
+// only helps if an approval starts or roadworks end, so no wait between two of these beats the
+// shorter.
 pub fn useful_waits(trip: Journey, approvals: [Approval], passages: [Passage]) -> List<Wait> {
   claim result.is_sorted() and result.first() == 0s
   claim every passage in passages { has_openings(trip, approvals, passage, result) }

@@ -1,5 +1,5 @@
 import ./fixtures {
-  approve, fully_approved, hour, hours, of_length, paper, sample_plan, sample_route, start,
+  approve, daily, fully_approved, hour, hours, of_length, paper, sample_plan, sample_route, start,
 }
 import ./model
 import ./plan { Plan }
@@ -55,10 +55,29 @@ test "a convoy that's between stops is cleared from where it is" {
   expect entries(trip) == [7, 9]
 }
 
+test "a stage is held back until its last leg's hours line up, exactly" {
+  var trip = start(Plan(sample_route(), [
+    paper(:permit, "permit", "a b c d"),
+    paper(:escort, "escort", "b", during: daily(22, 2)),
+  ]))
+  approve(edit trip, "permit escort")
+  expect entries(trip) == [20, 22, 24, 26]
+  trip.advance(hour(20) + 1us)
+  expect cleared_passages(trip)[0].period.from == hour(44)
+}
+
+test "an approval that has lapsed doesn't lend its hours to one that's valid" {
+  var trip = start(Plan(sample_route(), [paper(:permit, "permit", "a b c d", during: daily(6, 4))]))
+  approve(edit trip, "permit", from: -1000, during: daily(0, 24))
+  approve(edit trip, "permit")
+  expect entries(trip) == [6, 8, 30, 32]
+}
+
 test "no way of driving and waiting gets farther, or gets there sooner" {
+  has_hours = each(false, true)
   var stayed = 0, part_way = 0, through = 0
   for seed in 0..5000 {
-    world = model.random_world(u64(seed))
+    world = model.random_world(u64(seed), has_hours)
     cleared = cleared_passages(world.journey())
     (stop, arrival) = world.farthest()
     expect (seed, world.position + cleared.size) == (seed, stop)

@@ -239,7 +239,7 @@ test "no printed list has a paper ahead of one that it rests on" {
 fn step_for(world: World, row: Row) -> (Int, Step) {
   paper = world.papers[row.paper]
   at = if paper.kind == :notice { row.apply } else { row.apply + paper.lead }
-  (at, :approve(row.paper, row.from, none, world.bulk))
+  (at, :approve(row.paper, row.from, none, world.bulk, []))
 }
 
 // What a planner logs who does just as the report says, and is granted each thing on time.

@@ -5,7 +5,7 @@ import ./period { Period }
 import ./plan { Clearance, ClearanceId, Plan }
 import ./reach { useful_waits }
 import ./route { Passage, PlaceId }
-import ./validity { closes, has_to_follow, is_valid, valid_since }
+import ./validity { closes, has_to_follow, is_valid, standing }
 
 pub data Application {
   clearance: ClearanceId,
@@ -196,7 +196,7 @@ pub fn uncovered(trip: Journey, approvals: [Approval], passages: [Passage]) -> L
     // The gaps are right for the passages so far.
     invariant every id, gap in gaps { gap.is_empty() == holds(trip, approvals, id, passages[..at]) }
 
-    since = valid_since(trip, approvals, passage)
+    since = standing(trip, approvals, passage).since
     for id, is_needed in trip.plan.needed_on(passage.leg) {
       if is_needed and since[id] is none { gaps[id].push(passage) }
     }

@@ -109,6 +109,7 @@ fn grant_for(world: model.World, trip: Journey, application: Application) -> Gra
     from: ticks_to(application.period.from),
     until: ticks_to(application.period.until),
     limit: world.bulk,
+    hours: world.papers[paper_of(trip, application.clearance)].hours,
   }
 }
 

@@ -1,6 +1,8 @@
 // Whether paperwork is valid for one leg at one time. Nothing is ever marked as lapsed: validity is
 // worked out afresh for each passage, from all that has been logged.
+import ./hours { allows, wait_for }
 import ./journey { Approval, Journey, Roadworks }
+import ./period { Period, Wait }
 import ./plan { Clearance, ClearanceId }
 import ./route { Passage }
 
@@ -81,41 +83,83 @@ pub proof fn valid_means_approved(
   }
 }
 
-// The leg is open, and every clearance that the plan lists for it is valid.
-pub spec fn is_allowed(trip: Journey, passage: Passage) -> Bool {
-  is_open = every works in trip.roadworks {
+// One approval of the clearance is valid for the passage, and has hours that allow all of `drive`.
+// Hours only bind the legs that their clearance lists, and a prerequisite's are never looked at.
+pub spec fn covers(
+  trip: Journey,
+  approvals: [Approval],
+  id: Int,
+  passage: Passage,
+  drive: Period,
+) -> Bool {
+  claim if result { is_valid(trip, approvals, id, passage) }
+
+  last = approvals.last() else return false
+  clearance = trip.plan.clearances.get(id) else return false
+  earlier = approvals[..approvals.size - 1]
+  covers(trip, earlier, id, passage, drive)
+    or (last.clearance == id
+      and stands(trip, last, passage)
+      and (allows(last.hours, drive) or not clearance.legs.has(passage.leg))
+      and every each in clearance.prerequisites {
+        is_valid_by(trip, earlier, each, passage, last.date)
+      })
+}
+
+pub spec fn is_open(trip: Journey, passage: Passage) -> Bool {
+  every works in trip.roadworks {
     works.leg != passage.leg
       or works.period.until <= passage.period.from
       or passage.period.until <= works.period.from
   }
-
-  is_open and every id, clearance in trip.plan.clearances {
-    if clearance.legs.has(passage.leg) { is_valid(trip, trip.approvals, id, passage) }
-  }
 }
 
-pub fn may_drive(trip: Journey, passage: Passage) -> Bool {
-  claim result == is_allowed(trip, passage)
+// The leg is open and within its hours, and every clearance that the plan lists for it covers it.
+pub spec fn is_allowed(trip: Journey, passage: Passage) -> Bool {
+  is_allowed_during(trip, passage, passage.period)
+}
 
-  if trip.roadworks.any(works => closes(works, passage)) { return false }
+// The same, but with the hours judged on `drive`, and all else on the passage.
+pub spec fn is_allowed_during(trip: Journey, passage: Passage, drive: Period) -> Bool {
+  leg = trip.plan.route.legs.get(passage.leg) else return false
+  is_open(trip, passage)
+    and allows(leg.hours, drive)
+    and every id, clearance in trip.plan.clearances {
+      if clearance.legs.has(passage.leg) { covers(trip, trip.approvals, id, passage, drive) }
+    }
+}
 
-  since = valid_since(trip, trip.approvals, passage)
+// Returns 0s if the passage may be driven, and none if anything but hours forbids it. Otherwise it
+// has to be put off for at least the time that's returned.
+pub fn wait_to_drive(trip: Journey, passage: Passage) -> Wait? {
+  claim (result == 0s) == is_allowed(trip, passage)
+
+  if trip.roadworks.any(works => closes(works, passage)) { return none }
+
+  waits = standing(trip, trip.approvals, passage).waits
+  var longest = wait_for(trip.plan.route.legs[passage.leg].hours, passage.period)
   for id, clearance in trip.plan.clearances {
-    if since[id] is none and clearance.legs.has(passage.leg) { return false }
+    if waits[id] != 0s and clearance.legs.has(passage.leg) { longest = max(longest, try waits[id]) }
   }
 
-  true
+  longest
 }
 
-// Gives for each clearance the date of its oldest valid approval, or none if it isn't valid.
+// Both lists have an item for each clearance, which is none if it has no valid approval.
+pub data Standing {
+  since: List<Moment?>,  // The date of the oldest that's valid.
+  waits: List<Wait?>,    // The shortest wait that the hours of a valid one call for.
+}
+
 // `approvals` may include some that are only planned.
-pub fn valid_since(trip: Journey, approvals: [Approval], passage: Passage) -> List<Moment?> {
-  claim result.size == trip.plan.clearances.size
-  claim every id in 0..result.size {
-    (result[id] is not none) == is_valid(trip, approvals, id, passage)
+pub fn standing(trip: Journey, approvals: [Approval], passage: Passage) -> Standing {
+  claim result.since.size == result.waits.size == trip.plan.clearances.size
+  claim every id in 0..result.since.size {
+    (result.since[id] is not none) == is_valid(trip, approvals, id, passage)
   }
 
   var since = List<Moment?>.filled(trip.plan.clearances.size, none)
+  var waits = List<Wait?>.filled(trip.plan.clearances.size, none)
   for at, approval in approvals {
     invariant every id in 0..since.size {
       every cutoff: Moment? {
@@ -126,11 +170,19 @@ pub fn valid_since(trip: Journey, approvals: [Approval], passage: Passage) -> Li
 
     if own_flaw(trip, approval, passage) is none
         and missing_prerequisite(trip, approval, since) is none {
+      wait = wait_for_approval(trip, approval, passage)
       since[approval.clearance] = min(approval.date, since[approval.clearance] else approval.date)
+      waits[approval.clearance] = min(wait, waits[approval.clearance] else wait)
     }
   }
 
-  since
+  Standing { since, waits }
+}
+
+fn wait_for_approval(trip: Journey, approval: Approval, passage: Passage) -> Wait {
+  is_bound =
+    approval.hours is not none and trip.plan.clearances[approval.clearance].legs.has(passage.leg)
+  if is_bound { wait_for(approval.hours, passage.period) } else { 0s }
 }
 
 // The first prerequisite that has no valid approval as old as this one.
@@ -147,7 +199,7 @@ pub fn latest_flaw(trip: Journey, id: ClearanceId, passage: Passage) -> Flaw? {
     else return :never_approved
   if own_flaw(trip, trip.approvals[at], passage) is some(flaw) { return flaw }
 
-  since = valid_since(trip, trip.approvals[..at], passage)
+  since = standing(trip, trip.approvals[..at], passage).since
   :lost_prerequisite(try missing_prerequisite(trip, trip.approvals[at], since))
 }
 

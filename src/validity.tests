@@ -8,6 +8,8 @@ const notice = 3
 
 fn leg_at(leg: Size, entry: Int) -> Passage { Passage { leg, period: hours(entry, entry + 2) } }
 
+fn may_drive(trip: Journey, passage: Passage) -> Bool { wait_to_drive(trip, passage) == 0s }
+
 test "paperwork has to be in force from entering a leg until leaving it" {
   trip = fully_approved()
   expect may_drive(trip, leg_at(3, 3)) and may_drive(trip, leg_at(3, 10))
