@@ -197,9 +197,9 @@ pub fn World.farthest(self) -> (Int, Int) {
   best
 }
 
-// Whether one new approval of each paper that's lacking could be in hand by `departure`, and would
-// see the convoy from where it is to `stop`.
-fn World.could_renew_for(self, stop: Int, departure: Int) -> Bool {
+// Counts the papers that are lacking, if one new approval of each could be in hand by `departure`,
+// and would see the convoy from where it is to `stop`.
+pub fn World.renewals_for(self, stop: Int, departure: Int) -> Int? {
   drive = List.filled_by(stop - @position, i => {
     leg = @position + i
     entry = departure + @drives[@position..leg].sum()
@@ -207,17 +207,22 @@ fn World.could_renew_for(self, stop: Int, departure: Int) -> Bool {
   })
 
   for (leg, entry, exit) in drive {
-    if @works.any(w => w.leg == leg and w.from < exit and entry < w.until) { return false }
+    if @works.any(w => w.leg == leg and w.from < exit and entry < w.until) { return none }
+    if not @is_within(@leg_hours[leg], leg, entry) { return none }
   }
 
-  var in_hand = List.filled(@papers.size, @now)
+  var in_hand = List.filled(@papers.size, @now), count = 0
   for id, rules in @papers {
     lacking =
       drive.filter(((leg, entry, _)) => @is_needed(id, leg) and not @has_valid(id, leg, entry))
     (_, first_entry, _) = lacking.first() else continue
+    for (leg, entry, _) in lacking {
+      if rules.legs.has(leg) and not @is_within(rules.hours, leg, entry) { return none }
+    }
+
     var granted = (rules.needs.map(need => in_hand[need]).max() else @now) + rules.lead
     loop {
-      if granted > departure { return false }
+      if granted > departure { return none }
       from = if rules.kind == :survey { granted } else { first_entry }
       grant = Grant {
         paper: id,
@@ -236,17 +241,34 @@ fn World.could_renew_for(self, stop: Int, departure: Int) -> Bool {
     }
 
     in_hand[id] = granted
+    count += 1
   }
 
-  true
+  count
 }
 
 pub fn World.soonest_way_out(self, stop: Int) -> Int? {
   for departure in @ready()..@ready() + 2 * horizon {
-    if @could_renew_for(stop, departure) { return departure }
+    if @renewals_for(stop, departure) is not none { return departure }
   }
 
   none
+}
+
+// Whether the hours in the plan ever allow a drive from `start` to the next place that it fits.
+pub fn World.hours_line_up(self, start: Int) -> Bool {
+  var times = List.filled_by(ticks_per_week, time => time)
+  for leg in start..@drives.size {
+    if leg > start and @fits(leg) { break }
+    times.retain(time => @is_within(@leg_hours[leg], leg, time))
+    for paper in @papers {
+      if paper.legs.has(leg) { times.retain(time => @is_within(paper.hours, leg, time)) }
+    }
+
+    times = times.map(time => time + @drives[leg])
+  }
+
+  not times.is_empty()
 }
 
 pub fn random_world(seed: u64, has_hours: Bool = false) -> World {

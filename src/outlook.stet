@@ -3,7 +3,7 @@ import ./journey { Journey }
 import ./plan { ClearanceId }
 import ./reach { cleared_passages, is_farthest, is_safe, is_soonest }
 import ./route { LegId, Passage, PlaceId }
-import ./run { Run, best_run, can_follow, holds, uncovered }
+import ./run { Gap, Run, best_run, can_follow, holds, uncovered }
 import ./schedule { Schedule, is_workable }
 import ./validity { Flaw, latest_flaw }
 
@@ -38,7 +38,7 @@ pub fn Outlook.new(trip: Journey) -> Outlook {
   // The renewals are just what wouldn't hold on the way, and none of that is called still good.
   spec ahead = forecast(trip, result.cleared, result.schedule)
   claim every id in 0..trip.plan.clearances.size {
-    if holds(trip, trip.approvals, id, ahead) {
+    if holds(trip, trip.approvals, id, ahead, result.schedule.end(result.stop)) {
       every renewal in result.renewals { renewal.clearance != id }
     } else {
       not result.surviving.has(id)
@@ -55,7 +55,7 @@ pub fn Outlook.new(trip: Journey) -> Outlook {
   cleared = cleared_passages(trip)
   stop = trip.position + cleared.size
   schedule = Schedule(trip, stop, trip.ready_after(cleared))
-  gaps = uncovered(trip, trip.approvals, forecast(trip, cleared, schedule))
+  gaps = uncovered(trip, trip.approvals, forecast(trip, cleared, schedule), schedule.end(stop))
   (surviving, uncertain) = survivors(trip, gaps, schedule.end(stop))
   Outlook { cleared, stop, surviving, uncertain, renewals: renewals_for(trip, gaps), schedule }
 }
@@ -97,7 +97,7 @@ fn forecast(trip: Journey, cleared: [Passage], schedule: Schedule) -> List<Passa
   planned + road.drive(trip.position + planned.size, road.legs.size, trip.ready_after(planned))
 }
 
-fn renewals_for(trip: Journey, gaps: [List<Passage>]) -> List<Renewal> {
+fn renewals_for(trip: Journey, gaps: [Gap]) -> List<Renewal> {
   claim every i, renewal in result {
     renewal.clearance < gaps.size
       and every earlier in result[..i] { earlier.clearance < renewal.clearance }
@@ -109,7 +109,7 @@ fn renewals_for(trip: Journey, gaps: [List<Passage>]) -> List<Renewal> {
 
   var renewals = List<Renewal>()
   for clearance, gap in gaps {
-    passage = gap.first() else continue
+    passage = gap.first()?.passage else continue
     flaw = latest_flaw(trip, clearance, passage) else panic("no approval is valid in a gap")
     renewals.push(Renewal { clearance, leg: passage.leg, flaw })
   }
@@ -118,11 +118,7 @@ fn renewals_for(trip: Journey, gaps: [List<Passage>]) -> List<Renewal> {
 }
 
 // Splits the needed paperwork that has no gap into what will hold, and what's needed past `end`.
-fn survivors(
-  trip: Journey,
-  gaps: [List<Passage>],
-  end: PlaceId,
-) -> (List<ClearanceId>, List<ClearanceId>) {
+fn survivors(trip: Journey, gaps: [Gap], end: PlaceId) -> (List<ClearanceId>, List<ClearanceId>) {
   claim every id in result.0 + result.1 { gaps.get(id) is some(gap) and gap.is_empty() }
   claim every id in result.0 { not trip.plan.needs_from(end, id) }
 

@@ -78,8 +78,9 @@ test "a survey that would hold on a drive straight on isn't a renewal, even if i
 }
 
 test "the renewals are just what the model finds invalid, and just what the schedule applies for" {
+  has_hours = each(false, true)
   for seed in 0..5000 {
-    world = model.random_world(u64(seed))
+    world = model.random_world(u64(seed), has_hours)
     trip = world.journey()
     view = Outlook(trip)
     if view.schedule.obstacle is not none { continue }

@@ -1,8 +1,8 @@
 // What the planner supplies: the route, and the clearances that each leg needs.
 import graph
-import ./hours { Hours }
-import ./period { PositiveDuration }
-import ./route { LegId, PlaceId, Route }
+import ./hours { Hours, wait_for }
+import ./period { PositiveDuration, Wait }
+import ./route { LegId, Passage, PlaceId, Route }
 
 pub type Kind = survey | permit | escort | notice
 pub type LeadTime = Duration where it >= 0s
@@ -31,6 +31,11 @@ pub data Clearance {
   lead: LeadTime,
   prerequisites: List<ClearanceId>,
   hours: Hours?,
+}
+
+// The wait that an approval with these hours calls for. They only bind the legs that are listed.
+pub fn Clearance.wait_for(self, hours: Hours?, passage: Passage) -> Wait {
+  if hours is not none and @legs.has(passage.leg) { wait_for(hours, passage.period) } else { 0s }
 }
 
 pub type Plan { pub readonly route: Route, pub readonly clearances: List<Clearance> }

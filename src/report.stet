@@ -90,6 +90,7 @@ fn reason(trip: Journey, renewal: Renewal) -> Text {
     :expired(at) => "runs out at {format_moment(at)}, too soon for {leg}"
     :not_started(at) => "starts at {format_moment(at)}, too late for {leg}"
     :lost_prerequisite(id) => "has no valid {trip.plan.clearances[id].name} behind it for {leg}"
+    :out_of_hours => "doesn't cover the hours of the drive on {leg}"
   }
 }
 
@@ -127,6 +128,7 @@ fn obstacle(trip: Journey, view: Outlook, found: Obstacle) -> Text {
     :too_short_lived(id) =>
       "a new {trip.plan.clearances[id].name} would run out before the next stop"
     :off_calendar => "the paperwork would run past the year 9999"
+    :hours_never_line_up => "the movement hours leave no time to reach the next stop"
   }
 
   "There is no forecast past {place}: {why}.\n"

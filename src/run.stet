@@ -1,11 +1,14 @@
 // Plans one run, which is a drive without a halt: when it can leave, and what to apply for first.
+part search
+
 import time
+import ./hours { wait_for, week }
 import ./journey { Approval, Journey }
-import ./period { Period }
+import ./period { Period, Wait }
 import ./plan { Clearance, ClearanceId, Plan }
 import ./reach { useful_waits }
 import ./route { Passage, PlaceId }
-import ./validity { closes, has_to_follow, is_valid, standing }
+import ./validity { closes, covers, has_to_follow, is_valid, standing }
 
 pub data Application {
   clearance: ClearanceId,
@@ -54,7 +57,11 @@ pub spec fn can_follow(trip: Journey, earlier: [Run], run: Run) -> Bool {
 }
 
 // Why no renewals would get the convoy any farther.
-pub type Obstacle = nowhere_to_stop | too_short_lived(ClearanceId) | off_calendar
+pub type Obstacle =
+  | nowhere_to_stop
+  | too_short_lived(ClearanceId)
+  | off_calendar
+  | hours_never_line_up
 
 // What the convoy will hold once the earlier runs' applications are granted.
 type Holdings {
@@ -87,6 +94,7 @@ fn Holdings.after(trip: Journey, earlier: [Run]) -> Holdings {
         date: each.granted,  // A notice is logged sooner, but what rests on it waits until then.
         period: each.period,
         limit: trip.convoy,
+        hours: trip.plan.clearances[each.clearance].hours,
       })
 
       settled[each.clearance] = max(settled[each.clearance], each.granted)
@@ -111,26 +119,27 @@ pub fn best_run(
 
   held = Holdings.after(trip, earlier)
   may_wait = trip.plan.route.places[start].can_hold(trip.convoy)
-  var runs = List<Run>(), obstacles = List<Obstacle>()
-  for wait in useful_waits(trip, held.approvals, trip.plan.route.drive(start, stop, ready)) {
-    invariant every run in runs { is_ready_in_time(trip, held.settled, run) }
-    invariant every run in runs { run.start == start and run.stop == stop }
+  waits = useful_waits(trip, held.approvals, trip.plan.route.drive(start, stop, ready))
+  var best: Run? = none
+  for at, wait in waits {
+    var search = Search {
+      start,
+      stop,
+      from: ready + wait,
+      until: waits.get(at + 1).map(next => ready + next),
+      most_applications: best.map(run => run.applications.size - 1) else trip.plan.clearances.size,
+    }
 
-    // The waits only get longer, so none of the rest can beat a run that has left by this one.
-    if not may_wait and runs.any(run => run.departure() <= ready + wait) { break }
-
-    runs.push(first_run(trip, held, start, stop, ready + wait)) catch obstacle {
-      obstacles.push(obstacle)
+    while soonest_run(trip, held, search) is some(run) {
+      if not may_wait or run.applications.is_empty() { return run }
+      search.from = run.departure()
+      search.most_applications = run.applications.size - 1
+      best = run
     }
   }
 
-  best = if may_wait {
-    runs.min_by(run => (run.applications.size, run.departure()))
-  } else {
-    runs.min_by(run => (run.departure(), run.applications.size))
-  }
-
-  best else fail obstacles[0]
+  // If the search finds nothing, this says what's in the way.
+  best else first_run(trip, held, start, stop, ready)
 }
 
 spec fn is_ready_in_time(trip: Journey, settled: [Moment], run: Run) -> Bool {
@@ -139,14 +148,16 @@ spec fn is_ready_in_time(trip: Journey, settled: [Moment], run: Run) -> Bool {
     and every each in run.applications { each.granted <= run.departure() }
 }
 
-// Puts the departure off until the road is open and the renewals are ready. Each wait may outlast
-// more of the paperwork, so the renewals are worked out again. That ends, because there's only so
-// much paperwork to outlast and so many roadworks to meet.
+// Puts the departure off until the plan's hours line up, the road is open and the renewals are
+// ready, or fails with the first obstacle. Each wait may outlast more of the paperwork, so the
+// renewals are worked out again. That ends, because there's only so much paperwork to outlast and
+// so many roadworks to meet.
 fn first_run(trip: Journey, held: Holdings, start: PlaceId, stop: PlaceId, ready: Moment) -> Run {
   claim if succeeds { is_ready_in_time(trip, held.settled, result) }
 
   var departure = ready
   loop {
+    departure = lined_up(trip.plan, start, stop, departure) else fail Obstacle.hours_never_line_up
     passages = trip.plan.route.drive(start, stop, departure)
     if not passages.all(each => each.period.is_on_calendar()) { fail Obstacle.off_calendar }
     if wait_for_roadworks(trip, passages) is some(wait) {
@@ -154,19 +165,51 @@ fn first_run(trip: Journey, held: Holdings, start: PlaceId, stop: PlaceId, ready
       continue
     }
 
-    gaps = uncovered(trip, held.approvals, passages)
-    check_lifetimes(trip.plan, gaps, departure)
-
-    // Even the last leg's paperwork has to be in hand before the convoy is cleared onto the first.
-    applications = applications_for(trip, held.settled, gaps, departure)
-    if applications.map(each => each.granted).max() is some(latest) and latest > departure {
-      departure = latest
-      continue
+    applications = renew(trip, held, uncovered(trip, held.approvals, passages, stop), departure)
+    if in_hand(applications, departure) == departure {
+      return Run { start, stop, applications, passages }
     }
 
-    if not applications.all(each => each.period.is_on_calendar()) { fail Obstacle.off_calendar }
-    return Run { start, stop, applications, passages }
+    departure = in_hand(applications, departure)
   }
+}
+
+// The first departure from `ready` on that keeps to all of the hours in the plan.
+fn lined_up(plan: Plan, start: PlaceId, stop: PlaceId, ready: Moment) -> Moment? {
+  var held_back = 0s
+  while held_back < week {
+    var wait = 0s
+    for passage in plan.route.drive(start, stop, ready + held_back) {
+      wait = max(wait, wait_for(plan.route.legs[passage.leg].hours, passage.period))
+      for clearance in plan.clearances {
+        wait = max(wait, clearance.wait_for(clearance.hours, passage))
+      }
+    }
+
+    if wait == 0s { return ready + held_back }
+    held_back += wait
+  }
+
+  none
+}
+
+// Plans an application for each gap, or fails if one of them is no use.
+fn renew(trip: Journey, held: Holdings, gaps: [Gap], departure: Moment) -> List<Application> {
+  claim if succeeds { are_planned(trip, held.settled, result) }
+
+  check_lifetimes(trip.plan, gaps, departure)
+  applications = applications_for(trip, held.settled, gaps, departure)
+  if in_hand(applications, departure) == departure
+      and not applications.all(each => each.period.is_on_calendar()) {
+    fail Obstacle.off_calendar
+  }
+
+  applications
+}
+
+// Even the last leg's paperwork has to be in hand before the convoy is cleared onto the first.
+fn in_hand(applications: [Application], departure: Moment) -> Moment {
+  max(departure, applications.map(each => each.granted).max() else departure)
 }
 
 fn wait_for_roadworks(trip: Journey, passages: [Passage]) -> Duration? {
@@ -179,39 +222,66 @@ fn wait_for_roadworks(trip: Journey, passages: [Passage]) -> Duration? {
   none
 }
 
-// Whether the clearance is valid for each of the passages that needs it.
-pub spec fn holds(trip: Journey, approvals: [Approval], id: Int, passages: [Passage]) -> Bool {
+// Whether the clearance is valid for each of the passages that needs it. As far as `end`, it has to
+// cover their hours too.
+pub spec fn holds(
+  trip: Journey,
+  approvals: [Approval],
+  id: Int,
+  passages: [Passage],
+  end: PlaceId,
+) -> Bool {
   every passage in passages {
-    if trip.plan.needs(passage.leg, id) { is_valid(trip, approvals, id, passage) }
+    if trip.plan.needs(passage.leg, id) {
+      is_valid(trip, approvals, id, passage)
+        and (passage.leg >= end or covers(trip, approvals, id, passage, passage.period))
+    }
   }
 }
 
-// For each clearance, its gap: the passages that need it, and that it isn't valid for.
-pub fn uncovered(trip: Journey, approvals: [Approval], passages: [Passage]) -> List<List<Passage>> {
-  claim result.size == trip.plan.clearances.size
-  claim every id, gap in result { gap.is_empty() == holds(trip, approvals, id, passages) }
+// A passage that needs a clearance, and that it doesn't hold for. If only the hours are wrong,
+// `wait` is the least that the passage would have to be put off by.
+pub data Lack { passage: Passage, wait: Wait? }
+pub type Gap = List<Lack>
 
-  var gaps = List.filled(trip.plan.clearances.size, List<Passage>())
+// Returns each clearance's gap. Hours are ignored past `end`.
+pub fn uncovered(
+  trip: Journey,
+  approvals: [Approval],
+  passages: [Passage],
+  end: PlaceId,
+) -> List<Gap> {
+  claim result.size == trip.plan.clearances.size
+  claim every id, gap in result { gap.is_empty() == holds(trip, approvals, id, passages, end) }
+
+  var gaps = List.filled(trip.plan.clearances.size, List<Lack>())
   for at, passage in passages {
     // The gaps are right for the passages so far.
-    invariant every id, gap in gaps { gap.is_empty() == holds(trip, approvals, id, passages[..at]) }
+    invariant every id, gap in gaps {
+      gap.is_empty() == holds(trip, approvals, id, passages[..at], end)
+    }
 
-    since = standing(trip, approvals, passage).since
+    waits = standing(trip, approvals, passage).waits
     for id, is_needed in trip.plan.needed_on(passage.leg) {
-      if is_needed and since[id] is none { gaps[id].push(passage) }
+      if is_needed and (waits[id] is none or (waits[id] != 0s and passage.leg < end)) {
+        gaps[id].push(Lack { passage, wait: waits[id] })
+      }
     }
   }
 
   gaps
 }
 
-fn span(passages: [Passage]) -> Period? {
-  Period { from: (try passages.first()).period.from, until: (try passages.last()).period.until }
+fn span(gap: Gap) -> Period? {
+  Period {
+    from: (try gap.first()).passage.period.from,
+    until: (try gap.last()).passage.period.until,
+  }
 }
 
 // Fails if one approval can't last for a gap. Most can be dated to start when they're needed, but a
 // survey ages while the paperwork that depends on it is obtained.
-fn check_lifetimes(plan: Plan, gaps: [List<Passage>], departure: Moment) {
+fn check_lifetimes(plan: Plan, gaps: [Gap], departure: Moment) {
   due = deadlines(plan, gaps.map(gap => if gap.is_empty() { none } else { some(departure) }))
   for id, clearance in plan.clearances {
     needed = span(gaps[id]) else continue
@@ -259,7 +329,7 @@ spec fn are_planned(trip: Journey, settled: [Moment], applications: [Application
 fn applications_for(
   trip: Journey,
   take settled: List<Moment>,
-  gaps: [List<Passage>],
+  gaps: [Gap],
   departure: Moment,
 ) -> List<Application> {
   claim are_planned(trip, old settled, result)
@@ -297,12 +367,12 @@ fn applications_for(
   applications
 }
 
-// The first time from `soonest` on at which a survey would stay valid through all of the passages.
-fn survey_time(trip: Journey, survey: Clearance, passages: [Passage], soonest: Moment) -> Moment {
+// The first time from `soonest` on at which a survey would stay valid through all of its gap.
+fn survey_time(trip: Journey, survey: Clearance, gap: Gap, soonest: Moment) -> Moment {
   claim result >= soonest
 
   var made = soonest
-  for passage in passages {
+  for Lack { passage, .. } in gap {
     made = max(made, passage.period.until - survey.lifetime)
     for works in trip.roadworks {
       if has_to_follow(survey, works, passage) { made = max(made, works.period.until) }

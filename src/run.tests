@@ -1,4 +1,7 @@
-import ./fixtures { approve, fully_approved, hour, hours, paper, sample_plan, sample_route, start }
+import ./fixtures {
+  approve, daily, fully_approved, hour, hours, paper, sample_plan, sample_route, start,
+}
+import ./model
 
 // The run's applications, each with the hour to apply, and then the hour that it leaves.
 fn outline(trip: Journey, from: PlaceId, stop: PlaceId) -> Text {
@@ -71,4 +74,55 @@ test "a survey has to last for its permit's lead time and the drive" {
 test "a lead time that runs off the calendar is an obstacle" {
   slow = Plan(sample_route(), [paper(:permit, "permit", "a b c d", lead: 300_000_000)])
   expect outline(start(slow), 0, 2) fails :off_calendar
+}
+
+test "a booking's own hours are still waited for after a lead time of many weeks" {
+  var trip = start(Plan(sample_route(), [
+    paper(:permit, "permit", "a b c d", lead: 24 * 30),
+    paper(:escort, "escort", "a b"),
+  ]))
+  approve(edit trip, "escort", during: daily(6, 4))
+  expect outline(trip, 0, 2) == "permit 0, leave {24 * 30 + 6}"
+}
+
+test "bookings whose hours never meet are renewed as soon as one can be, even centuries on" {
+  var trip = start(Plan(sample_route(), [
+    paper(:escort, "day", "a b c d", lifetime: 30_000_000, lead: 20_000_000),
+    paper(:escort, "night", "a b c d", lifetime: 30_000_000, lead: 12_000_000),
+  ]))
+  approve(edit trip, "day", during: daily(6, 12))
+  approve(edit trip, "night", during: daily(18, 12))
+  expect outline(trip, 0, 2) == "night 0, leave 12000006"
+}
+
+test "an application waits for a prerequisite that's only renewed for its hours" {
+  var trip = start(sample_plan())
+  approve(edit trip, "survey")
+  approve(edit trip, "permit", during: daily(6, 1))
+  expect outline(trip, 2, 3) == "permit 0, escort 20, leave 25"
+}
+
+test "of all the times that a run could leave a bay, it takes the first with the fewest renewals" {
+  has_hours = each(false, true)
+  var saved_by_waiting = 0
+  for seed in 0..2000 {
+    var world = model.random_world(u64(seed), has_hours)
+    legs_left = world.drives.size - world.position
+    if legs_left == 0 { continue }
+    world.bays[world.position] = 3
+    stop = world.position + 1 + seed % legs_left
+
+    times = List.filled_by(2 * model.horizon, wait => world.ready() + wait)
+    ways = times.filter_map(time => world.renewals_for(stop, time).map(count => (count, time)))
+    trip = world.journey()
+    run = best_run(trip, [], world.position, stop, trip.ready()) catch _ {
+      expect (seed, ways.size) == (seed, 0)
+      continue
+    }
+
+    expect (seed, ways.min()) == (seed, (run.applications.size, model.ticks_to(run.departure())))
+    if ways.min() != ways.first() { saved_by_waiting += 1 }
+  }
+
+  expect saved_by_waiting > 100
 }

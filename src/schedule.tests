@@ -114,9 +114,10 @@ fn grant_for(world: model.World, trip: Journey, application: Application) -> Gra
 }
 
 test "by the model's rules, each run can be driven on what has been granted when it leaves" {
+  has_hours = each(false, true)
   var finished = 0
   for seed in 0..5000 {
-    world = model.random_world(u64(seed))
+    world = model.random_world(u64(seed), has_hours)
     trip = world.journey()
     planned = from_here(trip)
     applications =
@@ -163,9 +164,10 @@ fn can_drive(world: model.World, next: Run, departure: Int) -> Bool {
 }
 
 test "if waiting is enough for a run, it applies for nothing, and leaves as soon as it can" {
+  has_hours = each(false, true)
   var waited = 0
   for seed in 0..5000 {
-    var world = model.random_world(u64(seed))
+    var world = model.random_world(u64(seed), has_hours)
     trip = world.journey()
     var ready = world.ready()
     for next in from_here(trip).runs {
@@ -190,9 +192,10 @@ test "if waiting is enough for a run, it applies for nothing, and leaves as soon
 }
 
 test "a convoy that stands where it doesn't fit is forecast to leave as soon as any renewals allow" {
+  has_hours = each(false, true)
   var with_renewals = 0
   for seed in 0..5000 {
-    var world = model.random_world(u64(seed))
+    var world = model.random_world(u64(seed), has_hours)
     world.bays[world.position] = 0
     ahead = world.bays[world.position..].find_where(bay => bay >= world.bulk[0]) else continue
     soonest = world.soonest_way_out(world.position + ahead)
@@ -206,8 +209,9 @@ test "a convoy that stands where it doesn't fit is forecast to leave as soon as 
 }
 
 test "a planner who logs the schedule as it happens is cleared for each run in turn" {
+  has_hours = each(false, true)
   for seed in 0..2000 {
-    world = model.random_world(u64(seed))
+    world = model.random_world(u64(seed), has_hours)
     var trip = world.journey()
     runs = from_here(trip).runs
 

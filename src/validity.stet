@@ -6,7 +6,7 @@ import ./period { Period, Wait }
 import ./plan { Clearance, ClearanceId }
 import ./route { Passage }
 
-// Why a clearance isn't valid for a passage.
+// Why a clearance doesn't cover a passage.
 pub type Flaw =
   | never_approved
   | too_small
@@ -14,6 +14,7 @@ pub type Flaw =
   | expired(Moment)
   | not_started(Moment)
   | lost_prerequisite(ClearanceId)
+  | out_of_hours
 
 // An approval is in force for the whole passage, and allows the convoy's size. If it's a survey of
 // this leg, no roadworks have come between it and the passage.
@@ -170,19 +171,13 @@ pub fn standing(trip: Journey, approvals: [Approval], passage: Passage) -> Stand
 
     if own_flaw(trip, approval, passage) is none
         and missing_prerequisite(trip, approval, since) is none {
-      wait = wait_for_approval(trip, approval, passage)
+      wait = trip.plan.clearances[approval.clearance].wait_for(approval.hours, passage)
       since[approval.clearance] = min(approval.date, since[approval.clearance] else approval.date)
       waits[approval.clearance] = min(wait, waits[approval.clearance] else wait)
     }
   }
 
   Standing { since, waits }
-}
-
-fn wait_for_approval(trip: Journey, approval: Approval, passage: Passage) -> Wait {
-  is_bound =
-    approval.hours is not none and trip.plan.clearances[approval.clearance].legs.has(passage.leg)
-  if is_bound { wait_for(approval.hours, passage.period) } else { 0s }
 }
 
 // The first prerequisite that has no valid approval as old as this one.
@@ -192,15 +187,20 @@ fn missing_prerequisite(trip: Journey, approval: Approval, since: [Moment?]) -> 
   )
 }
 
-// Explains why a clearance isn't valid, by what's wrong with its latest approval. Returns none if
-// that approval is valid.
+// Explains why a clearance doesn't cover a passage, by what's wrong with its latest approval. The
+// hours are only blamed if nothing else is. Returns none if that approval covers it.
 pub fn latest_flaw(trip: Journey, id: ClearanceId, passage: Passage) -> Flaw? {
   at = trip.approvals.find_last_where(approval => approval.clearance == id)
     else return :never_approved
   if own_flaw(trip, trip.approvals[at], passage) is some(flaw) { return flaw }
 
   since = standing(trip, trip.approvals[..at], passage).since
-  :lost_prerequisite(try missing_prerequisite(trip, trip.approvals[at], since))
+  if missing_prerequisite(trip, trip.approvals[at], since) is some(lost) {
+    return :lost_prerequisite(lost)
+  }
+
+  wait = trip.plan.clearances[id].wait_for(trip.approvals[at].hours, passage)
+  if wait > 0s { :out_of_hours } else { none }
 }
 
 // What's wrong with the approval itself, leaving its prerequisites aside.
