@@ -1,6 +1,8 @@
 // The syntax that the plan and the log share: lines of words and KEY=VALUE pairs.
 import time
 import ./dimensions { Thousandths }
+import ./hours { Hours }
+import ./hours_text
 import ./period { PositiveDuration }
 import ./plan { LeadTime }
 
@@ -109,6 +111,12 @@ pub fn Fields.duration(edit self, key: Str) -> LeadTime {
 
 pub fn Fields.positive_duration(edit self, key: Str) -> PositiveDuration {
   PositiveDuration.of(@duration(key)) else fail expected(key, "at least a minute")
+}
+
+pub fn Fields.hours(edit self) -> Hours? {
+  if not @has("hours") { return none }
+  hours_text.parse(@value("hours"))
+    else fail expected("hours", "windows such as mon-fri/22:00-05:00,sun/06:00-10:00")
 }
 
 pub fn Fields.moment(edit self, key: Str) -> Moment {

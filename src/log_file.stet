@@ -74,6 +74,7 @@ fn read_terms(edit line: Fields) -> Terms {
     from: if line.has("from") { line.moment("from") } else { none },
     until: if line.has("until") { line.moment("until") } else { none },
     dimensions: if states_a_size { read_dimensions(edit line) } else { none },
+    hours: line.hours(),
   }
 }
 

@@ -34,8 +34,9 @@ test "each kind of event is read" {
 }
 
 test "a random log is read just as it was written, and all of it is replayed" {
+  has_hours = each(false, true)
   for seed in 0..2000 {
-    world = writable_world(u64(seed))
+    world = writable_world(u64(seed), has_hours)
     entries = parse(log_text(world))
     expect entries.map(entry => (entry.at, entry.event))
       == world.log.map(((at, step)) => (model.moment(at), step.event()))
@@ -67,6 +68,14 @@ test "a mistake in an entry is reported with its line" {
       "a permit has to state its length, width, height and weight",
     ),
     ("1970-01-01T02:00 approve survey untill=1970-01-01T03:00", "didn't expect untill="),
+    (
+      "1970-01-01T02:00 approve escort hours=sat",
+      "hours= should be windows such as mon-fri/22:00-05:00,sun/06:00-10:00",
+    ),
+    (
+      "1970-01-01T02:00 approve survey hours=00:00-24:00",
+      "only a permit or an escort can have hours",
+    ),
     ("1970-01-01T02:00 reached port", "the convoy has already reached port"),
     ("1970-01-01T02:00 reached moon", "the plan has no place called moon"),
     (

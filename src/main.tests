@@ -73,8 +73,9 @@ test "--replay shows what each entry did, and then the status" with scenarios {
 test "the command reports on a random journey as of any time, as if its log ended there" (
   seed: u64,
   entry: u8,
+  has_hours: Bool,
 ) with scenarios {
-  world = writable_world(seed)
+  world = writable_world(seed, has_hours)
   now = world.log[Int(entry) % world.log.size].0 + Int(entry) % 2
   trip = model.World { ..world, now, log: world.log.filter(each => each.0 <= now) }.journey()
   with_example(() => {

@@ -15,7 +15,7 @@ pub fn parse(text: Str) -> Plan {
       "leg" if places.size == legs.size => fail BadLine {
         message: "expected a place before this leg",
       }
-      "leg" => legs.push(Leg { name: line.word("a name"), drive: line.positive_duration("drive") })
+      "leg" => legs.push(read_leg(edit line))
       else => {
         kind = Kind.from_name(keyword) else fail BadLine { message: "expected {keywords}" }
         requirements.push(read_requirement(kind, edit line))
@@ -33,7 +33,16 @@ fn read_place(edit line: Fields) -> Place {
   Place { name: line.word("a name"), bay: if line.has("bay") { line.measure("bay") } else { none } }
 }
 
+fn read_leg(edit line: Fields) -> Leg {
+  Leg { name: line.word("a name"), drive: line.positive_duration("drive"), hours: line.hours() }
+}
+
 fn read_requirement(kind: Kind, edit line: Fields) -> Requirement {
+  // The plan refuses this too, but it can't give the line.
+  if line.has("hours") and not kind.may_have_hours() {
+    fail BadLine { message: "only a permit or an escort can have hours" }
+  }
+
   Requirement {
     kind,
     name: line.word("a name"),
@@ -41,6 +50,7 @@ fn read_requirement(kind: Kind, edit line: Fields) -> Requirement {
     lifetime: line.positive_duration("lifetime"),
     lead: line.duration("lead"),
     prerequisites: if line.has("needs") { line.names("needs") } else { [] },
+    hours: line.hours(),
   }
 }
 

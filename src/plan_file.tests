@@ -25,9 +25,10 @@ test "a plan is read with its comments, blank lines and keys in any order" {
 }
 
 test "a random plan is read just as it was written" {
+  has_hours = each(false, true)
   var with_several_needs = 0
   for seed in 0..2000 {
-    world = writable_world(u64(seed))
+    world = writable_world(u64(seed), has_hours)
     (read, written) = (parse(plan_text(world)), world.plan())
     expect read.route.places == written.route.places and read.route.legs == written.route.legs
     expect read.clearances == written.clearances
@@ -58,6 +59,18 @@ test "a mistake in a line is reported with its number" {
     ("leg b drive=90s", "drive= should be a time in whole minutes, such as 45m, 2h30m or 10d"),
     ("leg b drive=-1h", "drive= should be a time in whole minutes, such as 45m, 2h30m or 10d"),
     ("leg \u{1b}b drive=1h", "there's a control character in the line"),
+    (
+      "leg b drive=1h hours=",
+      "hours= should be windows such as mon-fri/22:00-05:00,sun/06:00-10:00",
+    ),
+    (
+      "survey s legs=a lifetime=1d lead=1d hours=00:00-24:00",
+      "only a permit or an escort can have hours",
+    ),
+    (
+      "notice n legs=a lifetime=1d lead=1d hours=09:00-10:00",
+      "only a permit or an escort can have hours",
+    ),
     ("escort e legs=a, lifetime=1d lead=1d", "legs= should be names with commas between them"),
     ("escort e legs=a lifetime=1d lead=1d need=p", "didn't expect need="),
     ("escort e legs=a lifetime=1d lead=1d needs=p needs=q", "needs= is given twice"),

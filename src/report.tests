@@ -96,8 +96,9 @@ fn Printed.entries(self, world: World) -> List<(Int, Int)> {
 }
 
 test "the printed timetable is safe, and goes as far and as soon as any could" {
+  has_hours = each(false, true)
   for seed in 0..2000 {
-    world = writable_world(u64(seed))
+    world = writable_world(u64(seed), has_hours)
     read = printed_for(world)
     var place = world.position, time = world.ready(), waits = List<(Int, Text)>()
     for i, entry in read.cleared_entries() {
@@ -165,17 +166,29 @@ fn true_reasons(world: World, paper: Int, leg: Int, entry: Int) -> List<Text> {
     }
   }
 
+  if reasons.is_empty() and not world.is_within(grant.hours, leg, entry) {
+    reasons.push("doesn't cover the hours of the drive on leg{leg}")
+  }
+
   reasons
 }
 
 test "each paper that's needed is printed as still good, not certain, or a renewal with its reason" {
-  var kinds_of_reason = Set<Text>(), only_as_prerequisite = 0
+  has_hours = each(false, true)
+  var kinds_of_reason = Set<Text>(), only_as_prerequisite = 0, out_of_hours = 0
   for seed in 0..2000 {
-    world = writable_world(u64(seed))
+    world = writable_world(u64(seed), has_hours)
     read = printed_for(world)
     for paper in 0..world.papers.size {
       needing = read.entries(world).filter(((leg, _)) => world.is_needed(paper, leg))
-      gap = needing.filter(((leg, entry)) => not world.has_valid(paper, leg, entry))
+      gap = needing.filter(((leg, entry)) => {
+        if leg >= read.forecast_end(world) {
+          return not world.holds(world.grants, paper, leg, entry)
+        }
+
+        not world.has_valid(paper, leg, entry)
+      })
+
       reasons = read.renewals.filter(each => each.0 == paper).map(each => each.1)
       is_good = gap.is_empty() and not needing.is_empty()
       unforeseen = needing.map(each => each.0).filter(leg => leg >= read.forecast_end(world))
@@ -192,11 +205,13 @@ test "each paper that's needed is printed as still good, not certain, or a renew
       if gap.first() is some((leg, entry)) {
         expect (seed, true_reasons(world, paper, leg, entry).has(reasons[0])) == (seed, true)
         kinds_of_reason.add(reasons[0].cut(' ').0)
+        if reasons[0].contains("hours") { out_of_hours += 1 }
       }
     }
   }
 
   expect kinds_of_reason.size == 6 and only_as_prerequisite > 20
+  expect not has_hours or out_of_hours > 50
 }
 
 fn rests_on(world: World, paper: Int, other: Int) -> Bool {
@@ -212,9 +227,10 @@ fn is_in_order(world: World, papers: [Int]) -> Bool {
 }
 
 test "no printed list has a paper ahead of one that it rests on" {
+  has_hours = each(false, true)
   var reordered = 0
   for seed in 0..2000 {
-    world = writable_world(u64(seed))
+    world = writable_world(u64(seed), has_hours)
     read = printed_for(world)
     renewed = read.renewals.map(each => each.0)
     expect (seed, is_in_order(world, renewed)) == (seed, true)
@@ -259,9 +275,10 @@ fn steps_that_follow(world: World, read: Printed) -> List<(Int, Step)> {
 }
 
 test "a planner who logs what the printed forecast says is cleared for each run, on time" {
+  has_hours = each(false, true)
   var renewed_runs = 0
   for seed in 0..2000 {
-    var world = writable_world(u64(seed))
+    var world = writable_world(u64(seed), has_hours)
     read = printed_for(world)
     steps = steps_that_follow(world, read)
     var logged = 0
@@ -293,16 +310,17 @@ test "a planner who logs what the printed forecast says is cleared for each run,
 }
 
 // In three journeys of four, the place where the convoy stands loses its bay.
-fn often_stranded(seed: Int) -> World {
-  var world = writable_world(u64(seed))
+fn often_stranded(seed: Int, has_hours: Bool) -> World {
+  var world = writable_world(u64(seed), has_hours)
   if seed % 4 > 0 { world.bays[world.position] = 0 }
   world
 }
 
 test "the soonest way out is offered just when the convoy doesn't fit, and is cleared for later" {
+  has_hours = each(false, true)
   var offered = 0, no_sooner = 0
   for seed in 0..8000 {
-    world = often_stranded(seed)
+    world = often_stranded(seed, has_hours)
     read = printed_for(world)
     var expected = List<(Int, Int, Int)>()
     if not world.fits(world.position) and read.cleared_entries().first() is some(cleared) {
@@ -323,9 +341,10 @@ test "the soonest way out is offered just when the convoy doesn't fit, and is cl
 }
 
 test "a planner who follows a sooner way out is cleared by its time, and needed all of it" {
+  has_hours = each(false, true)
   var chains = 0
   for seed in 0..8000 {
-    var world = often_stranded(seed)
+    var world = often_stranded(seed, has_hours)
     read = printed_for(world)
     way = read.sooner.first() else continue
     drive = List.filled_by(way.stop - way.start, i => {
@@ -396,8 +415,9 @@ fn may_not_last(world: World, paper: Int, start: Int) -> Bool {
 }
 
 test "the printed forecast only asks for what its run lacks, and says why if it ends early" {
+  has_hours = each(false, true)
   for seed in 0..2000 {
-    world = writable_world(u64(seed))
+    world = writable_world(u64(seed), has_hours)
     read = printed_for(world)
     for next in read.forecasts {
       entries = read.entries(world).filter(((leg, _)) => next.start <= leg < next.stop)
@@ -418,6 +438,8 @@ test "the printed forecast only asks for what its run lacks, and says why if it 
     } else if world.bays[end + 1..].all(bay => bay < world.bulk[0]) {
       length = measure_text(0, world.bulk[0])
       expect read.prose[3] == "{opening} no stopping place after it is {length} m long."
+    } else if not world.hours_line_up(end) {
+      expect read.prose[3] == "{opening} the movement hours leave no time to reach the next stop."
     } else {
       expect world.listing.filter(paper => may_not_last(world, paper, end)).any(paper => {
         read.prose[3] == "{opening} a new paper{paper} would run out before the next stop."
