@@ -4,11 +4,11 @@ part search
 import time
 import ./hours { wait_for, week }
 import ./journey { Approval, Journey }
-import ./period { Period, Wait }
+import ./period { Period, Wait, least }
 import ./plan { Clearance, ClearanceId, Plan }
 import ./reach { useful_waits }
 import ./route { Passage, PlaceId }
-import ./validity { closes, covers, has_to_follow, is_valid, standing }
+import ./validity { Standing, closes, covers, has_to_follow, is_valid, standing }
 
 pub data Application {
   clearance: ClearanceId,
@@ -118,28 +118,9 @@ pub fn best_run(
   claim if succeeds { result.start == start and result.stop == stop }
 
   held = Holdings.after(trip, earlier)
-  may_wait = trip.plan.route.places[start].can_hold(trip.convoy)
-  waits = useful_waits(trip, held.approvals, trip.plan.route.drive(start, stop, ready))
-  var best: Run? = none
-  for at, wait in waits {
-    var search = Search {
-      start,
-      stop,
-      from: ready + wait,
-      until: waits.get(at + 1).map(next => ready + next),
-      most_applications: best.map(run => run.applications.size - 1) else trip.plan.clearances.size,
-    }
 
-    while soonest_run(trip, held, search) is some(run) {
-      if not may_wait or run.applications.is_empty() { return run }
-      search.from = run.departure()
-      search.most_applications = run.applications.size - 1
-      best = run
-    }
-  }
-
-  // If the search finds nothing, this says what's in the way.
-  best else first_run(trip, held, start, stop, ready)
+  // If the search finds nothing, first_run says what's in the way.
+  search(trip, held, start, stop, ready) else first_run(trip, held, start, stop, ready)
 }
 
 spec fn is_ready_in_time(trip: Journey, settled: [Moment], run: Run) -> Bool {
@@ -157,7 +138,8 @@ fn first_run(trip: Journey, held: Holdings, start: PlaceId, stop: PlaceId, ready
 
   var departure = ready
   loop {
-    departure = lined_up(trip.plan, start, stop, departure) else fail Obstacle.hours_never_line_up
+    departure = lined_up(trip.plan, with_hours(trip.plan), start, stop, departure)
+      else fail Obstacle.hours_never_line_up
     passages = trip.plan.route.drive(start, stop, departure)
     if not passages.all(each => each.period.is_on_calendar()) { fail Obstacle.off_calendar }
     if wait_for_roadworks(trip, passages) is some(wait) {
@@ -174,15 +156,22 @@ fn first_run(trip: Journey, held: Holdings, start: PlaceId, stop: PlaceId, ready
   }
 }
 
-// The first departure from `ready` on that keeps to all of the hours in the plan.
-fn lined_up(plan: Plan, start: PlaceId, stop: PlaceId, ready: Moment) -> Moment? {
+// The first departure from `ready` on that keeps to the plan's hours for the legs, and for these
+// clearances.
+fn lined_up(
+  plan: Plan,
+  ids: [ClearanceId],
+  start: PlaceId,
+  stop: PlaceId,
+  ready: Moment,
+) -> Moment? {
   var held_back = 0s
   while held_back < week {
     var wait = 0s
     for passage in plan.route.drive(start, stop, ready + held_back) {
       wait = max(wait, wait_for(plan.route.legs[passage.leg].hours, passage.period))
-      for clearance in plan.clearances {
-        wait = max(wait, clearance.wait_for(clearance.hours, passage))
+      for id in ids {
+        wait = max(wait, plan.clearances[id].wait_for(plan.clearances[id].hours, passage))
       }
     }
 
@@ -191,6 +180,15 @@ fn lined_up(plan: Plan, start: PlaceId, stop: PlaceId, ready: Moment) -> Moment?
   }
 
   none
+}
+
+fn with_hours(plan: Plan) -> List<ClearanceId> {
+  var ids = List<ClearanceId>()
+  for id, clearance in plan.clearances {
+    if clearance.hours is not none { ids.push(id) }
+  }
+
+  ids
 }
 
 // Plans an application for each gap, or fails if one of them is no use.
@@ -239,8 +237,7 @@ pub spec fn holds(
   }
 }
 
-// A passage that needs a clearance, and that it doesn't hold for. If only the hours are wrong,
-// `wait` is the least that the passage would have to be put off by.
+// A passage that a clearance doesn't hold for, and the least wait that could change that.
 pub data Lack { passage: Passage, wait: Wait? }
 pub type Gap = List<Lack>
 
@@ -261,9 +258,10 @@ pub fn uncovered(
       gap.is_empty() == holds(trip, approvals, id, passages[..at], end)
     }
 
-    waits = standing(trip, approvals, passage).waits
-    for id, is_needed in trip.plan.needed_on(passage.leg) {
-      if is_needed and (waits[id] is none or (waits[id] != 0s and passage.leg < end)) {
+    needed = trip.plan.needed_on(passage.leg)
+    Standing { since, waits } = standing(trip, approvals, passage, needed)
+    for id, is_needed in needed {
+      if is_needed and (since[id] is none or (waits[id] != 0s and passage.leg < end)) {
         gaps[id].push(Lack { passage, wait: waits[id] })
       }
     }

@@ -1,60 +1,63 @@
-// Looks for a run's departure between one useful wait and the next. Over that stretch paperwork can
-// only lapse, so all that waiting can gain is a window, or the end of a lead time.
+// Looks for a run's best departure. From each that won't do, it skips to the first that might.
 part of run
 
-data Search { start: PlaceId, stop: PlaceId, from: Moment, until: Moment?, most_applications: Int }
-
-// Returns the soonest run that needs few enough applications.
-fn soonest_run(trip: Journey, held: Holdings, search: Search) -> Run? {
+fn search(trip: Journey, held: Holdings, start: PlaceId, stop: PlaceId, ready: Moment) -> Run? {
   claim if result is some(run) { is_ready_in_time(trip, held.settled, run) }
-  claim if result is some(run) { run.start == search.start and run.stop == search.stop }
+  claim if result is some(run) { run.start == start and run.stop == stop }
 
-  Search { start, stop, most_applications, .. } = search
-  var departure = search.from, week_ends = search.from + week, lead_ends = List<Moment>()
+  road = trip.plan.route
+  var departure = try lined_up(trip.plan, with_fixed_hours(trip.plan, held), start, stop, ready)
+  var best: Run? = none, most = trip.plan.clearances.size
+  var week_began = departure, lead_ends: Moment? = none
   loop {
-    // The hours repeat, so another week is no better unless one of this week's lead times has run.
-    if departure >= week_ends {
-      departure = max(departure, try lead_ends.min())
-      week_ends = departure + week
-      lead_ends.clear()
+    // The hours repeat. So after a whole week, nothing is better until an approval starts,
+    // roadworks end, or one of that week's lead times has run.
+    if departure - week_began >= week {
+      change = useful_waits(trip, held.approvals, road.drive(start, stop, week_began)).get(1)
+      departure =
+        max(departure, sooner(change.map(wait => week_began + wait), lead_ends.take()) else break)
+      week_began = departure
     }
 
-    if search.until is some(until) and departure >= until { return none }
-
-    passages = trip.plan.route.drive(start, stop, departure)
-    if not passages.all(each => each.period.is_on_calendar()) { return none }
-    if wait_for_roadworks(trip, passages) is not none { return none }
-
-    gaps = uncovered(trip, held.approvals, passages, stop)
-    forced = forced_wait(trip.plan, passages, gaps)
-    if forced > 0s {
-      departure += forced
+    passages = road.drive(start, stop, departure)
+    if not passages.all(each => each.period.is_on_calendar()) { break }
+    if wait_for_roadworks(trip, passages) is some(wait) {
+      departure += wait
       continue
     }
 
-    // The longer the wait, the more of the gaps may have closed. Find the shortest that could do.
-    waits = closing_waits(gaps)
-    enough = waits.partition_point(wait => {
-      not (renewed_by(trip, held, left_after(gaps, wait), departure, most_applications)
-          is some(granted)
-        and granted <= departure + wait)
-    })
-
-    if enough == 0 {
-      applications = applications_for(trip, held.settled, gaps, departure)
-      return Run { start, stop, applications, passages }
+    gaps = uncovered(trip, held.approvals, passages, stop)
+    wait = max(wait_for_hours(trip.plan, passages, gaps), wait_for_fewer(gaps, most) else break)
+    if wait > 0s {
+      departure += wait
+    } else if try_to_renew(trip, held, gaps, departure) is some(applications)
+        and in_hand(applications, departure) == departure {
+      most = applications.size - 1
+      best = Run { start, stop, applications, passages }
+      if not road.places[start].can_hold(trip.convoy) { break }
+      departure += wait_for_fewer(gaps, most) else break
+    } else {
+      (renewed, relieved) = next_chances(trip, held, gaps, departure)
+      lead_ends = sooner(renewed, lead_ends)
+      departure = sooner(renewed, relieved) else break
     }
-
-    // Renewing what a shorter wait leaves may be quicker than that.
-    renewed =
-      renewed_by(trip, held, left_after(gaps, waits[enough - 1]), departure, most_applications)
-    if renewed is some(granted) { lead_ends.push(granted) }
-    departure = try sooner(renewed, waits.get(enough).map(wait => departure + wait))
   }
+
+  best
+}
+
+// The clearances whose hours bind whichever approval is used.
+fn with_fixed_hours(plan: Plan, held: Holdings) -> List<ClearanceId> {
+  replaced = Set.of(
+    held.approvals
+      .filter(each => each.hours != plan.clearances[each.clearance].hours)
+      .map(each => each.clearance)
+  )
+  with_hours(plan).filter(id => not replaced.has(id))
 }
 
 // The least wait that the hours call for, whatever is renewed.
-fn forced_wait(plan: Plan, passages: [Passage], gaps: [Gap]) -> Wait {
+fn wait_for_hours(plan: Plan, passages: [Passage], gaps: [Gap]) -> Wait {
   var longest: Wait = 0s
   for passage in passages {
     longest = max(longest, wait_for(plan.route.legs[passage.leg].hours, passage.period))
@@ -62,41 +65,66 @@ fn forced_wait(plan: Plan, passages: [Passage], gaps: [Gap]) -> Wait {
 
   for id, clearance in plan.clearances {
     for lack in gaps[id] {
-      if_renewed = clearance.wait_for(clearance.hours, lack.passage)
-      longest = max(longest, min(if_renewed, lack.wait else if_renewed))
+      longest = max(longest, least(clearance.wait_for(clearance.hours, lack.passage), lack.wait))
     }
   }
 
   longest
 }
 
-// No wait, and then each that may close a part of a gap, shortest first.
-fn closing_waits(gaps: [Gap]) -> List<Wait> {
-  var waits: List<Wait> = [0s]
-  for gap in gaps { waits.append(gap.filter_map(lack => lack.wait)) }
-  waits.sort()
-  waits.dedup()
-  waits
+// The least wait that could leave no more than `most` of the clearances with a gap.
+fn wait_for_fewer(gaps: [Gap], most: Int) -> Wait? {
+  excess = gaps.count(gap => not gap.is_empty()) - most
+  if excess <= 0 { return 0s }
+  gaps.filter_map(gap => wait_to_close(gap)).sorted().get(excess - 1)
 }
 
-// The parts of the gaps that no wait up to this one can close.
-fn left_after(gaps: [Gap], wait: Wait) -> List<Gap> {
-  gaps.map(gap => gap.filter(lack => not (lack.wait is some(least) and least <= wait)))
+fn wait_to_close(gap: Gap) -> Wait? {
+  var longest = try gap.first()?.wait
+  for lack in gap { longest = max(longest, try lack.wait) }
+  longest
 }
 
-// When the gaps could be filled, or none if they can't be with so few applications.
-fn renewed_by(
+// These gaps can't be renewed in time, but waiting may close some of them. Returns two departures,
+// the sooner of which is the next that could work. The second is when enough may have closed, and
+// the first is when those that are still open just before then could be renewed.
+fn next_chances(
   trip: Journey,
   held: Holdings,
   gaps: [Gap],
   departure: Moment,
-  most_applications: Int,
-) -> Moment? {
-  if gaps.count(gap => not gap.is_empty()) > most_applications { return none }
-  applications = renew(trip, held, gaps, departure) catch _ { return none }
-  in_hand(applications, departure)
+) -> (Moment?, Moment?) {
+  waits = gaps.flat_map(gap => gap.filter_map(lack => lack.wait)).sorted()
+  enough = waits.partition_point(wait => {
+    not (renewed_after(trip, held, gaps, departure, wait) is some(time)
+      and time <= departure + wait)
+  })
+
+  (
+    renewed_after(trip, held, gaps, departure, waits.get(enough - 1) else 0s),
+    waits.get(enough).map(wait => departure + wait),
+  )
 }
 
-fn sooner(one: Moment?, other: Moment?) -> Moment? {
-  if one is some(a) and other is some(b) { min(a, b) } else { one else other }
+// When renewals could be in hand for the parts of the gaps that outlast this wait.
+fn renewed_after(
+  trip: Journey,
+  held: Holdings,
+  gaps: [Gap],
+  departure: Moment,
+  wait: Wait,
+) -> Moment? {
+  left = gaps.map(gap => gap.filter(lack => not (lack.wait is some(needed) and needed <= wait)))
+  in_hand(try try_to_renew(trip, held, left, departure), departure)
 }
+
+fn try_to_renew(
+  trip: Journey,
+  held: Holdings,
+  gaps: [Gap],
+  departure: Moment,
+) -> List<Application>? {
+  renew(trip, held, gaps, departure) catch _ { return none }
+}
+
+fn sooner(one: Moment?, other: Moment?) -> Moment? { least(one else return other, other) }

@@ -2,7 +2,7 @@
 // worked out afresh for each passage, from all that has been logged.
 import ./hours { allows, wait_for }
 import ./journey { Approval, Journey, Roadworks }
-import ./period { Period, Wait }
+import ./period { Period, PositiveDuration, Wait, least }
 import ./plan { Clearance, ClearanceId }
 import ./route { Passage }
 
@@ -137,23 +137,30 @@ pub fn wait_to_drive(trip: Journey, passage: Passage) -> Wait? {
 
   if trip.roadworks.any(works => closes(works, passage)) { return none }
 
-  waits = standing(trip, trip.approvals, passage).waits
+  is_needed = trip.plan.needed_on(passage.leg)
+  waits = standing(trip, trip.approvals, passage, is_needed).waits
   var longest = wait_for(trip.plan.route.legs[passage.leg].hours, passage.period)
   for id, clearance in trip.plan.clearances {
-    if waits[id] != 0s and clearance.legs.has(passage.leg) { longest = max(longest, try waits[id]) }
+    if is_needed[id] and clearance.legs.has(passage.leg) { longest = max(longest, try waits[id]) }
   }
 
   longest
 }
 
-// Both lists have an item for each clearance, which is none if it has no valid approval.
+// Both lists have an item for each clearance.
 pub data Standing {
-  since: List<Moment?>,  // The date of the oldest that's valid.
-  waits: List<Wait?>,    // The shortest wait that the hours of a valid one call for.
+  since: List<Moment?>,  // The date of its oldest valid approval, if it has one.
+  waits: List<Wait?>,    // The least wait before it could cover the passage, if it ever could.
 }
 
-// `approvals` may include some that are only planned.
-pub fn standing(trip: Journey, approvals: [Approval], passage: Passage) -> Standing {
+// `approvals` may include some that are only planned. The clearances that aren't wanted are
+// skipped.
+pub fn standing(
+  trip: Journey,
+  approvals: [Approval],
+  passage: Passage,
+  is_wanted: [Bool],
+) -> Standing {
   claim result.since.size == result.waits.size == trip.plan.clearances.size
   claim every id in 0..result.since.size {
     (result.since[id] is not none) == is_valid(trip, approvals, id, passage)
@@ -161,6 +168,7 @@ pub fn standing(trip: Journey, approvals: [Approval], passage: Passage) -> Stand
 
   var since = List<Moment?>.filled(trip.plan.clearances.size, none)
   var waits = List<Wait?>.filled(trip.plan.clearances.size, none)
+  var pending = List<PositiveDuration?>.filled(trip.plan.clearances.size, none)
   for at, approval in approvals {
     invariant every id in 0..since.size {
       every cutoff: Moment? {
@@ -169,22 +177,47 @@ pub fn standing(trip: Journey, approvals: [Approval], passage: Passage) -> Stand
       }
     }
 
-    if own_flaw(trip, approval, passage) is none
-        and missing_prerequisite(trip, approval, since) is none {
-      wait = trip.plan.clearances[approval.clearance].wait_for(approval.hours, passage)
-      since[approval.clearance] = min(approval.date, since[approval.clearance] else approval.date)
-      waits[approval.clearance] = min(wait, waits[approval.clearance] else wait)
+    id = approval.clearance
+    if not is_wanted[id] { continue }
+    start = wait_to_start(trip, approval, passage, since, pending) else continue
+    if start == 0s {
+      since[id] = least(approval.date, since[id])
+    } else {
+      pending[id] = least(start, pending[id])
     }
+
+    wait = max(start, trip.plan.clearances[id].wait_for(approval.hours, passage))
+    waits[id] = least(wait, waits[id])
   }
 
   Standing { since, waits }
 }
 
-// The first prerequisite that has no valid approval as old as this one.
-fn missing_prerequisite(trip: Journey, approval: Approval, since: [Moment?]) -> ClearanceId? {
-  trip.plan.clearances[approval.clearance].prerequisites.first_where(
-    each => not (since[each] is some(date) and date <= approval.date)
-  )
+// The least wait before the approval could be valid: 0s if it is, and none if it never will be.
+// `pending` has that for each clearance's approvals that aren't valid yet.
+fn wait_to_start(
+  trip: Journey,
+  approval: Approval,
+  passage: Passage,
+  since: [Moment?],
+  pending: [PositiveDuration?],
+) -> Wait? {
+  var wait: Wait = match own_flaw(trip, approval, passage) {
+    none => 0s
+    some(:not_started(from)) => from - passage.period.from
+    some(_) => return none
+  }
+
+  for each in trip.plan.clearances[approval.clearance].prerequisites {
+    if not is_behind(since[each], approval) { wait = max(wait, try pending[each]) }
+  }
+
+  wait
+}
+
+// Whether a prerequisite has a valid approval as old as this one.
+fn is_behind(since: Moment?, approval: Approval) -> Bool {
+  since is some(date) and date <= approval.date
 }
 
 // Explains why a clearance doesn't cover a passage, by what's wrong with its latest approval. The
@@ -192,15 +225,15 @@ fn missing_prerequisite(trip: Journey, approval: Approval, since: [Moment?]) -> 
 pub fn latest_flaw(trip: Journey, id: ClearanceId, passage: Passage) -> Flaw? {
   at = trip.approvals.find_last_where(approval => approval.clearance == id)
     else return :never_approved
-  if own_flaw(trip, trip.approvals[at], passage) is some(flaw) { return flaw }
+  (approval, clearance) = (trip.approvals[at], trip.plan.clearances[id])
+  if own_flaw(trip, approval, passage) is some(flaw) { return flaw }
 
-  since = standing(trip, trip.approvals[..at], passage).since
-  if missing_prerequisite(trip, trip.approvals[at], since) is some(lost) {
-    return :lost_prerequisite(lost)
+  since = standing(trip, trip.approvals[..at], passage, trip.plan.clearances.map(_ => true)).since
+  for each in clearance.prerequisites {
+    if not is_behind(since[each], approval) { return :lost_prerequisite(each) }
   }
 
-  wait = trip.plan.clearances[id].wait_for(trip.approvals[at].hours, passage)
-  if wait > 0s { :out_of_hours } else { none }
+  if clearance.wait_for(approval.hours, passage) > 0s { :out_of_hours } else { none }
 }
 
 // What's wrong with the approval itself, leaving its prerequisites aside.
