@@ -88,14 +88,20 @@ pub spec fn is_put_off(drive: Period, later: Period) -> Bool {
   drive.from <= later.from and later.from - drive.from == later.until - drive.until
 }
 
+// The wait doesn't take the drive past `later`, or past the same time in an earlier week. A wait of
+// none gives up on every time.
+pub spec fn skips_nothing(wait: Wait?, drive: Period, later: Period) -> Bool {
+  if is_put_off(drive, later) {
+    wait is some(length) and length <= (later.from - drive.from) % week
+  }
+}
+
 // Returns how long the drive has to be put off to get past the closures that it meets. It may then
 // meet others, but no shorter wait will do, in this week or any other.
 pub fn wait_for(hours: Hours?, drive: Period) -> Wait {
   claim (result == 0s) == allows(hours, drive)
   claim every later: Period {
-    if is_put_off(drive, later) and allows(hours, later) {
-      result <= (later.from - drive.from) % week
-    }
+    if allows(hours, later) { skips_nothing(result, drive, later) }
   }
 
   limits = hours else return 0s

@@ -4,11 +4,13 @@
 // it's driven without a halt, and is cleared whole or not at all.
 part farthest, waiting
 
-import ./hours { week }
+import ./hours { is_put_off, week }
 import ./journey { Approval, Journey, Roadworks }
 import ./period { Wait }
 import ./route { Passage, PlaceId }
-import ./validity { is_allowed, is_valid_by, valid_means_approved, wait_to_drive }
+import ./validity {
+  covers, is_allowed, is_allowed_during, is_valid_by, valid_means_approved, wait_to_drive,
+}
 
 spec fn fits_at(trip: Journey, place: Int) -> Bool {
   trip.plan.route.places.get(place) is some(there)
@@ -101,27 +103,32 @@ fn earliest_drive(trip: Journey, start: PlaceId, stop: PlaceId, ready: Moment) -
 
     // Until the next of the waits, nothing is gained but the hours, and they repeat each week.
     limit = min(waits.get(at + 1).map(next => next - wait) else week, week)
-    if drive_in_hours(trip, start, stop, ready + wait, limit) is some(found) { return found }
-  }
+    var held_back: Wait = 0s
+    while held_back < limit {
+      // No way that leaves before the next wait does so at a time of the week that was skipped.
+      invariant every rival: [Passage] {
+        if is_way(trip, start, stop, ready, rival)
+            and is_last_by(waits, at, rival[0].period.from - ready) {
+          held_back <= (rival[0].period.from - ready - wait) % week
+        }
+      }
 
-  none
-}
+      passages = trip.plan.route.drive(start, stop, ready + wait + held_back)
+      more = first_wait(trip, passages)
+      if more == 0s { return passages }
 
-// Puts the drive off, for less than `limit`, until its hours line up. It gives up if anything else
-// is in the way.
-fn drive_in_hours(
-  trip: Journey,
-  start: PlaceId,
-  stop: PlaceId,
-  from: Moment,
-  limit: Duration,
-) -> List<Passage>? {
-  var held_back: Wait = 0s
-  while held_back < limit {
-    passages = trip.plan.route.drive(start, stop, from + held_back)
-    wait = try first_wait(trip, passages)
-    if wait == 0s { return passages }
-    held_back += wait
+      prove every rival: [Passage] {
+        if is_way(trip, start, stop, ready, rival)
+            and is_last_by(waits, at, rival[0].period.from - ready) {
+          more is some(length)
+            and held_back + length <= (rival[0].period.from - ready - wait) % week
+        }
+      } by {
+        allowed_sooner(trip, start, stop, waits, prompt, passages, rival)
+      }
+
+      held_back += more else break
+    }
   }
 
   none
@@ -129,6 +136,16 @@ fn drive_in_hours(
 
 // The wait for the first of the passages that can't be driven, or 0s if they all can.
 fn first_wait(trip: Journey, passages: [Passage]) -> Wait? {
+  claim if result == 0s {
+    every passage in passages { is_allowed(trip, passage) }
+  }
+
+  claim every late: [Passage] {
+    if lacks_only_hours(trip, passages, late) {
+      result is some(wait) and wait <= (late[0].period.from - passages[0].period.from) % week
+    }
+  }
+
   for passage in passages {
     wait = try wait_to_drive(trip, passage)
     if wait > 0s { return wait }

@@ -135,6 +135,7 @@ spec fn is_ready_in_time(trip: Journey, settled: [Moment], run: Run) -> Bool {
 // so many roadworks to meet.
 fn first_run(trip: Journey, held: Holdings, start: PlaceId, stop: PlaceId, ready: Moment) -> Run {
   claim if succeeds { is_ready_in_time(trip, held.settled, result) }
+  claim if succeeds { result.start == start and result.stop == stop }
 
   var departure = ready
   loop {

@@ -10,6 +10,9 @@ fn search(trip: Journey, held: Holdings, start: PlaceId, stop: PlaceId, ready: M
   var best: Run? = none, most = trip.plan.clearances.size
   var week_began = departure, lead_ends: Moment? = none
   loop {
+    invariant if best is some(run) { is_ready_in_time(trip, held.settled, run) }
+    invariant if best is some(run) { run.start == start and run.stop == stop }
+
     // The hours repeat. So after a whole week, nothing is better until an approval starts,
     // roadworks end, or one of that week's lead times has run.
     if departure - week_began >= week {

@@ -1,6 +1,6 @@
 // Whether paperwork is valid for one leg at one time. Nothing is ever marked as lapsed: validity is
 // worked out afresh for each passage, from all that has been logged.
-import ./hours { allows, wait_for }
+import ./hours { allows, skips_nothing, wait_for }
 import ./journey { Approval, Journey, Roadworks }
 import ./period { Period, PositiveDuration, Wait, least }
 import ./plan { Clearance, ClearanceId }
@@ -134,6 +134,9 @@ pub spec fn is_allowed_during(trip: Journey, passage: Passage, drive: Period) ->
 // has to be put off for at least the time that's returned.
 pub fn wait_to_drive(trip: Journey, passage: Passage) -> Wait? {
   claim (result == 0s) == is_allowed(trip, passage)
+  claim every later: Period {
+    if is_allowed_during(trip, passage, later) { skips_nothing(result, passage.period, later) }
+  }
 
   if trip.roadworks.any(works => closes(works, passage)) { return none }
 
@@ -141,10 +144,41 @@ pub fn wait_to_drive(trip: Journey, passage: Passage) -> Wait? {
   waits = standing(trip, trip.approvals, passage, is_needed).waits
   var longest = wait_for(trip.plan.route.legs[passage.leg].hours, passage.period)
   for id, clearance in trip.plan.clearances {
+    invariant (longest == 0s)
+      == (allows(trip.plan.route.legs[passage.leg].hours, passage.period) and every done in 0..id {
+        if trip.plan.clearances[done].legs.has(passage.leg) { waits[done] == 0s }
+      })
+
+    invariant every later: Period {
+      if is_allowed_during(trip, passage, later) { skips_nothing(longest, passage.period, later) }
+    }
+
     if is_needed[id] and clearance.legs.has(passage.leg) { longest = max(longest, try waits[id]) }
   }
 
   longest
+}
+
+spec fn has_prerequisites(trip: Journey, is_wanted: [Bool]) -> Bool {
+  is_wanted.size == trip.plan.clearances.size and every id, clearance in trip.plan.clearances {
+    if is_wanted[id] {
+      every each in clearance.prerequisites { is_wanted[each] }
+    }
+  }
+}
+
+// The wait is 0s just when the clearance covers the passage, and it doesn't skip a window of any
+// approval that's valid.
+spec fn is_least_wait(
+  trip: Journey,
+  approvals: [Approval],
+  id: Int,
+  passage: Passage,
+  wait: Wait?,
+) -> Bool {
+  (wait == 0s) == covers(trip, approvals, id, passage, passage.period) and every later: Period {
+    if covers(trip, approvals, id, passage, later) { skips_nothing(wait, passage.period, later) }
+  }
 }
 
 // Both lists have an item for each clearance.
@@ -161,9 +195,18 @@ pub fn standing(
   passage: Passage,
   is_wanted: [Bool],
 ) -> Standing {
+  proved require has_prerequisites(trip, is_wanted)
   claim result.since.size == result.waits.size == trip.plan.clearances.size
-  claim every id in 0..result.since.size {
-    (result.since[id] is not none) == is_valid(trip, approvals, id, passage)
+  claim every id in 0..is_wanted.size {
+    if is_wanted[id] {
+      (result.since[id] is not none) == is_valid(trip, approvals, id, passage)
+    }
+  }
+
+  claim every id in 0..is_wanted.size {
+    if is_wanted[id] {
+      is_least_wait(trip, approvals, id, passage, result.waits[id])
+    }
   }
 
   var since = List<Moment?>.filled(trip.plan.clearances.size, none)
@@ -172,9 +215,15 @@ pub fn standing(
   for at, approval in approvals {
     invariant every id in 0..since.size {
       every cutoff: Moment? {
-        is_valid_by(trip, approvals[..at], id, passage, cutoff)
-          == (since[id] is some(date) and is_by(date, cutoff))
+        if is_wanted[id] {
+          is_valid_by(trip, approvals[..at], id, passage, cutoff)
+            == (since[id] is some(date) and is_by(date, cutoff))
+        }
       }
+    }
+
+    invariant every id in 0..waits.size {
+      if is_wanted[id] { is_least_wait(trip, approvals[..at], id, passage, waits[id]) }
     }
 
     id = approval.clearance
@@ -202,6 +251,12 @@ fn wait_to_start(
   since: [Moment?],
   pending: [PositiveDuration?],
 ) -> Wait? {
+  claim (result == 0s)
+    == (stands(trip, approval, passage)
+      and every each in trip.plan.clearances[approval.clearance].prerequisites {
+        since.get(each) is some(some(date)) and date <= approval.date
+      })
+
   var wait: Wait = match own_flaw(trip, approval, passage) {
     none => 0s
     some(:not_started(from)) => from - passage.period.from

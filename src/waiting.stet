@@ -1,5 +1,5 @@
 // Why the search may skip from one useful wait to the next: a drive that's allowed between two of
-// them is allowed at the shorter as well. Only proofs use this file.
+// them is allowed at the shorter as well, but for its hours. Only proofs use this file.
 part of reach
 
 // The passages go from `start` to `stop` without a halt.
@@ -74,6 +74,24 @@ proof fn valid_sooner(trip: Journey, approvals: [Approval], early: Passage, late
   }
 }
 
+proof fn covers_sooner(trip: Journey, approvals: [Approval], early: Passage, late: Passage) {
+  require gains_nothing(trip, approvals, early, late)
+  claim every id in 0..trip.plan.clearances.size {
+    if trip.plan.needs(late.leg, id) and covers(trip, approvals, id, late, late.period) {
+      covers(trip, approvals, id, early, late.period)
+    }
+  }
+
+  last = approvals.last() else return
+  covers_sooner(trip, approvals[..approvals.size - 1], early, late)
+  valid_sooner(trip, approvals[..approvals.size - 1], early, late)
+  prove if trip.plan.needs(late.leg, last.clearance) {
+    every each in trip.plan.clearances[last.clearance].prerequisites {
+      trip.plan.needs(late.leg, each)
+    }
+  }
+}
+
 // An allowed leg has paperwork, which ends on the calendar. So sums of its times are exact.
 proof fn allowed_on_calendar(trip: Journey, passage: Passage) {
   require passage.leg < trip.plan.route.legs.size, is_allowed(trip, passage)
@@ -106,6 +124,20 @@ proof fn keeps_its_lead(
   if i > 0 { keeps_its_lead(trip, start, stop, early, late, i - 1) }
 }
 
+// The wait after the one at `at`, if there is one, is longer than `delay`.
+spec fn is_last_by(waits: [Wait], at: Int, delay: Duration) -> Bool {
+  if waits.get(at + 1) is some(next) { delay < next }
+}
+
+// `late` is the same drive as `early`, put off, and `early` would be allowed if it had those hours.
+spec fn lacks_only_hours(trip: Journey, early: [Passage], late: [Passage]) -> Bool {
+  early.size == late.size and early.size > 0 and every i in 0..early.size {
+    is_put_off(early[i].period, late[i].period)
+      and late[i].period.from - early[i].period.from == late[0].period.from - early[0].period.from
+      and is_allowed_during(trip, early[i], late[i].period)
+  }
+}
+
 // `waits` are those of the `prompt` drive, and none of them falls after `early` and up to `late`.
 proof fn allowed_sooner(
   trip: Journey,
@@ -125,9 +157,18 @@ proof fn allowed_sooner(
       or wait > late[0].period.from - prompt[0].period.from
   }
 
-  claim every i in 0..early.size { is_allowed(trip, early[i]) } by {
+  claim lacks_only_hours(trip, early, late)
+
+  prove every i in 0..early.size {
+    is_put_off(early[i].period, late[i].period)
+      and late[i].period.from - early[i].period.from == late[0].period.from - early[0].period.from
+  } by {
+    keeps_its_lead(trip, start, stop, early, late, i)
+  }
+
+  prove every i in 0..early.size { is_allowed_during(trip, early[i], late[i].period) } by {
     keeps_its_lead(trip, start, stop, prompt, late, i)
     keeps_its_lead(trip, start, stop, early, late, i)
-    valid_sooner(trip, trip.approvals, early[i], late[i])
+    covers_sooner(trip, trip.approvals, early[i], late[i])
   }
 }
