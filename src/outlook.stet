@@ -3,7 +3,7 @@ import ./journey { Journey }
 import ./plan { ClearanceId }
 import ./reach { cleared_passages, is_farthest, is_safe, is_soonest }
 import ./route { LegId, Passage, PlaceId }
-import ./run { Gap, Run, best_run, can_follow, holds, uncovered }
+import ./run { Gap, Run, best_run, can_follow, holds, keeps_hours, uncovered }
 import ./schedule { Schedule, is_workable }
 import ./validity { Flaw, latest_flaw }
 
@@ -32,7 +32,7 @@ pub fn Outlook.new(trip: Journey) -> Outlook {
     }
   }
 
-  // The same goes for each run of the forecast, whose dates can be kept too.
+  // The same goes for each run of the forecast, whose dates and hours can be kept too.
   claim is_workable(trip, result.schedule.runs)
 
   // The renewals are just what wouldn't hold on the way, and none of that is called still good.
@@ -70,11 +70,12 @@ pub fn Outlook.sooner_way_out(self, trip: Journey) -> Run? {
       and way.departure() < first.period.from
   }
 
-  // It leads from here to the next bay that's long enough, and its dates can be kept.
+  // It leads from here to the next bay that's long enough, and its dates and hours can be kept.
   claim if result is some(way) {
     way.start == trip.position
       and way.stop == trip.plan.route.next_stop(trip.position, trip.convoy)
       and can_follow(trip, [], way)
+      and keeps_hours(trip, trip.approvals, way.passages)
   }
 
   road = trip.plan.route

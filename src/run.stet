@@ -2,7 +2,7 @@
 part search
 
 import time
-import ./hours { wait_for, week }
+import ./hours { allows, wait_for, week }
 import ./journey { Approval, Journey }
 import ./period { Period, Wait, least }
 import ./plan { Clearance, ClearanceId, Plan }
@@ -56,6 +56,21 @@ pub spec fn can_follow(trip: Journey, earlier: [Run], run: Run) -> Bool {
   }
 }
 
+// Each drive is within its leg's hours. For each clearance that lists the leg, it's within the
+// hours that a new approval would have, unless one of these approvals covers it.
+pub spec fn keeps_hours(trip: Journey, approvals: [Approval], passages: [Passage]) -> Bool {
+  every passage in passages {
+    trip.plan.route.legs.get(passage.leg) is some(leg)
+      and allows(leg.hours, passage.period)
+      and every id, clearance in trip.plan.clearances {
+        if clearance.legs.has(passage.leg) {
+          allows(clearance.hours, passage.period)
+            or covers(trip, approvals, id, passage, passage.period)
+        }
+      }
+  }
+}
+
 // Why no renewals would get the convoy any farther.
 pub type Obstacle =
   | nowhere_to_stop
@@ -82,8 +97,25 @@ spec fn are_granted_by(applications: [Application], times: [Moment]) -> Bool {
   }
 }
 
+// The approvals are those in the log, and then some that have the plan's hours.
+spec fn adds_plan_hours(trip: Journey, approvals: [Approval]) -> Bool {
+  trip.approvals.is_prefix_of(approvals) and every each in approvals[trip.approvals.size..] {
+    trip.plan.clearances.get(each.clearance) is some(clearance) and each.hours == clearance.hours
+  }
+}
+
+proof fn only_logged_hours_differ(trip: Journey, approvals: [Approval], passages: [Passage]) {
+  require adds_plan_hours(trip, approvals), keeps_hours(trip, approvals, passages)
+  claim keeps_hours(trip, trip.approvals, passages)
+
+  if approvals.size > trip.approvals.size {
+    only_logged_hours_differ(trip, approvals[..approvals.size - 1], passages)
+  }
+}
+
 fn Holdings.after(trip: Journey, earlier: [Run]) -> Holdings {
   claim is_settled(trip, earlier, result.settled)
+  claim adds_plan_hours(trip, result.approvals)
 
   var approvals = copy trip.approvals
   var settled = List.filled(trip.plan.clearances.size, trip.now)
@@ -115,12 +147,15 @@ pub fn best_run(
 ) -> Run {
   require start < stop <= trip.plan.route.legs.size
   claim if succeeds { can_follow(trip, earlier, result) }
+  claim if succeeds { keeps_hours(trip, trip.approvals, result.passages) }
   claim if succeeds { result.start == start and result.stop == stop }
 
   held = Holdings.after(trip, earlier)
 
   // If the search finds nothing, first_run says what's in the way.
-  search(trip, held, start, stop, ready) else first_run(trip, held, start, stop, ready)
+  best = search(trip, held, start, stop, ready) else first_run(trip, held, start, stop, ready)
+  proof only_logged_hours_differ(trip, held.approvals, best.passages)
+  best
 }
 
 spec fn is_ready_in_time(trip: Journey, settled: [Moment], run: Run) -> Bool {
@@ -135,13 +170,14 @@ spec fn is_ready_in_time(trip: Journey, settled: [Moment], run: Run) -> Bool {
 // so many roadworks to meet.
 fn first_run(trip: Journey, held: Holdings, start: PlaceId, stop: PlaceId, ready: Moment) -> Run {
   claim if succeeds { is_ready_in_time(trip, held.settled, result) }
+  claim if succeeds { keeps_hours(trip, held.approvals, result.passages) }
   claim if succeeds { result.start == start and result.stop == stop }
 
   var departure = ready
   loop {
-    departure = lined_up(trip.plan, with_hours(trip.plan), start, stop, departure)
+    passages = lined_up(trip.plan, with_hours(trip.plan), start, stop, departure)
       else fail Obstacle.hours_never_line_up
-    passages = trip.plan.route.drive(start, stop, departure)
+    departure = passages[0].period.from
     if not passages.all(each => each.period.is_on_calendar()) { fail Obstacle.off_calendar }
     if wait_for_roadworks(trip, passages) is some(wait) {
       departure += wait
@@ -157,7 +193,7 @@ fn first_run(trip: Journey, held: Holdings, start: PlaceId, stop: PlaceId, ready
   }
 }
 
-// The first departure from `ready` on that keeps to the plan's hours for the legs, and for these
+// The first drive from `ready` on that keeps to the plan's hours for the legs, and for these
 // clearances.
 fn lined_up(
   plan: Plan,
@@ -165,25 +201,56 @@ fn lined_up(
   start: PlaceId,
   stop: PlaceId,
   ready: Moment,
-) -> Moment? {
+) -> List<Passage>? {
+  claim if result is some(passages) {
+    passages.size == stop - start and are_lined_up(plan, ids, passages)
+  }
+
   var held_back = 0s
   while held_back < week {
-    var wait = 0s
-    for passage in plan.route.drive(start, stop, ready + held_back) {
-      wait = max(wait, wait_for(plan.route.legs[passage.leg].hours, passage.period))
-      for id in ids {
-        wait = max(wait, plan.clearances[id].wait_for(plan.clearances[id].hours, passage))
-      }
-    }
-
-    if wait == 0s { return ready + held_back }
+    passages = plan.route.drive(start, stop, ready + held_back)
+    wait = wait_for_plan(plan, ids, passages)
+    if wait == 0s { return passages }
     held_back += wait
   }
 
   none
 }
 
+spec fn are_lined_up(plan: Plan, ids: [ClearanceId], passages: [Passage]) -> Bool {
+  every passage in passages {
+    plan.route.legs.get(passage.leg) is some(leg)
+      and allows(leg.hours, passage.period)
+      and every id in ids {
+        plan.clearances.get(id) is some(each)
+          and (allows(each.hours, passage.period) or not each.legs.has(passage.leg))
+      }
+  }
+}
+
+fn wait_for_plan(plan: Plan, ids: [ClearanceId], passages: [Passage]) -> Wait {
+  claim if result == 0s { are_lined_up(plan, ids, passages) }
+
+  var longest: Wait = 0s
+  for at, passage in passages {
+    invariant if longest == 0s { are_lined_up(plan, ids, passages[..at]) }
+
+    longest = max(longest, wait_for(plan.route.legs[passage.leg].hours, passage.period))
+    for i, id in ids {
+      invariant if longest == 0s { are_lined_up(plan, ids, passages[..at]) }
+      invariant if longest == 0s { are_lined_up(plan, ids[..i], passages[at..at + 1]) }
+
+      clearance = plan.clearances[id]
+      longest = max(longest, clearance.wait_for(clearance.hours, passage))
+    }
+  }
+
+  longest
+}
+
 fn with_hours(plan: Plan) -> List<ClearanceId> {
+  claim every id, clearance in plan.clearances { clearance.hours is none or result.has(id) }
+
   var ids = List<ClearanceId>()
   for id, clearance in plan.clearances {
     if clearance.hours is not none { ids.push(id) }
@@ -251,6 +318,15 @@ pub fn uncovered(
 ) -> List<Gap> {
   claim result.size == trip.plan.clearances.size
   claim every id, gap in result { gap.is_empty() == holds(trip, approvals, id, passages, end) }
+
+  claim every passage in passages {
+    every id, gap in result {
+      if trip.plan.needs(passage.leg, id) and passage.leg < end {
+        covers(trip, approvals, id, passage, passage.period)
+          or any lack in gap { lack.passage == passage and lack.wait != 0s }
+      }
+    }
+  }
 
   var gaps = List.filled(trip.plan.clearances.size, List<Lack>())
   for at, passage in passages {

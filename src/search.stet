@@ -4,14 +4,17 @@ part of run
 fn search(trip: Journey, held: Holdings, start: PlaceId, stop: PlaceId, ready: Moment) -> Run? {
   claim if result is some(run) { is_ready_in_time(trip, held.settled, run) }
   claim if result is some(run) { run.start == start and run.stop == stop }
+  claim if result is some(run) { keeps_hours(trip, held.approvals, run.passages) }
 
   road = trip.plan.route
-  var departure = try lined_up(trip.plan, with_fixed_hours(trip.plan, held), start, stop, ready)
+  soonest = try lined_up(trip.plan, with_fixed_hours(trip.plan, held), start, stop, ready)
+  var departure = soonest[0].period.from
   var best: Run? = none, most = trip.plan.clearances.size
   var week_began = departure, lead_ends: Moment? = none
   loop {
     invariant if best is some(run) { is_ready_in_time(trip, held.settled, run) }
     invariant if best is some(run) { run.start == start and run.stop == stop }
+    invariant if best is some(run) { keeps_hours(trip, held.approvals, run.passages) }
 
     // The hours repeat. So after a whole week, nothing is better until an approval starts,
     // roadworks end, or one of that week's lead times has run.
@@ -61,11 +64,17 @@ fn with_fixed_hours(plan: Plan, held: Holdings) -> List<ClearanceId> {
 
 // The least wait that the hours call for, whatever is renewed.
 fn wait_for_hours(plan: Plan, passages: [Passage], gaps: [Gap]) -> Wait {
-  var longest: Wait = 0s
-  for passage in passages {
-    longest = max(longest, wait_for(plan.route.legs[passage.leg].hours, passage.period))
+  claim if result == 0s {
+    are_lined_up(plan, [], passages) and every id, clearance in plan.clearances {
+      every lack in gaps[id] {
+        if lack.wait != 0s and clearance.legs.has(lack.passage.leg) {
+          allows(clearance.hours, lack.passage.period)
+        }
+      }
+    }
   }
 
+  var longest = wait_for_plan(plan, [], passages)
   for id, clearance in plan.clearances {
     for lack in gaps[id] {
       longest = max(longest, least(clearance.wait_for(clearance.hours, lack.passage), lack.wait))
