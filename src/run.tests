@@ -112,6 +112,11 @@ test "of all the times that a run could leave a bay, it takes the first with the
     world.bays[world.position] = 3
     stop = world.position + 1 + seed % legs_left
 
+    // Some lead times are longer than the week that the search looks at. A notice keeps its own,
+    // since the dates in the log were chosen to suit it.
+    edit slow = world.papers[seed % world.papers.size]
+    if seed % 7 < 3 and slow.kind != :notice { slow.lead += seed % 199 }
+
     times = List.filled_by(2 * model.horizon, wait => world.ready() + wait)
     ways = times.filter_map(time => world.renewals_for(stop, time).map(count => (count, time)))
     trip = world.journey()
