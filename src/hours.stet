@@ -46,7 +46,6 @@ pub fn Hours.new(windows: [Window]) -> Hours {
   var open_until = max(sorted.map(window => window.closes() - week).max() else 0s, 0s)
   var closures = List<Closure>()
   for at, window in sorted {
-    invariant open_until >= 0s and is_in_order(closures)
     invariant every each in sorted { each.closes() - week <= open_until }
     invariant every done in sorted[..at] { done.closes() <= open_until }
     invariant every closure in closures { closure.until <= open_until }
@@ -123,7 +122,6 @@ pub fn wait_for(hours: Hours?, drive: Period) -> Wait {
     still_meets(limits, met, drive, later)
   }
 
-  prove if wait > 0s { not allows(hours, drive) } by { still_meets(limits, met, drive, drive) }
   wait
 }
 

@@ -44,8 +44,6 @@ pub fn wait_for_plan(plan: Plan, ids: [ClearanceId], passages: [Passage]) -> Wai
 
   var longest: Wait = 0s
   for at, passage in passages {
-    invariant if longest == 0s { are_lined_up(plan, ids, passages[..at]) }
-
     longest = max(longest, wait_for(plan.route.legs[passage.leg].hours, passage.period))
     for i, id in ids {
       invariant if longest == 0s { are_lined_up(plan, ids, passages[..at]) }

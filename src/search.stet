@@ -13,7 +13,6 @@ fn search(trip: Journey, held: Holdings, start: PlaceId, stop: PlaceId, ready: M
   var week_began = departure, lead_ends: Moment? = none
   loop {
     invariant if best is some(run) { is_ready_in_time(trip, held.settled, run) }
-    invariant if best is some(run) { run.start == start and run.stop == stop }
     invariant if best is some(run) { keeps_hours(trip, held.approvals, run.passages) }
 
     // The hours repeat. So after a whole week, nothing is better until an approval starts,

@@ -149,10 +149,6 @@ pub fn wait_to_drive(trip: Journey, passage: Passage) -> Wait? {
         if trip.plan.clearances[done].legs.has(passage.leg) { waits[done] == 0s }
       })
 
-    invariant every later: Period {
-      if is_allowed_during(trip, passage, later) { skips_nothing(longest, passage.period, later) }
-    }
-
     if is_needed[id] and clearance.legs.has(passage.leg) { longest = max(longest, try waits[id]) }
   }
 

@@ -97,7 +97,10 @@ proof fn allowed_on_calendar(trip: Journey, passage: Passage) {
   require passage.leg < trip.plan.route.legs.size, is_allowed(trip, passage)
   claim passage.period.is_on_calendar()
 
+  // A plan lists some clearance for every leg.
   id = trip.plan.clearances.find_where(each => each.legs.has(passage.leg)) else return
+
+  // One of its approvals lasts until the passage ends.
   valid_means_approved(trip, trip.approvals, id, passage, none)
 }
 
@@ -168,7 +171,6 @@ proof fn allowed_sooner(
 
   prove every i in 0..early.size { is_allowed_during(trip, early[i], late[i].period) } by {
     keeps_its_lead(trip, start, stop, prompt, late, i)
-    keeps_its_lead(trip, start, stop, early, late, i)
     covers_sooner(trip, trip.approvals, early[i], late[i])
   }
 }
