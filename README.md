@@ -31,6 +31,14 @@ Forecast, not cleared: leave quarry-yard 2027-03-18T17:00, reach windy-rigg 2027
 
 The report is as of the log's last entry, and **a clearance holds only for the timetable shown**. Add `--at 2027-03-16T00:00` to ask about another time, or `--replay` to see the verdict after each entry. The exit code is 0 for any report, cleared or not, 1 for a mistake in the plan or the log, 2 for a bad option or an unreadable file, and 3 if output was lost.
 
+Each wait between two cleared legs has a row in the timetable, whatever its cause.
+
+```text
+  2027-03-06T02:01  dock-road  port to yard
+  2027-03-06T03:01  wait       at yard until 2027-03-08T22:00
+  2027-03-08T22:00  town       yard to site
+```
+
 If the convoy is cleared, but has to wait where it doesn't fit, and renewals would let it leave sooner, the timetable is followed by an offer. It's one run to the next bay that's long enough, at the soonest time that renewals allow, and it changes nothing else in the report.
 
 ```text
@@ -46,13 +54,13 @@ Both have one item on each line. `#` starts a comment at the start of a line or 
 | In the plan | Meaning |
 |-|-|
 | `place NAME [bay=METRES]` | Places and legs alternate, in driving order. The convoy can only stop in a bay that's at least its length. |
-| `leg NAME drive=DURATION` | The road to the next place. |
-| `KIND NAME legs=A,B lifetime=DURATION lead=DURATION [needs=X,Y]` | A `survey`, `permit`, `escort` or `notice` that those legs need. `lead` is how long it takes to get, or how far ahead a notice must be given. `needs` lists its prerequisites. |
+| `leg NAME drive=DURATION [hours=HOURS]` | The road to the next place. |
+| `KIND NAME legs=A,B lifetime=DURATION lead=DURATION [needs=X,Y] [hours=HOURS]` | A `survey`, `permit`, `escort` or `notice` that those legs need. `lead` is how long it takes to get, or how far ahead a notice must be given. `needs` lists its prerequisites. |
 
 | In the log, after the entry's time | Meaning |
 |-|-|
 | `trailer SIZE` | The size of the whole convoy from now on. The log starts with one. |
-| `approve NAME [SIZE] [from=TIME] [until=TIME]` | A clearance was granted, or a notice was given. A permit must state its SIZE. |
+| `approve NAME [SIZE] [from=TIME] [until=TIME] [hours=HOURS]` | A clearance was granted, or a notice was given. A permit must state its SIZE. |
 | `roadworks LEG from=TIME until=TIME` | The leg is closed then, and its surveys must be redone afterward. |
 | `delay until=TIME` | The convoy won't move before then. This also sets a planned departure. |
 | `reached PLACE` | The convoy is now there. |
@@ -63,39 +71,52 @@ An approval's **date** is its entry's time, or its `from` if that's earlier.
 
 The log can't show when a backdated paper was really granted. So **if you log a prerequisite late, date it with `from`**, or it's taken to be as new as its entry. A notice can't be backdated that way, so put its line in the log at the time that it was given.
 
-## The library
-Build a `Route` and a `Plan`, start a `Journey`, `record` events on it, and ask for its `Outlook`, and for that outlook's `sooner_way_out`. None of it reads files or the clock. [examples/library.stet](examples/library.stet) is a whole example, and `plan_file` and `log_file` read the formats above.
+## Movement hours
+`hours=mon-fri/22:00-05:00,sun/06:00-10:00` lists windows that repeat weekly. Without `hours`, any hour will do. **The times are UTC. The program doesn't know about local time, summer time or holidays.**
+- A window may begin with one day, `mon` to `sun`, or a range between two different days, which may wrap, as `fri-mon` does. Otherwise it's daily.
+- The days say when it opens, and an end before the start falls on the next day. `24:00` is only allowed as an end, and the end can't equal the start.
+- Windows in one list that touch or overlap join up, even across the week's end.
 
-To read the code, follow src/ in this order: route, plan, journey, validity, reach, run, schedule, outlook. waiting and farthest hold only the proofs for reach.
+On a leg, hours limit that road. On a permit or an escort in the plan, they go with each approval of it, including those that the forecast applies for. On an `approve`, they replace the plan's for that approval alone, whether they're wider or narrower. A survey or a notice can't have any.
+
+A leg's whole drive has to be within the leg's hours, and those of one valid approval of each clearance that lists the leg. It may start at the opening minute and end at the closing minute. The convoy holds back at a bay until every leg to the next one lines up, and lifetimes run on meanwhile. Being out of hours isn't lapsing, so paperwork that rests on a clearance is never bound by its hours. Past an early end of the forecast, paperwork is judged without hours.
+
+## The library
+Build a `Route` and a `Plan`, start a `Journey`, `record` events on it, and ask for its `Outlook`, and for that outlook's `sooner_way_out`. A `Leg`, a `Requirement` and an approval's `Terms` may have `Hours`, which are built from `Window`s or read by `hours_text.parse`. None of it reads files or the clock. [examples/library.stet](examples/library.stet) is a whole example, and `plan_file` and `log_file` read the formats above.
+
+To read the code, follow src/ in this order: hours, route, plan, journey, validity, reach, line_up, run, search, schedule, outlook. waiting and farthest hold only the proofs for reach.
 
 ## What's proved, and what's tested
 The proofs start at the requirements and events that the library is given, and stop at the `Outlook` and its sooner way out. They cover the calls that return.
 
 Proved, of what goes in:
-- A plan keeps its route, and each requirement's kind, legs, prerequisites, lifetime and lead time. Every leg has paperwork. That a sound plan is accepted is only tested.
+- A plan keeps its route, and each requirement's kind, legs, prerequisites, lifetime, lead time and hours. Every leg has paperwork. That a sound plan is accepted is only tested.
+- `Hours` are open at just the times of the week that are in one of their windows. Which day of the week a date falls on is only tested.
 - An event is accepted just when it names things in the plan and could have happened, and a refused one changes nothing. A trailer, roadworks, a delay and progress are each recorded as given.
-- An approval keeps exactly the dates and dimensions that it states, and no later event changes them. One that states no size gets that of the trailer on its date. None outlasts its lifetime, and no notice covers a drive before its lead time has run.
+- An approval keeps exactly the dates, dimensions and hours that it states, and no later event changes them. One that states no size gets that of the trailer on its date, and one that states no hours gets the plan's. None outlasts its lifetime, and no notice covers a drive before its lead time has run.
 
 Proved, of every `Outlook`:
-- Each leg that the convoy is cleared onto is free of roadworks, and has valid paperwork and prerequisites for the whole time that it's driven. The cleared legs follow on from where the convoy is, after any delay, and end at a bay that's long enough. Between them, it only waits at such a bay.
+- Each leg that the convoy is cleared onto is free of roadworks, and has valid paperwork and prerequisites for the whole time that it's driven. All of that time is within the leg's hours, and those of one valid approval of each clearance that lists the leg. The cleared legs follow on from where the convoy is, after any delay, and end at a bay that's long enough. Between them, it only waits at such a bay.
 - No timetable that keeps those rules goes farther, or finishes any leg sooner.
 - An approval only counts if the convoy is within all four of its dimensions, and its prerequisites are logged above it and dated no later.
 - The renewals are exactly the needed paperwork that wouldn't hold on the timetable ahead, and none of them is called still good. Laying out that timetable past the cleared stop is only tested.
 - Nothing is called still good if a leg past the forecast's last stop needs it, directly or as a prerequisite.
 - No renewal is listed twice, or ahead of anything that it rests on, however long the chain. The same goes for the applications within each run of the forecast.
 - No application is dated in the past, or before a direct prerequisite from its own run or an earlier one is granted. Every lead time is over when its run leaves.
+- Each drive in the forecast is within its leg's hours. For each clearance that lists the leg, it's within the hours in the plan, or those of a valid approval in the log.
 
-Of the forecast, only that order and those dates are proved. That its runs are safe, and that it asks for enough, is only tested.
+Of the forecast, only that order, those dates and those hours are proved. That its runs are otherwise safe, and that it asks for enough, including a new approval where the old one's hours are too narrow, is only tested.
 
-A sooner way out is proved to have that order and those dates too, to be offered only where the convoy doesn't fit, to leave before the cleared timetable does, and to name the next bay that's long enough. That it's offered whenever there is one, and that it works, is only tested.
+A sooner way out is proved to have that order, those dates and those hours too, to be offered only where the convoy doesn't fit, to leave before the cleared timetable does, and to name the next bay that's long enough. That it's offered whenever there is one, and that it works, is only tested.
 
-Only tested, against a slow model on 2,000 to 8,000 random journeys. Their plans come in any order, and their logs have every kind of entry, spread over time:
+Only tested, against a slow model on 2,000 to 8,000 random journeys, each with hours and without. Their plans come in any order, and their logs have every kind of entry, spread over time:
 - The two files are read just as they were written.
-- The printed report has the right stop and timetable, everything that's still good or not certain, a true reason for each renewal, and its lists in order.
+- The printed report has the right stop, timetable and waits, everything that's still good or not certain, a true reason for each renewal, and its lists in order.
 - Following the forecast gets the convoy through, and it only asks for what a run lacks. If waiting at a bay is enough for a run, it asks for nothing and leaves as soon as it can. It's planned a stop at a time, so it may not be the quickest or the cheapest overall.
+- A first run from a bay has the fewest applications that any departure would, and leaves as soon as it can with that many. If the forecast ends early for want of a run, the hours are blamed just when those in the plan never line up.
 - A run from a place where the convoy doesn't fit leaves as soon as renewals allow.
 - A sooner way out is offered whenever there is one, and asks for just what it lacks. Following it gets the convoy cleared for the time that it shows.
 
-Only tested, on fewer cases: `--at` and `--replay`, the messages for mistakes, the exit codes, when runs are joined, and how soon a run that needs renewals can leave a bay.
+Only tested, on fewer cases: `--at` and `--replay`, the messages for mistakes, the exit codes, when runs are joined, and how soon a later run that needs renewals can leave a bay.
 
-A report on 50 legs and 200 clearances usually takes a hundredth of a second, and `--replay` makes one for each entry. On 500 legs with 2,000 clearances of one leg each, it takes under a second with a bay every 50 legs or closer, and about ten seconds with no bay on the way and hundreds of different start dates, whether it's looking for a forecast or a sooner way out. It's much slower if one clearance for the whole route has to be redone for run after run: about five seconds on 500 legs. The worst inputs tried took nearly three minutes on 500 legs, and over a minute for `--replay` on 50.
+A report on 50 legs and 200 clearances usually takes a few hundredths of a second, and under a second even if the paperwork lasts for years and the hours never line up. The one exception that was found has no bay for all 50 legs, clearances of about twenty legs or more, and 150 approvals that each have different hours of their own and start over four years. That takes one to four seconds. `--replay` makes a report for each entry. On 500 legs with 2,000 clearances of one leg each, a report takes under a second. It's much slower if one clearance for the whole route has to be redone for run after run: the worst input tried took over two minutes on 500 legs.
