@@ -1,7 +1,9 @@
 # Notes
 
 ## Open questions about the spec
-- If a permit is renewed only for its hours, should new paperwork that rests on it wait for the new permit? It could rest on the old one, which hasn't lapsed, and the convoy might then leave sooner. For now it waits, as it does for any prerequisite that the forecast applies for.
+- Should the `--slack` time stop short of roadworks and closed hours? Its ticket only names paperwork running out, but the line clears the driver to leave at any time up to then, which rules 4 and 9 forbid if a late drive would meet either. For now it stops at the last departure before one does.
+- For `--slack`, is an approval "valid for the drive as shown" if that drive is outside its hours? For now it isn't, so one whose window opens later adds nothing, like one that starts later. A prerequisite counts whatever its hours.
+- Should the `--slack` line give the first time as well? If the timetable leaves later than now, a driver who has only that line could take it as leave to go early, or to skip a wait. It means neither, and its words are the ticket's.
 
 ## Rules that must always hold
 1. The convoy is never cleared onto a leg unless it has valid paperwork all the way to a stopping place long enough for it.
@@ -13,6 +15,8 @@
 7. Logging a paper late never makes it cover a trailer that it wouldn't have covered on its date, or rest on paperwork dated after it.
 8. If I follow a sooner way out on the dates given, I'm cleared to leave by the time that it shows, for a bay that's long enough.
 9. The convoy is never cleared, forecast or offered a drive during any minute that the leg's hours, or its paperwork's, forbid.
+10. No paperwork runs out on the cleared legs if the convoy leaves by the time that `--slack` gives.
+11. `--slack` adds its one line, and changes nothing else.
 
 ## Other rules that a user would notice
 - Lines end with LF or CR LF. Any other line break within a line is refused, even in a comment, where it could hide the next item.
@@ -31,8 +35,10 @@
 - Progress is a fact, so it's accepted even past where the convoy was cleared. It can't go backward. Until it reaches a place, the convoy is taken to be at the last one.
 - A convoy that's standing where it doesn't fit is warned, and is given its soonest way out, even if that means waiting there. That's on the paperwork it holds, if that will ever do, with any sooner way as an offer. Otherwise it's the soonest that renewals allow, even if a later start would need fewer.
 - In the forecast, all of a run's paperwork is granted before the run leaves, and each clearance is applied for at most once a run. One that can't last for several runs is applied for again. If a single run would need two, the forecast ends there, though the convoy is cleared if both are logged.
+- New paperwork waits for any prerequisite that the forecast applies for, even a permit that's renewed only for its hours and hasn't lapsed.
 - The forecast is in order run by run. A prerequisite that only has to be redone for a later run is listed under that run, below paperwork that rests on the old approval. The list of renewals always has it first.
 - If two runs would apply for the same thing, they're joined into one when the hours let it be driven without a halt, and that takes fewer applications in all, and keeps the convoy no longer where it doesn't fit. Paperwork that wouldn't last for the joined run is then renewed too.
 - The forecast ends early if no bay ahead is long enough, if a new approval couldn't last to the next one, or if the hours leave no time to get there. Renewals past there are judged as if the convoy drove straight on, and hours are ignored.
 - The hours are blamed for an early end whenever those in the plan never line up for the run, even if a lifetime is too short as well. The run is still forecast if approvals with hours of their own make it possible.
 - A renewal's reason is about the first leg that it fails on. It only names the hours if nothing else is wrong with the latest approval there.
+- The `--slack` time supposes that a late convoy drives on as soon as the timetable lets it. It doesn't count on a longer halt at a bay, for the next window or for roadworks to end.
