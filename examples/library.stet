@@ -15,6 +15,7 @@ test "a longer trailer needs a new permit" {
   var trip = Journey(Plan(road, [permit]), now, size)
   trip.record(now, :approve("permit", Terms { dimensions: size }))
   expect road.places[Outlook(trip).stop].name == "site"
+  expect Outlook(trip).latest_departure(trip) == now + 46h
 
   trip.record(now + 1h, :trailer(Dimensions { ..size, length: 78 }))
   expect road.places[Outlook(trip).stop].name == "port"

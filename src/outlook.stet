@@ -5,6 +5,7 @@ import ./reach { cleared_passages, is_farthest, is_safe, is_soonest }
 import ./route { LegId, Passage, PlaceId }
 import ./run { Gap, Run, best_run, can_follow, holds, keeps_hours, uncovered }
 import ./schedule { Schedule, is_workable }
+import ./slack { latest_start }
 import ./validity { Flaw, latest_flaw }
 
 // A clearance to obtain or redo, with the first leg that it fails on, and why.
@@ -88,6 +89,17 @@ pub fn Outlook.sooner_way_out(self, trip: Journey) -> Run? {
   }
 
   if way.departure() < cleared_at { way } else { none }
+}
+
+// The convoy may leave at any time from the cleared departure up to this one. There's none if it
+// isn't cleared, or if it doesn't fit where it is, and so should go as soon as it can. `trip` has
+// to be the journey that this outlook was made from.
+pub fn Outlook.latest_departure(self, trip: Journey) -> Moment? {
+  if @cleared.is_empty() or not trip.plan.route.places[trip.position].can_hold(trip.convoy) {
+    return none
+  }
+
+  latest_start(trip, @cleared)
 }
 
 // When the convoy expects to be on each leg ahead. Past an obstacle nobody can say, so this

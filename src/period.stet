@@ -11,7 +11,9 @@ pub fn Period.overlaps(self, other: Period) -> Bool { @from < other.until and ot
 
 // Dates end with the year 9999. Paperwork has to end by then too, which keeps every cleared leg
 // well short of the point where adding to a Moment stops being exact.
-pub fn Period.is_on_calendar(self) -> Bool { @until <= Moment.from_ms(time.max_millis) }
+pub const calendar_end = Moment.from_ms(time.max_millis)
+
+pub fn Period.is_on_calendar(self) -> Bool { @until <= calendar_end }
 
 // The lesser of two times, where none stands for never.
 pub fn least<T: Ordered + Plain>(one: T, other: T?) -> T { min(one, other else one) }
