@@ -42,3 +42,4 @@
 - The hours are blamed for an early end whenever those in the plan never line up for the run, even if a lifetime is too short as well. The run is still forecast if approvals with hours of their own make it possible.
 - A renewal's reason is about the first leg that it fails on. It only names the hours if nothing else is wrong with the latest approval there.
 - The `--slack` time supposes that a late convoy drives on as soon as the timetable lets it. It doesn't count on a longer halt at a bay, for the next window or for roadworks to end.
+- For `--slack`, if several approvals cover the drive as shown, a late drive may use any one of them, so one can bridge another's closed hours.

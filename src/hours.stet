@@ -125,6 +125,16 @@ pub fn wait_for(hours: Hours?, drive: Period) -> Wait {
   wait
 }
 
+// How long the hours stay open from this moment. It's none if they never close.
+pub fn time_left(hours: Hours?, moment: Moment) -> Wait? {
+  closures = (try hours).closures
+  now = time_of_week(moment)
+  next = closures.first_where(closure => now < closure.until)
+    else return (try closures.first()).from + week - now
+
+  max(next.from - now, 0s)
+}
+
 // A drive meets the closure until it's put off past the end of it, and does again each week.
 proof fn still_meets(hours: Hours, closure: Closure, drive: Period, later: Period) {
   spec end = time_of_week(drive.until)

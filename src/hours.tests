@@ -43,3 +43,12 @@ test "a drive waits just when one of its hours is in no window, and never past a
     for skipped in from..from + wait { expect open[skipped..skipped + length].has(false) }
   }
 }
+
+test "the time left runs to the first hour that's in no window" (
+  windows: List<(HourOfWeek, Length)>,
+  from: HourOfWeek,
+) {
+  joined = Hours(windows.map(((opens, lasts)) => Window { opens: opens * 1h, length: lasts * 1h }))
+  closed = List.filled_by(168, at => is_open(windows, from + at)).find(false)
+  expect time_left(joined, hour(monday + from)) == closed.map(at => at * 1h)
+}

@@ -197,6 +197,74 @@ pub fn World.farthest(self) -> (Int, Int) {
   best
 }
 
+// When the grant at `index` runs out, if it's valid for a convoy that enters `leg` at `entry`.
+fn World.runs_out(self, grants: [Grant], index: Int, leg: Int, entry: Int) -> Int? {
+  grant = grants[index]
+  if @is_too_small(grant) or @is_outdated(grant, leg, entry) { return none }
+  if entry < grant.from or entry + @drives[leg] > grant.until { return none }
+
+  var end = grant.until
+  for need in @papers[grant.paper].needs {
+    end = min(end, try @lasts_until(behind(grants, index), need, leg, entry))
+  }
+
+  end
+}
+
+// The same, for whichever of the paper's grants lasts longest.
+fn World.lasts_until(self, grants: [Grant], paper: Int, leg: Int, entry: Int) -> Int? {
+  var ends = List<Int>()
+  for i, grant in grants {
+    if grant.paper == paper and @runs_out(grants, i, leg, entry) is some(end) { ends.push(end) }
+  }
+
+  ends.max()
+}
+
+// When the convoy enters each leg if it leaves at `departure`, and not at the first of `shown`.
+pub fn World.put_back(self, shown: [Int], departure: Int) -> List<Int> {
+  var delay = departure - shown[0]
+  List.filled_by(shown.size, i => {
+    if i > 0 {
+      delay = max(delay - (shown[i] - shown[i - 1] - @drives[@position + i - 1]), 0)
+    }
+
+    shown[i] + delay
+  })
+}
+
+// Whether each of the leg's papers has a grant that's valid at `shown`, and still is at `late`.
+// Its hours have to allow the tick before as well, or a departure between the two would have none.
+fn World.lasts_for(self, leg: Int, shown: Int, late: Int, heeds_road: Bool) -> Bool {
+  var lasting = Set<Int>()
+  for i, grant in @grants {
+    end = @runs_out(@grants, i, leg, shown) else continue
+    if late + @drives[leg] > end or not @is_within(grant.hours, leg, shown) { continue }
+    is_in_hours = [max(late - 1, shown), late].all(entry => @is_within(grant.hours, leg, entry))
+    if is_in_hours or not heeds_road { lasting.add(grant.paper) }
+  }
+
+  for id, paper in @papers {
+    if paper.legs.has(leg) and not lasting.has(id) { return false }
+  }
+
+  not heeds_road or @may_enter(leg, late)
+}
+
+// Tries each departure in turn. Without `heeds_road`, only paperwork running out can stop it, and
+// not roadworks or hours.
+pub fn World.latest_departure(self, shown: [Int], heeds_road: Bool = true) -> Int? {
+  if not @fits(@position) { return none }
+  var latest = try shown.first()
+  loop {
+    for i, late in @put_back(shown, latest + 1) {
+      if not @lasts_for(@position + i, shown[i], late, heeds_road) { return latest }
+    }
+
+    latest += 1
+  }
+}
+
 // Counts the papers that are lacking, if one new approval of each could be in hand by `departure`,
 // and would see the convoy from where it is to `stop`.
 pub fn World.renewals_for(self, stop: Int, departure: Int) -> Int? {

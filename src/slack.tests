@@ -2,6 +2,7 @@ import ./fixtures {
   approve, daily, fully_approved, hour, hours, of_length, paper, sample_plan, sample_route, start,
 }
 import ./journey { Terms }
+import ./model { moment, ticks_to }
 import ./outlook { Outlook }
 import ./plan { Plan }
 import ./route { Leg, Route }
@@ -96,6 +97,22 @@ test "an approval only counts within its own hours, and if they cover the drive 
   expect latest(trip) == hour(5)
 }
 
+test "an approval bridges another's closed hours if both cover the drive as shown, even for centuries" {
+  var trip = start(Plan(sample_route(), [
+    paper(:escort, "escort", "a", lifetime: 24 * 100_000),
+    paper(:permit, "permit", "b c d", lifetime: 24 * 200_000),
+  ]))
+  approve(edit trip, "permit")
+  approve(edit trip, "escort", during: daily(0, 12))
+
+  // If their hours only touch, a drive across the seam would have neither.
+  approve(edit trip, "escort", during: daily(12, 14))
+  expect latest(trip) == hour(10)
+
+  approve(edit trip, "escort", from: -24 * 50_000, during: daily(10, 16))
+  expect latest(trip) == hour(24 * 50_000 + 10)
+}
+
 test "a prerequisite's hours don't bind the legs that it doesn't list" {
   var trip = start(Plan(sample_route(), [
     paper(:permit, "permit", "a", during: daily(0, 5)),
@@ -111,4 +128,52 @@ test "the time is exact, up to the end of the calendar" {
   until = each(hour(8), hour(8) + 1us, calendar_end - 1us, calendar_end)
   trip.record(hour(0), :approve("escort", Terms { until }))
   expect latest(trip) == until - 8h
+}
+
+fn entries(view: Outlook) -> List<Int> { view.cleared.map(each => ticks_to(each.period.from)) }
+
+test "the latest departure is the model's" {
+  has_hours = each(false, true)
+  var by_paperwork = 0, by_road = 0, no_spare = 0, after_wait = 0
+  for seed in 0..8000 {
+    world = model.random_world(u64(seed), has_hours)
+    trip = world.journey()
+    shown = entries(Outlook(trip))
+    expected = world.latest_departure(shown)
+    expect (seed, latest(trip)) == (seed, expected.map(moment))
+
+    time = expected else continue
+    if time == world.latest_departure(shown, heeds_road: false) {
+      by_paperwork += 1
+    } else {
+      by_road += 1
+    }
+
+    if time == shown[0] { no_spare += 1 }
+    if world.put_back(shown, time) != shown.map(entry => entry + time - shown[0]) {
+      after_wait += 1
+    }
+  }
+
+  // The comparison shows little unless each kind of answer is common.
+  expect by_paperwork > 500 and by_road > 50 and no_spare > 50 and after_wait > 50
+}
+
+test "a driver who rings in with any delay up to the latest departure is still cleared as far" {
+  has_hours = each(false, true)
+  for seed in 0..2000 {
+    world = model.random_world(u64(seed), has_hours)
+    var trip = world.journey()
+    last = latest(trip) else continue
+    shown = entries(Outlook(trip))
+    for departure in shown[0]..=ticks_to(last) {
+      for i, entry in world.put_back(shown, departure) {
+        expect (seed, world.may_enter(world.position + i, entry)) == (seed, true)
+      }
+
+      trip.record(trip.now, :delay(moment(departure)))
+      late = entries(Outlook(trip))
+      expect (seed, late.first(), late.size >= shown.size) == (seed, departure, true)
+    }
+  }
 }
