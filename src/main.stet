@@ -15,6 +15,7 @@ data Options {
   log: cli.File,   // what has happened so far
   at: Time?,       // report as of this time, and not as of the last entry
   replay: Bool,    // first show the verdict after each entry
+  slack: Bool,     // also say how late the convoy may leave
 }
 
 Options is cli.Cli { plan as "PLAN", log as "LOG", at as "--at TIME" }
@@ -61,7 +62,7 @@ fn report_on(take plan: Plan, take entries: List<Entry>, options: Options) -> Te
     trip.advance(at.moment) catch _ { panic("later entries were left out") }
   }
 
-  history + report.status(trip, Outlook(trip))
+  history + report.status(trip, Outlook(trip), shows_slack: options.slack)
 }
 
 fn report_error(exit_code: u8, message: Str) -> u8 {

@@ -7,10 +7,11 @@ import ./outlook { Outlook, Renewal }
 import ./plan { ClearanceId }
 import ./run { Application, Obstacle, Run }
 
-pub fn status(trip: Journey, view: Outlook) -> Text {
+pub fn status(trip: Journey, view: Outlook, shows_slack: Bool = false) -> Text {
+  slack = if shows_slack { slack_line(trip, view) } else { "" }
   sections = [
     situation(trip),
-    "{verdict(trip, view)}\n{timetable(trip, view)}",
+    "{verdict(trip, view)}\n{timetable(trip, view)}{slack}",
     view.sooner_way_out(trip).map(way => planned_run(trip, "Sooner way out", way)) else "",
     listed(trip, "Still good", view.surviving),
     listed(trip, "Not certain, since it's needed past the forecast", view.uncertain),
@@ -63,6 +64,11 @@ fn timetable(trip: Journey, view: Outlook) -> Text {
   }
 
   indented(rows)
+}
+
+fn slack_line(trip: Journey, view: Outlook) -> Text {
+  latest = view.latest_departure(trip) else return ""
+  "Cleared to leave at any time up to {format_moment(latest)}.\n"
 }
 
 fn listed(trip: Journey, title: Str, ids: [ClearanceId]) -> Text {

@@ -141,6 +141,23 @@ test "the printed timetable is safe, and goes as far and as soon as any could" {
   }
 }
 
+test "slack adds the model's latest departure under the timetable, and changes nothing else" {
+  has_hours = each(false, true)
+  for seed in 0..2000 {
+    world = writable_world(u64(seed), has_hours)
+    read = printed_for(world)
+    trip = journey_from_text(world)
+    var expected = status(trip, Outlook(trip)).split('\n').map(line => copy line)
+    if world.latest_departure(read.cleared_entries()) is some(time) {
+      // Two lines on the convoy, a blank one and the verdict come before the rows.
+      under = 4 + read.timetable.size + read.waits.size
+      expected.insert(under, "Cleared to leave at any time up to {time_text(time)}.")
+    }
+
+    expect (seed, status(trip, Outlook(trip), shows_slack: true)) == (seed, expected.join("\n"))
+  }
+}
+
 // All that's wrong with the paper's latest grant, in the report's words without their commas.
 fn true_reasons(world: World, paper: Int, leg: Int, entry: Int) -> List<Text> {
   latest = world.grants.find_last_where(each => each.paper == paper)
