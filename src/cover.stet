@@ -1,6 +1,6 @@
 // How far a drive can be put back without a break in its cover.
 import ./hours { Hours, time_left, wait_for, week }
-import ./period { Period, least }
+import ./period { Period, calendar_end, least }
 
 // Covers any drive that's within the hours, and is over by `until`.
 pub data Cover { hours: Hours?, until: Moment }
@@ -9,22 +9,21 @@ pub data Cover { hours: Hours?, until: Moment }
 // the covers for the whole of it, but one may take over while another's hours are closed.
 pub fn latest_finish(covers: [Cover], drive: Period) -> Moment {
   length = drive.until - drive.from
-  var finish = drive.until, lap_began = drive.until
+  var finish = drive.until, first_end = calendar_end
   loop {
     next = Period { from: finish + 1us - length, until: finish + 1us }
-    finish = covers.filter_map(cover => cover.lasts_until(next)).max() else return finish
+    best = longest_lasting(covers, next) else return finish
+    finish = least(best.until, time_left(best.hours, next.until).map(left => next.until + left))
+    first_end = min(first_end, best.until)
 
-    // Hours repeat, so a whole week with no break goes on until one of the covers runs out.
-    if finish - lap_began >= week {
-      first_end = covers.map(cover => cover.until).filter(until => until > lap_began).min()
-      finish = max(finish, first_end else panic("something covered that week"))
-      lap_began = finish
-    }
+    // Hours repeat, so a whole week with no break goes on until one of its covers runs out. Nothing
+    // outlasts that one at its time of the week, so the break then comes within another week.
+    if finish - drive.until >= week { finish = max(finish, first_end) }
   }
 }
 
-// If it covers the drive, this is when it next closes or runs out.
-fn Cover.lasts_until(self, drive: Period) -> Moment? {
-  if @until < drive.until or wait_for(@hours, drive) > 0s { return none }
-  least(@until, time_left(@hours, drive.until).map(left => drive.until + left))
+fn longest_lasting(covers: [Cover], drive: Period) -> Cover? {
+  covers
+    .filter(each => drive.until <= each.until and wait_for(each.hours, drive) == 0s)
+    .max_by(each => each.until)
 }

@@ -54,3 +54,16 @@ plan "$night" "$day" > route
 log "$day" "" > entries
 "$PROGRAM" route entries > out
 grep -q '^Cleared all the way to p50, leaving 2077-03-01T06:00 ' out
+
+# Night and day bookings that overlap leave no gap, so the time to spare runs to their end.
+plan "" "" | sed 's/2000000d/36525d/' > route
+{
+  log "" "" | grep -v ' approve e'
+  for i in $(seq 50); do
+    echo "2027-03-01T00:00 approve e$i hours=20:00-14:00"
+    echo "2027-03-01T00:00 approve e$i hours=23:00-09:00,13:00-21:00"
+  done
+} > entries
+echo "2027-03-01T00:00 delay until=2027-03-03T00:00" >> entries
+"$PROGRAM" route entries --slack > out
+grep -q '^Cleared to leave at any time up to 2127-03-01T15:40\.$' out

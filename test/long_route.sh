@@ -35,6 +35,9 @@ for gap in ${GAPS:-1 50}; do
   plan "$gap" > route
   "$PROGRAM" route log > out
   grep -q "^Cleared all the way to p$legs," out
+  "$PROGRAM" route log --slack > slack
+  test "$(grep -c '^Cleared to leave at any time up to ' slack)" = 1
+  grep -v '^Cleared to leave' slack | diff out -
 
   # With no bay at the start, new escorts would get it away sooner.
   sed '1s/ bay=100//' route > stranded
