@@ -127,12 +127,34 @@ pub fn wait_for(hours: Hours?, drive: Period) -> Wait {
 
 // How long the hours stay open from this moment. It's none if they never close.
 pub fn time_left(hours: Hours?, moment: Moment) -> Wait? {
+  claim every later: Moment {
+    if hours is some(limits)
+        and moment <= later
+        and (result is none or result is some(left) and later - moment < left) {
+      limits.is_open_at(later)
+    }
+  }
+
   closures = (try hours).closures
   now = time_of_week(moment)
   next = closures.first_where(closure => now < closure.until)
     else return (try closures.first()).from + week - now
 
   max(next.from - now, 0s)
+}
+
+pub proof fn repeats_weekly(hours: Hours?, drive: Period, later: Period) {
+  require allows(hours, drive), is_put_off(drive, later), (later.from - drive.from) % week == 0s
+  claim allows(hours, later)
+
+  limits = hours else return
+  prove every moment: Moment {
+    if later.from <= moment < later.until { limits.is_open_at(moment) }
+  } by {
+    earlier = drive.from + (moment - later.from)
+    prove limits.is_open_at(earlier)
+    prove time_of_week(earlier) == time_of_week(moment)
+  }
 }
 
 // A drive meets the closure until it's put off past the end of it, and does again each week.

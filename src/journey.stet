@@ -63,6 +63,8 @@ pub type Journey {
     approval.clearance < @plan.clearances.size and approval.period.is_on_calendar()
   }
 
+  claim every works in @roadworks { works.period.from < works.period.until }
+
 // The convoy starts at the route's first place, with no paperwork.
 pub fn Journey.new(take plan: Plan, now: Moment, convoy: Dimensions) -> Journey {
   claim result.plan == plan and result.now == now and result.convoy == convoy

@@ -1,11 +1,11 @@
 // The library's answer: how far the convoy may go, and which paperwork must be redone.
 import ./journey { Journey }
 import ./plan { ClearanceId }
-import ./reach { cleared_passages, is_farthest, is_safe, is_soonest }
+import ./reach { cleared_passages, fits_at, is_farthest, is_safe, is_soonest }
 import ./route { LegId, Passage, PlaceId }
 import ./run { Gap, Run, best_run, can_follow, holds, keeps_hours, uncovered }
 import ./schedule { Schedule, is_workable }
-import ./slack { latest_start }
+import ./slack { is_latest, is_put_back, late_start_is_safe, latest_start }
 import ./validity { Flaw, latest_flaw }
 
 // A clearance to obtain or redo, with the first leg that it fails on, and why.
@@ -95,6 +95,21 @@ pub fn Outlook.sooner_way_out(self, trip: Journey) -> Run? {
 // isn't cleared, or if it doesn't fit where it is, and so should go as soon as it can. `trip` has
 // to be the journey that this outlook was made from.
 pub fn Outlook.latest_departure(self, trip: Journey) -> Moment? {
+  claim (result is not none) == (@cleared.size > 0 and fits_at(trip, trip.position))
+  claim if result is some(latest) and is_safe(trip, @cleared) { is_latest(trip, @cleared, latest) }
+
+  // Leaving by then is as safe as leaving on time.
+  claim every late: [Passage] {
+    if result is some(latest)
+        and is_safe(trip, @cleared)
+        and is_put_back(@cleared, late)
+        and late[0].period.from <= latest {
+      is_safe(trip, late)
+    }
+  } by {
+    if result is some(latest) { late_start_is_safe(trip, @cleared, latest, late) }
+  }
+
   if @cleared.is_empty() or not trip.plan.route.places[trip.position].can_hold(trip.convoy) {
     return none
   }

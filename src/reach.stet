@@ -12,7 +12,7 @@ import ./validity {
   covers, is_allowed, is_allowed_during, is_valid_by, valid_means_approved, wait_to_drive,
 }
 
-spec fn fits_at(trip: Journey, place: Int) -> Bool {
+pub spec fn fits_at(trip: Journey, place: Int) -> Bool {
   trip.plan.route.places.get(place) is some(there)
     and there.bay is some(length)
     and length >= trip.convoy.length

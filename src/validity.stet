@@ -1,5 +1,7 @@
 // Whether paperwork is valid for one leg at one time. Nothing is ever marked as lapsed: validity is
 // worked out afresh for each passage, from all that has been logged.
+part lasting
+
 import ./hours { allows, skips_nothing, wait_for }
 import ./journey { Approval, Journey, Roadworks }
 import ./period { Period, PositiveDuration, Wait, least }
@@ -269,43 +271,6 @@ fn wait_to_start(
 // Whether a prerequisite has a valid approval as old as this one.
 fn is_behind(since: Moment?, approval: Approval) -> Bool {
   since is some(date) and date <= approval.date
-}
-
-// Lists the approvals that are valid for the passage, for each clearance that its leg needs. Each
-// is cut short if a prerequisite that it rests on runs out before it does.
-pub fn valid_approvals(trip: Journey, passage: Passage) -> List<List<Approval>> {
-  is_needed = trip.plan.needed_on(passage.leg)
-  var valid = List.filled(trip.plan.clearances.size, List<Approval>())
-  for approval in trip.approvals {
-    if not is_needed[approval.clearance] or own_flaw(trip, approval, passage) is not none {
-      continue
-    }
-
-    until = runs_out(trip, approval, valid) else continue
-    valid[approval.clearance].push(Approval {
-      ..approval,
-      period: Period { ..approval.period, until },
-    })
-  }
-
-  valid
-}
-
-// Of each prerequisite's valid approvals that are old enough, it goes by the one that lasts
-// longest. Returns none if a prerequisite has no such approval.
-fn runs_out(trip: Journey, approval: Approval, valid: [List<Approval>]) -> Moment? {
-  var until = approval.period.until
-  for each in trip.plan.clearances[approval.clearance].prerequisites {
-    ends = valid[each].filter_map(other => if other.date <= approval.date {
-      other.period.until
-    } else {
-      none
-    })
-
-    until = min(until, try ends.max())
-  }
-
-  until
 }
 
 // Explains why a clearance doesn't cover a passage, by what's wrong with its latest approval. The
