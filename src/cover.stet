@@ -25,7 +25,6 @@ pub fn latest_finish(covers: [Cover], drive: Period) -> Moment {
   length = drive.until - drive.from
   var finish = drive.until, first_end = calendar_end
   loop {
-    invariant drive.until <= finish <= calendar_end and first_end <= calendar_end
     invariant every late: Period {
       if is_put_off(drive, late) and drive.until < late.until <= finish {
         has_cover(covers, late, max(late.until, first_end))
@@ -76,7 +75,6 @@ proof fn covered_each_week(covers: [Cover], drive: Period, end: Moment, late: Pe
 
   lag = (late.until - drive.until - 1us) % week + 1us
   early = Period { from: drive.from + lag, until: drive.until + lag }
-  prove has_cover(covers, early, end)
   prove every each in covers {
     if allows(each.hours, early) { allows(each.hours, late) }
   } by {

@@ -153,7 +153,6 @@ pub proof fn repeats_weekly(hours: Hours?, drive: Period, later: Period) {
   } by {
     earlier = drive.from + (moment - later.from)
     prove limits.is_open_at(earlier)
-    prove time_of_week(earlier) == time_of_week(moment)
   }
 }
 

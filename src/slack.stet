@@ -5,7 +5,7 @@ import ./cover { Cover, has_cover, latest_finish }
 import ./hours { allows, is_put_off, wait_for }
 import ./journey { Approval, Journey }
 import ./period { Period, calendar_end }
-import ./reach { allowed_on_calendar, is_safe }
+import ./reach { is_safe }
 import ./route { Passage }
 import ./validity {
   covers_both, is_allowed, is_open, is_stretched, valid_approvals, valid_later, wait_to_drive,
@@ -19,7 +19,6 @@ pub fn latest_start(trip: Journey, cleared: [Passage]) -> Moment {
 
   var latest = calendar_end
   for at, passage in reverse cleared {
-    invariant latest <= calendar_end
     invariant if at == cleared.size { latest == calendar_end }
     invariant if is_safe(trip, cleared) and at < cleared.size {
       cleared[at].period.from <= latest and every late: [Passage] {
@@ -46,11 +45,9 @@ fn deadline(trip: Journey, passage: Passage) -> Moment {
     }
   }
 
-  proof allowed_on_calendar(trip, passage)
   valid = valid_approvals(trip, passage)
   var finish = road_deadline(trip, passage)
   for id, clearance in trip.plan.clearances {
-    invariant passage.period.until <= finish <= calendar_end
     invariant every late: Passage {
       if is_tried(passage, late, finish) {
         (late.period.until <= finish)
@@ -82,7 +79,6 @@ fn road_deadline(trip: Journey, passage: Passage) -> Moment {
 
   var until = calendar_end
   for at, works in trip.roadworks {
-    invariant passage.period.until <= until <= calendar_end
     invariant every end: Moment {
       if passage.period.until <= end <= calendar_end {
         (end <= until) == every done in trip.roadworks[..at] {

@@ -93,7 +93,7 @@ proof fn covers_sooner(trip: Journey, approvals: [Approval], early: Passage, lat
 }
 
 // An allowed leg has paperwork, which ends on the calendar. So sums of its times are exact.
-pub proof fn allowed_on_calendar(trip: Journey, passage: Passage) {
+proof fn allowed_on_calendar(trip: Journey, passage: Passage) {
   require passage.leg < trip.plan.route.legs.size, is_allowed(trip, passage)
   claim passage.period.is_on_calendar()
 
