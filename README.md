@@ -29,7 +29,7 @@ Forecast, not cleared: leave quarry-yard 2027-03-18T17:00, reach windy-rigg 2027
   2027-03-17T17:00  book police-escort     valid from 2027-03-18T17:00
 ```
 
-The report is as of the log's last entry, and **a clearance holds only for the timetable shown**. Add `--at 2027-03-16T00:00` to ask about another time, or `--replay` to see the verdict after each entry. The exit code is 0 for any report, cleared or not, 1 for a mistake in the plan or the log, 2 for a bad option or an unreadable file, and 3 if output was lost.
+The report is as of the log's last entry, and **a clearance holds only for the timetable shown**, or for a late start that `--slack` allows. Add `--at 2027-03-16T00:00` to ask about another time, or `--replay` to see the verdict after each entry. The exit code is 0 for any report, cleared or not, 1 for a mistake in the plan or the log, 2 for a bad option or an unreadable file, and 3 if output was lost.
 
 Each wait between two cleared legs has a row in the timetable, whatever its cause.
 
@@ -81,13 +81,28 @@ On a leg, hours limit that road. On a permit or an escort in the plan, they go w
 
 A leg's whole drive has to be within the leg's hours, and those of one valid approval of each clearance that lists the leg. It may start at the opening minute and end at the closing minute. The convoy holds back at a bay until every leg to the next one lines up, and lifetimes run on meanwhile. Being out of hours isn't lapsing, so paperwork that rests on a clearance is never bound by its hours. Past an early end of the forecast, paperwork is judged without hours.
 
-## The library
-Build a `Route` and a `Plan`, start a `Journey`, `record` events on it, and ask for its `Outlook`, and for that outlook's `sooner_way_out`. A `Leg`, a `Requirement` and an approval's `Terms` may have `Hours`, which are built from `Window`s or read by `hours_text.parse`. None of it reads files or the clock. [examples/library.stet](examples/library.stet) is a whole example, and `plan_file` and `log_file` read the formats above.
+## Leaving late
+`--slack` adds one line under the timetable. It works with `--at`, and with `--replay` only the final report has it.
 
-To read the code, follow src/ in this order: hours, route, plan, journey, validity, reach, line_up, run, search, schedule, outlook. waiting and farthest hold only the proofs for reach.
+```text
+  2027-03-01T08:00  road  port to site
+Cleared to leave at any time up to 2027-03-01T18:00.
+```
+
+The convoy may leave at any time from the departure shown up to that one. It's the latest at which each cleared leg is still finished by the minute that its paperwork runs out, and the forecast doesn't count. With no time to spare, it's the departure itself. **No leg may start before its time in the timetable.**
+- A late start puts each leg back by as much, except that a wait soaks it up.
+- An approval runs out at its end, or when a prerequisite that it rests on does. Only approvals that cover the drive as shown count, in their hours too, and of those the one that lasts longest.
+- The time is sooner if a late drive would meet roadworks, or be outside its leg's hours or those approvals'. It stops short of the first such departure, even if a later one would do again.
+
+There's no line if the convoy isn't cleared to move, or is standing where it doesn't fit.
+
+## The library
+Build a `Route` and a `Plan`, start a `Journey`, `record` events on it, and ask for its `Outlook`, and for that outlook's `sooner_way_out` and `latest_departure`. A `Leg`, a `Requirement` and an approval's `Terms` may have `Hours`, which are built from `Window`s or read by `hours_text.parse`. None of it reads files or the clock. [examples/library.stet](examples/library.stet) is a whole example, and `plan_file` and `log_file` read the formats above.
+
+To read the code, follow src/ in this order: hours, route, plan, journey, validity, reach, line_up, run, search, schedule, lasting, cover, slack, outlook. waiting and farthest hold only the proofs for reach, and lateness those for slack.
 
 ## What's proved, and what's tested
-The proofs start at the requirements and events that the library is given, and stop at the `Outlook` and its sooner way out. They cover the calls that return.
+The proofs start at the requirements and events that the library is given, and stop at the `Outlook`, its sooner way out and its latest departure. They cover the calls that return.
 
 Proved, of what goes in:
 - A plan keeps its route, and each requirement's kind, legs, prerequisites, lifetime, lead time and hours. Every leg has paperwork. That a sound plan is accepted is only tested.
@@ -109,9 +124,15 @@ Of the forecast, only that order, those dates and those hours are proved. That i
 
 A sooner way out is proved to have that order, those dates and those hours too, to be offered only where the convoy doesn't fit, to leave before the cleared timetable does, and to name the next bay that's long enough. That it's offered whenever there is one, and that it works, is only tested.
 
+Proved, of the latest departure:
+- There's one just when the convoy is cleared to move and fits where it is, and it's never before the cleared departure.
+- If the convoy leaves at any time from the one to the other, each cleared leg still has valid paperwork and prerequisites, is free of roadworks and is within its hours, and the convoy only waits where it fits.
+- It needs no approval but those that cover the drives as shown. An instant later, some leg would meet roadworks, be out of hours, or have none of those approvals left for one of its clearances.
+
 Only tested, against a slow model on 2,000 to 8,000 random journeys, each with hours and without. Their plans come in any order, and their logs have every kind of entry, spread over time:
 - The two files are read just as they were written.
 - The printed report has the right stop, timetable and waits, everything that's still good or not certain, a true reason for each renewal, and its lists in order.
+- `--slack` prints the right time under the timetable, and changes nothing else in the report.
 - Following the forecast gets the convoy through, and it only asks for what a run lacks. If waiting at a bay is enough for a run, it asks for nothing and leaves as soon as it can. It's planned a stop at a time, so it may not be the quickest or the cheapest overall.
 - A first run from a bay has the fewest applications that any departure would, and leaves as soon as it can with that many. If the forecast ends early for want of a run, the hours are blamed just when those in the plan never line up.
 - A run from a place where the convoy doesn't fit leaves as soon as renewals allow.
@@ -119,4 +140,4 @@ Only tested, against a slow model on 2,000 to 8,000 random journeys, each with h
 
 Only tested, on fewer cases: `--at` and `--replay`, the messages for mistakes, the exit codes, when runs are joined, and how soon a later run that needs renewals can leave a bay.
 
-A report on 50 legs and 200 clearances usually takes a few hundredths of a second, and under a second even if the paperwork lasts for years and the hours never line up. The one exception that was found has no bay for all 50 legs, clearances of about twenty legs or more, and 150 approvals that each have different hours of their own and start over four years. That takes one to four seconds. `--replay` makes a report for each entry. On 500 legs with 2,000 clearances of one leg each, a report takes under a second. It's much slower if one clearance for the whole route has to be redone for run after run: the worst input tried took over two minutes on 500 legs.
+A report on 50 legs and 200 clearances usually takes a few hundredths of a second, and under a second even if the paperwork lasts for years and the hours never line up. The one exception that was found has no bay for all 50 legs, clearances of about twenty legs or more, and 150 approvals that each have different hours of their own and start over four years. That takes one to four seconds. `--slack` adds under a tenth of a second on 50 legs, and `--replay` makes a report for each entry. On 500 legs with 2,000 clearances of one leg each, a report takes under a second. It's much slower if one clearance for the whole route has to be redone for run after run: the worst input tried took over two minutes on 500 legs.
