@@ -102,12 +102,12 @@ Build a `Route` and a `Plan`, start a `Journey`, `record` events on it, and ask 
 To read the code, follow src/ in this order: hours, route, plan, journey, validity, reach, line_up, run, search, schedule, lasting, cover, slack, outlook. waiting and farthest hold only the proofs for reach, and lateness those for slack.
 
 ## What's proved, and what's tested
-The proofs start at the requirements and events that the library is given, and stop at the `Outlook`, its sooner way out and its latest departure. They cover the calls that return.
+The proofs start at the requirements and events that the library is given, and stop at the `Outlook`, its sooner way out and its latest departure. They don't rule out a crash or a call that never ends. **They only hold for the journey that the outlook was made from**, so if you use the library, make a new outlook whenever the journey changes.
 
 Proved, of what goes in:
 - A plan keeps its route, and each requirement's kind, legs, prerequisites, lifetime, lead time and hours. Every leg has paperwork. That a sound plan is accepted is only tested.
-- `Hours` are open at just the times of the week that are in one of their windows. Which day of the week a date falls on is only tested.
-- An event is accepted just when it names things in the plan and could have happened, and a refused one changes nothing. A trailer, roadworks, a delay and progress are each recorded as given.
+- `Hours` are open at just the times of the week that are in one of their windows. Working out a moment's day of the week and time of day is only tested.
+- An event is accepted if it names things in the plan and could have happened. Any other is refused, and changes nothing. A trailer, roadworks, a delay and progress are each recorded as given.
 - An approval keeps exactly the dates, dimensions and hours that it states, and no later event changes them. One that states no size gets that of the trailer on its date, and one that states no hours gets the plan's. None outlasts its lifetime, and no notice covers a drive before its lead time has run.
 
 Proved, of every `Outlook`:
@@ -116,18 +116,22 @@ Proved, of every `Outlook`:
 - An approval only counts if the convoy is within all four of its dimensions, and its prerequisites are logged above it and dated no later.
 - The renewals are exactly the needed paperwork that wouldn't hold on the timetable ahead, and none of them is called still good. Laying out that timetable past the cleared stop is only tested.
 - Nothing is called still good if a leg past the forecast's last stop needs it, directly or as a prerequisite.
-- No renewal is listed twice, or ahead of anything that it rests on, however long the chain. The same goes for the applications within each run of the forecast.
-- No application is dated in the past, or before a direct prerequisite from its own run or an earlier one is granted. Every lead time is over when its run leaves.
-- Each drive in the forecast is within its leg's hours. For each clearance that lists the leg, it's within the hours in the plan, or those of a valid approval in the log.
+- No renewal is listed twice, or ahead of anything that it rests on, however long the chain.
 
-Of the forecast, only that order, those dates and those hours are proved. That its runs are otherwise safe, and that it asks for enough, including a new approval where the old one's hours are too narrow, is only tested.
+Proved, of each run in the forecast, and of a sooner way out:
+- No application is listed twice in one run, or ahead of anything in that run that it rests on.
+- No application is to be made in the past, or before a direct prerequisite from its own run or an earlier one is granted. Every lead time is over when its run leaves.
+- Each drive is within its leg's hours. For each clearance that lists the leg, it's within the hours in the plan, or those of a valid approval in the log.
+- A sooner way out is only offered where the convoy doesn't fit. It leaves before the cleared timetable does, and names the next bay that's long enough.
 
-A sooner way out is proved to have that order, those dates and those hours too, to be offered only where the convoy doesn't fit, to leave before the cleared timetable does, and to name the next bay that's long enough. That it's offered whenever there is one, and that it works, is only tested.
+**That following one of those runs gets the convoy through is only tested.** That includes whether it allows the full time for every leg, waits out a delay and avoids roadworks, whether its "valid from" dates are right, and whether it asks for enough, such as a new approval where the old one's hours are too narrow. Nor is it proved to ask for no more than is needed.
 
 Proved, of the latest departure:
-- There's one just when the convoy is cleared to move and fits where it is, and it's never before the cleared departure.
-- If the convoy leaves at any time from the one to the other, each cleared leg still has valid paperwork and prerequisites, is free of roadworks and is within its hours, and the convoy only waits where it fits.
-- It needs no approval but those that cover the drives as shown. An instant later, some leg would meet roadworks, be out of hours, or have none of those approvals left for one of its clearances.
+- There's one if the convoy is cleared to move and fits where it is, and otherwise none. It's never before the departure shown.
+- If the convoy leaves at any time from the departure shown up to the latest, each cleared leg still has valid paperwork and prerequisites, is free of roadworks and is within its hours, and the convoy only waits where it fits. **This supposes that no more time is lost on the way:** each leg takes its planned time, and starts at its time in the timetable or when the leg before it ends, whichever is later.
+- An instant later, some leg would meet roadworks, be out of hours, or outlast its paperwork. An approval that doesn't cover the drive as shown isn't counted here, so a later departure may be possible on one of those.
+
+"Still good", the renewals and the forecast all suppose that the convoy leaves as shown, and may not hold after a late start.
 
 Only tested, against a slow model on 2,000 to 8,000 random journeys, each with hours and without. Their plans come in any order, and their logs have every kind of entry, spread over time:
 - The two files are read just as they were written.
@@ -140,4 +144,4 @@ Only tested, against a slow model on 2,000 to 8,000 random journeys, each with h
 
 Only tested, on fewer cases: `--at` and `--replay`, the messages for mistakes, the exit codes, when runs are joined, and how soon a later run that needs renewals can leave a bay.
 
-A report on 50 legs and 200 clearances usually takes a few hundredths of a second, and under a second even if the paperwork lasts for years and the hours never line up. The one exception that was found has no bay for all 50 legs, clearances of about twenty legs or more, and 150 approvals that each have different hours of their own and start over four years. That takes one to four seconds. `--slack` adds under a tenth of a second on 50 legs, and `--replay` makes a report for each entry. On 500 legs with 2,000 clearances of one leg each, a report takes under a second. It's much slower if one clearance for the whole route has to be redone for run after run: the worst input tried took over two minutes on 500 legs.
+A report on 50 legs and 200 clearances usually takes a few hundredths of a second, and under a second even if the paperwork lasts for years and the hours never line up. The exceptions that were found have clearances of about twenty legs or more, and approvals with hours of their own whose starts are spread over a year or more. They also have either no bay for all 50 legs, or a short booking for the whole route. Those take one to four seconds. `--slack` adds under a tenth of a second on 50 legs, and `--replay` makes a report for each entry. On 500 legs with 2,000 clearances of one leg each, a report takes under a second. It's much slower if one clearance for the whole route has to be redone for run after run: the worst input tried took over two minutes on 500 legs.
