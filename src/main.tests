@@ -932,3 +932,54 @@ test "--slack stops short of roadworks and closed hours, though the escort lasts
       .contains("  a  x to y\nCleared to leave at any time up to 2027-03-01T04:00.\n")
   })
 }
+
+test "--slack gives the first time too if the road isn't open yet" with scenarios {
+  road = """
+    place a bay=100
+    leg l1 drive=1h13m hours=mon-fri/22:00-05:00
+    place b bay=100
+    permit county legs=l1 lifetime=28d lead=5d
+    """
+  log = """
+    2027-03-01T08:00 trailer length=70 width=4 height=4 weight=60
+    2027-03-01T08:47 approve county length=70 width=4 height=4 weight=60
+    """
+  expected = """
+    As of 2027-03-01T08:47 the convoy is at a.
+    It is 70 m long, 4 m wide and 4 m high, and weighs 60 t.
+
+    Cleared all the way to b, leaving 2027-03-01T22:00 and arriving 2027-03-01T23:13.
+      2027-03-01T22:00  l1  a to b
+    Cleared to leave at any time from 2027-03-01T22:00 up to 2027-03-02T03:47.
+
+    Still good:
+      county
+    """
+  expect_report(road, log, expected, command: "plan log --slack")
+}
+
+test "--slack gives both times after a delay, even if they're the same" with scenarios {
+  road = """
+    place a bay=100
+    leg l1 drive=2h
+    place b bay=100
+    escort police legs=l1 lifetime=12h lead=1d
+    """
+  log = """
+    2027-03-01T08:00 trailer length=70 width=4 height=4 weight=60
+    2027-03-01T08:00 approve police
+    2027-03-01T08:00 delay until=2027-03-01T18:00
+    """
+  expected = """
+    As of 2027-03-01T08:00 the convoy is at a.
+    It is 70 m long, 4 m wide and 4 m high, and weighs 60 t.
+
+    Cleared all the way to b, leaving 2027-03-01T18:00 and arriving 2027-03-01T20:00.
+      2027-03-01T18:00  l1  a to b
+    Cleared to leave at any time from 2027-03-01T18:00 up to 2027-03-01T18:00.
+
+    Still good:
+      police
+    """
+  expect_report(road, log, expected, command: "plan log --slack")
+}
