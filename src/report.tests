@@ -158,6 +158,34 @@ test "slack adds the model's latest departure under the timetable, and changes n
   }
 }
 
+test "a driver who has only the slack line may leave at every time that it allows" {
+  has_hours = each(false, true)
+  var at_once = 0, later = 0
+  for seed in 0..2000 {
+    world = writable_world(u64(seed), has_hours)
+    trip = journey_from_text(world)
+    line = slack_line(trip, Outlook(trip))
+    times = line.strip_prefix("Cleared to leave at any time ") else continue
+    (first, last) = match times.trim_suffix(".\n").words().list() {
+      ["up", "to", until] => (world.now, ticks_in(until))
+      ["from", from, "up", "to", until] => (ticks_in(from), ticks_in(until))
+      else => panic("can't read this line: {line}")
+    }
+
+    shown = printed_for(world).cleared_entries()
+    for departure in first..=last {
+      expect (seed, departure >= world.ready()) == (seed, true)
+      for i, entry in world.put_back(shown, departure) {
+        expect (seed, world.may_enter(world.position + i, entry)) == (seed, true)
+      }
+    }
+
+    if first == world.now { at_once += 1 } else { later += 1 }
+  }
+
+  expect at_once > 20 and later > 100
+}
+
 // All that's wrong with the paper's latest grant, in the report's words without their commas.
 fn true_reasons(world: World, paper: Int, leg: Int, entry: Int) -> List<Text> {
   latest = world.grants.find_last_where(each => each.paper == paper)
