@@ -1,9 +1,7 @@
 # Notes
 
 ## Open questions about the spec
-- Should the `--slack` time stop short of roadworks and closed hours? Its ticket only names paperwork running out, but the line clears the driver to leave at any time up to then, which rules 4 and 9 forbid if a late drive would meet either. For now it stops at the last departure before one does.
-- For `--slack`, is an approval "valid for the drive as shown" if that drive is outside its hours? For now it isn't, so one whose window opens later adds nothing, like one that starts later. A prerequisite counts whatever its hours.
-- Should the `--slack` line give the first time as well? If the timetable leaves later than now, a driver who has only that line could take it as leave to go early, or to skip a wait. It means neither, and its words are the ticket's.
+None.
 
 ## Rules that must always hold
 1. The convoy is never cleared onto a leg unless it has valid paperwork all the way to a stopping place long enough for it.
@@ -15,7 +13,7 @@
 7. Logging a paper late never makes it cover a trailer that it wouldn't have covered on its date, or rest on paperwork dated after it.
 8. If I follow a sooner way out on the dates given, I'm cleared to leave by the time that it shows, for a bay that's long enough.
 9. The convoy is never cleared, forecast or offered a drive during any minute that the leg's hours, or its paperwork's, forbid.
-10. No paperwork runs out on the cleared legs if the convoy leaves by the time that `--slack` gives.
+10. The convoy is cleared to leave at every time that the `--slack` line allows, from the report's time on, and no paperwork runs out on the cleared legs if it does.
 11. `--slack` adds its one line, and changes nothing else.
 
 ## Other rules that a user would notice
@@ -43,3 +41,4 @@
 - A renewal's reason is about the first leg that it fails on. It only names the hours if nothing else is wrong with the latest approval there.
 - The `--slack` time supposes that a late convoy drives on as soon as the timetable lets it. It doesn't count on a longer halt at a bay, for the next window or for roadworks to end.
 - For `--slack`, if several approvals cover the drive as shown, a late drive may use any one of them, so one can bridge another's closed hours.
+- For `--slack`, a prerequisite counts whatever its hours.

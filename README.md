@@ -89,7 +89,13 @@ A leg's whole drive has to be within the leg's hours, and those of one valid app
 Cleared to leave at any time up to 2027-03-01T18:00.
 ```
 
-The convoy may leave at any time from the departure shown up to that one. It's the latest at which each cleared leg is still finished by the minute that its paperwork runs out, and the forecast doesn't count. With no time to spare, it's the departure itself. **No leg may start before its time in the timetable.**
+If the departure shown is later than the report's time, the line gives that too, even if the two times are the same.
+
+```text
+Cleared to leave at any time from 2027-03-01T22:00 up to 2027-03-02T03:47.
+```
+
+The convoy may leave at any time from the departure shown up to the line's last time. That's the latest at which each cleared leg is still finished by the minute that its paperwork runs out, and the forecast doesn't count. With no time to spare, it's the departure itself. **No leg may start before its time in the timetable.**
 - A late start puts each leg back by as much, except that a wait soaks it up.
 - An approval runs out at its end, or when a prerequisite that it rests on does. Only approvals that cover the drive as shown count, in their hours too, and of those the one that lasts longest.
 - The time is sooner if a late drive would meet roadworks, or be outside its leg's hours or those approvals'. It stops short of the first such departure, even if a later one would do again.

@@ -68,7 +68,9 @@ fn timetable(trip: Journey, view: Outlook) -> Text {
 
 fn slack_line(trip: Journey, view: Outlook) -> Text {
   latest = view.latest_departure(trip) else return ""
-  "Cleared to leave at any time up to {format_moment(latest)}.\n"
+  first = view.cleared[0].period.from
+  from = if first > trip.now { "from {format_moment(first)} " } else { "" }
+  "Cleared to leave at any time {from}up to {format_moment(latest)}.\n"
 }
 
 fn listed(trip: Journey, title: Str, ids: [ClearanceId]) -> Text {

@@ -151,7 +151,9 @@ test "slack adds the model's latest departure under the timetable, and changes n
     if world.latest_departure(read.cleared_entries()) is some(time) {
       // Two lines on the convoy, a blank one and the verdict come before the rows.
       under = 4 + read.timetable.size + read.waits.size
-      expected.insert(under, "Cleared to leave at any time up to {time_text(time)}.")
+      first = read.cleared_entries()[0]
+      from = if first == world.now { "" } else { " from {time_text(first)}" }
+      expected.insert(under, "Cleared to leave at any time{from} up to {time_text(time)}.")
     }
 
     expect (seed, status(trip, Outlook(trip), shows_slack: true)) == (seed, expected.join("\n"))
