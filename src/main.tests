@@ -983,3 +983,41 @@ test "--slack gives both times after a delay, even if they're the same" with sce
     """
   expect_report(road, log, expected, command: "plan log --slack")
 }
+
+test "a permit that's behind the convoy doesn't bring a survey forward" with scenarios {
+  road = """
+    place port bay=100
+    leg dock drive=1h
+    place a bay=100
+    leg l1 drive=4h hours=22:00-05:00
+    place b bay=100
+    leg l2 drive=4h hours=22:00-05:00
+    place c bay=100
+    leg l3 drive=4h hours=22:00-05:00
+    place d bay=100
+    survey road legs=dock,l1,l2,l3 lifetime=14d lead=1d
+    permit harbour legs=dock lifetime=30d lead=13d needs=road
+    """
+  log = """
+    2027-03-01T08:00 trailer length=70 width=4 height=4 weight=60
+    2027-03-01T08:00 approve road
+    2027-03-01T08:00 approve harbour length=70 width=4 height=4 weight=60
+    2027-03-01T09:00 reached a
+    2027-03-01T09:00 delay until=2027-04-01T22:00
+    """
+  expected = """
+    As of 2027-03-01T09:00 the convoy is at a.
+    It is 70 m long, 4 m wide and 4 m high, and weighs 60 t.
+
+    Not cleared to leave a.
+
+    Renewals, in order:
+      1.  road  runs out at 2027-03-15T08:00, too soon for l1
+
+    Forecast, not cleared: leave a 2027-04-01T22:00, reach b 2027-04-02T02:00.
+      2027-03-31T22:00  order road  valid from 2027-04-01T22:00
+    Forecast, not cleared: leave b 2027-04-02T22:00, reach c 2027-04-03T02:00.
+    Forecast, not cleared: leave c 2027-04-03T22:00, reach d 2027-04-04T02:00.
+    """
+  expect_report(road, log, expected)
+}
