@@ -131,3 +131,34 @@ test "of all the times that a run could leave a bay, it takes the first with the
 
   expect saved_by_waiting > 100
 }
+
+test "paperwork that no leg from a run's start on needs has no bearing on the run" {
+  has_hours = each(false, true)
+  var with_survey = 0
+  for seed in 0..5000 {
+    var world = model.random_world(u64(seed), has_hours)
+    from = seed % world.drives.size
+    ahead = List.filled_by(world.drives.size - from, i => from + i)
+    expected = dates(world, from) catch _ { continue }
+
+    for id, rules in copy world.papers {
+      if ahead.any(leg => world.is_needed(id, leg)) { continue }
+      world.papers[id].needs = []
+      if rules.needs.any(need => world.papers[need].kind == :survey and expected.1.has(need)) {
+        with_survey += 1
+      }
+    }
+
+    expect (seed, dates(world, from)) == (seed, expected)
+  }
+
+  expect with_survey > 50
+}
+
+// When a run over one leg leaves, and when each paper is applied for.
+fn dates(world: model.World, leg: Int) -> (Moment, Map<Int, Moment>) {
+  trip = world.journey()
+  run = best_run(trip, [], leg, leg + 1, trip.ready())
+  applied = Map.of(run.applications, each => (model.paper_of(trip, each.clearance), each.apply))
+  (run.departure(), applied)
+}
