@@ -33,6 +33,7 @@ None.
 - Progress is a fact, so it's accepted even past where the convoy was cleared. It can't go backward. Until it reaches a place, the convoy is taken to be at the last one.
 - A convoy that's standing where it doesn't fit is warned, and is given its soonest way out, even if that means waiting there. That's on the paperwork it holds, if that will ever do, with any sooner way as an offer. Otherwise it's the soonest that renewals allow, even if a later start would need fewer.
 - In the forecast, all of a run's paperwork is granted before the run leaves, and each clearance is applied for at most once a run. One that can't last for several runs is applied for again. If a single run would need two, the forecast ends there, though the convoy is cleared if both are logged.
+- A survey is left as late as it can be while leaving time, before the run that it was planned for, for all that rests on it. That counts whatever a leg from that run on needs, directly or as a prerequisite, and nothing else.
 - New paperwork waits for any prerequisite that the forecast applies for, even a permit that's renewed only for its hours and hasn't lapsed.
 - The forecast is in order run by run. A prerequisite that only has to be redone for a later run is listed under that run, below paperwork that rests on the old approval. The list of renewals always has it first.
 - If two runs would apply for the same thing, they're joined into one when the hours let it be driven without a halt, and that takes fewer applications in all, and keeps the convoy no longer where it doesn't fit. Paperwork that wouldn't last for the joined run is then renewed too.

@@ -83,6 +83,7 @@ pub type Obstacle =
 type Holdings {
   approvals: List<Approval>,
   settled: List<Moment>,  // For each clearance, when those that depend on it can be applied for.
+  is_needed: List<Bool>,  // For each clearance, whether any leg that's left needs it.
 }
 
 // Each clearance has a time, which isn't in the past or before any of these runs is granted it.
@@ -114,7 +115,7 @@ proof fn only_logged_hours_differ(trip: Journey, approvals: [Approval], passages
   }
 }
 
-fn Holdings.after(trip: Journey, earlier: [Run]) -> Holdings {
+fn Holdings.after(trip: Journey, earlier: [Run], start: PlaceId) -> Holdings {
   claim is_settled(trip, earlier, result.settled)
   claim adds_plan_hours(trip, result.approvals)
 
@@ -134,7 +135,7 @@ fn Holdings.after(trip: Journey, earlier: [Run]) -> Holdings {
     }
   }
 
-  Holdings { approvals, settled }
+  Holdings { approvals, settled, is_needed: trip.plan.needed_from(start) }
 }
 
 // Returns the run with the fewest applications, and of those, the one that leaves soonest. But if
@@ -151,7 +152,7 @@ pub fn best_run(
   claim if succeeds { keeps_hours(trip, trip.approvals, result.passages) }
   claim if succeeds { result.start == start and result.stop == stop }
 
-  held = Holdings.after(trip, earlier)
+  held = Holdings.after(trip, earlier, start)
 
   // If the search finds nothing, first_run says what's in the way.
   best = search(trip, held, start, stop, ready) else first_run(trip, held, start, stop, ready)
@@ -199,7 +200,7 @@ fn renew(trip: Journey, held: Holdings, gaps: [Gap], departure: Moment) -> List<
   claim if succeeds { are_planned(trip, held.settled, result) }
 
   check_lifetimes(trip.plan, gaps, departure)
-  applications = applications_for(trip, held.settled, gaps, departure)
+  applications = applications_for(trip, held.settled, held.is_needed, gaps, departure)
   if in_hand(applications, departure) == departure
       and not applications.all(each => each.period.is_on_calendar()) {
     fail Obstacle.off_calendar
@@ -339,13 +340,15 @@ spec fn are_planned(trip: Journey, settled: [Moment], applications: [Application
 fn applications_for(
   trip: Journey,
   take settled: List<Moment>,
+  is_needed: [Bool],
   gaps: [Gap],
   departure: Moment,
 ) -> List<Application> {
   claim are_planned(trip, old settled, result)
 
   // A survey lasts longer if it's left until the last moment at which it can't hold anything up.
-  unhurried = deadlines(trip.plan, List.filled(gaps.size, some(departure)))
+  unhurried =
+    deadlines(trip.plan, is_needed.map(is_due => if is_due { some(departure) } else { none }))
 
   var applications = List<Application>()
   for id, clearance in trip.plan.clearances {
@@ -358,7 +361,7 @@ fn applications_for(
       (clearance.prerequisites.map(each => settled[each]).max() else trip.now) + clearance.lead
     var from = needed.from
     if clearance.kind == :survey {
-      granted = max(granted, unhurried[id] else panic("every clearance was given a time"))
+      granted = max(granted, unhurried[id] else panic("only needed paperwork has a gap"))
       granted = survey_time(trip, clearance, gaps[id], granted)
       from = granted
     }
