@@ -1021,3 +1021,70 @@ test "a permit that's behind the convoy doesn't bring a survey forward" with sce
     """
   expect_report(road, log, expected)
 }
+
+test "a notice that rests on both nights' bookings is given once" with scenarios {
+  road = """
+    place a bay=100
+    leg l1 drive=4h hours=22:00-05:00
+    place b bay=100
+    leg l2 drive=4h hours=22:00-05:00
+    place c bay=100
+    escort police legs=l1,l2 lifetime=12h lead=1d
+    notice council legs=l1,l2 lifetime=14d lead=2d needs=police
+    """
+  log = """
+    2027-03-01T08:00 trailer length=70 width=4 height=4 weight=60
+    """
+  expected = """
+    As of 2027-03-01T08:00 the convoy is at a.
+    It is 70 m long, 4 m wide and 4 m high, and weighs 60 t.
+
+    Not cleared to leave a.
+
+    Renewals, in order:
+      1.  police   not approved yet, and needed for l1
+      2.  council  not approved yet, and needed for l1
+
+    Forecast, not cleared: leave a 2027-03-04T22:00, reach b 2027-03-05T02:00.
+      2027-03-01T08:00  book police   valid from 2027-03-04T22:00
+      2027-03-02T08:00  give council  valid from 2027-03-04T22:00
+    Forecast, not cleared: leave b 2027-03-05T22:00, reach c 2027-03-06T02:00.
+      2027-03-01T08:00  book police  valid from 2027-03-05T22:00
+    """
+  expect_report(road, log, expected)
+}
+
+test "the last night's survey does for all three, and is listed under the first" with scenarios {
+  road = """
+    place a bay=100
+    leg l1 drive=4h hours=22:00-05:00
+    place b bay=100
+    leg l2 drive=4h hours=22:00-05:00
+    place c bay=100
+    leg l3 drive=4h hours=22:00-05:00
+    place d bay=100
+    survey road legs=l1,l2,l3 lifetime=14d lead=1d
+    permit town legs=l3 lifetime=30d lead=13d needs=road
+    """
+  log = """
+    2027-03-01T08:00 trailer length=70 width=4 height=4 weight=60
+    2027-03-01T09:00 delay until=2027-04-01T22:00
+    """
+  expected = """
+    As of 2027-03-01T09:00 the convoy is at a.
+    It is 70 m long, 4 m wide and 4 m high, and weighs 60 t.
+
+    Not cleared to leave a.
+
+    Renewals, in order:
+      1.  road  not approved yet, and needed for l1
+      2.  town  not approved yet, and needed for l3
+
+    Forecast, not cleared: leave a 2027-04-01T22:00, reach b 2027-04-02T02:00.
+      2027-03-20T22:00  order road  valid from 2027-03-21T22:00
+    Forecast, not cleared: leave b 2027-04-02T22:00, reach c 2027-04-03T02:00.
+    Forecast, not cleared: leave c 2027-04-03T22:00, reach d 2027-04-04T02:00.
+      2027-03-21T22:00  apply for town  valid from 2027-04-03T22:00
+    """
+  expect_report(road, log, expected)
+}
