@@ -370,6 +370,49 @@ pub fn random_world(seed: u64, has_hours: Bool = false) -> World {
   if has_hours { with_hours(edit rng, world) } else { world }
 }
 
+// A journey whose forecast has many runs that need the same papers. Little is approved, most places
+// have a bay, and night hours, roadworks and long lead times keep the convoy waiting in them.
+pub fn random_haul(seed: u64) -> World {
+  var rng = random.new(seed)
+  leg_count = 3 + rng.below(5)
+  var papers = List<Paper>()
+  for id in 0..2 + rng.below(5) {
+    one_in = 1 + rng.below(4)
+    papers.push(Paper {
+      kind: Kind.all[rng.below(4)],
+      legs: shuffled(edit rng, leg_count).filter(_ => rng.below(one_in) == 0),
+      lifetime: 4 + rng.below([15, 90][rng.below(2)]),
+      lead: rng.below([4, 40][rng.below(2)]),
+      needs: shuffled(edit rng, id).filter(_ => rng.below(3) == 0),
+    })
+  }
+
+  for leg in 0..leg_count { papers[rng.below(papers.size)].legs.push_unique(leg) }
+
+  nights: List<Shift> = [Shift { first_day: 0, last_day: 6, start: 13, end: 2 }]
+  by_night = rng.below(4)
+  var world = World {
+    bays: List.filled_by(leg_count + 1, _ => min(rng.below(6), 1)),
+    drives: List.filled_by(leg_count, _ => 1 + rng.below(3)),
+    leg_hours: List.filled_by(leg_count, _ => if rng.below(3) < by_night { nights } else { [] }),
+    listing: shuffled(edit rng, papers.size),
+    papers,
+    now: 5,
+  }
+
+  world.record(:trailer([1; 4]))
+  for id in 0..world.papers.size {
+    if rng.below(3) == 0 { world.record(random_approval(edit rng, world, id)) }
+  }
+
+  for _ in 0..rng.below(3) {
+    world.record(:roadworks(Works { leg: rng.below(leg_count), from: 5, until: 6 + rng.below(40) }))
+  }
+
+  if rng.below(3) == 0 { world.record(:delay(rng.below(100))) }
+  world
+}
+
 // Replays the journey with hours in some of the places that they can go, and with some papers that
 // last for weeks.
 fn with_hours(edit rng: random.Rng, plain: World) -> World {

@@ -247,3 +247,65 @@ test "with long lifetimes and room at the end, there's always a schedule" (seed:
   world.bays[world.drives.size] = 3
   expect from_here(world.journey()).obstacle is none
 }
+
+// What the log holds once these are logged, with prerequisites first within a tick.
+fn after_logging(world: model.World, trip: Journey, applications: [Application]) -> model.World {
+  grants = applications.map(each => grant_for(world, trip, each))
+  model.World { ..world, grants: world.grants + grants.sorted_by(each => (each.date, each.paper)) }
+}
+
+// Whether a planner who makes just these applications is cleared for the run on time, and has been
+// granted its prerequisites for the run before making each one that's listed under it.
+fn works_out(world: model.World, trip: Journey, made: [Application], next: Run) -> Bool {
+  for listed in next.applications.filter(each => made.has(each)) {
+    held = after_logging(world, trip, made.filter(each => each.granted <= listed.apply))
+    number = paper_of(trip, listed.clearance)
+    for passage in next.passages.filter(each => world.is_needed(number, each.leg)) {
+      for need in world.papers[number].needs {
+        if not held.holds(held.grants, need, passage.leg, ticks_to(passage.period.from)) {
+          return false
+        }
+      }
+    }
+  }
+
+  logged = made.filter(each => logged_at(trip, each) <= next.departure())
+  can_drive(after_logging(world, trip, logged), next, ticks_to(next.departure()))
+}
+
+fn of_each_kind(seed: Int) -> List<model.World> {
+  [model.random_haul(u64(seed)), model.random_world(u64(seed), has_hours: seed % 2 == 0)]
+}
+
+fn applications_of(runs: [Run]) -> List<Application> { runs.flat_map(each => each.applications) }
+
+test "no application could be left out, and each is listed under the first run that needs it" {
+  var repeated = 0
+  for seed in 0..4000 {
+    for world in of_each_kind(seed) {
+      trip = world.journey()
+      runs = from_here(trip).runs
+      all = applications_of(runs)
+      for at, next in runs {
+        so_far = applications_of(runs[..=at])
+        expect (seed, works_out(world, trip, so_far, next)) == (seed, true)
+        for left_out in next.applications {
+          rest = all.filter(each => each != left_out)
+          expect rest.size == all.size - 1
+          spoiled = runs.find_where(each => not works_out(world, trip, rest, each)) else runs.size
+          expect (seed, spoiled < runs.size) == (seed, true)
+
+          // It can't be listed with a prerequisite that's granted after it's applied for.
+          needs = trip.plan.clearances[left_out.clearance].prerequisites
+          has_to_stay = applications_of(runs[..=spoiled])
+            .any(each => needs.has(each.clearance) and each.granted > left_out.apply)
+          is_needed = not works_out(world, trip, so_far.filter(each => each != left_out), next)
+          expect (seed, is_needed or has_to_stay) == (seed, true)
+          if rest.any(each => each.clearance == left_out.clearance) { repeated += 1 }
+        }
+      }
+    }
+  }
+
+  expect repeated > 5000
+}
