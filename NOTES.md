@@ -1,7 +1,9 @@
 # Notes
 
 ## Open questions about the spec
-None.
+- Should the forecast's dates be worked out again once an application is left out? The ticket keeps "the others on their dates", so for now they aren't. A run can then wait out the lead time of a permit that it no longer applies for.
+- Should a survey leave time for a later run's permit before its own run leaves? It always has, and the ticket only excludes paperwork that no remaining leg needs. So a survey can be ordered sooner than that permit's own run calls for, even if the permit is already held.
+- Where does an application go if the first run that needs it would list it with, or after, a prerequisite that's granted later than it's applied for? For now "prerequisites first" wins, and it stays under the earlier run whose paperwork it's applied for on. About one random journey in 20,000 has this.
 
 ## Rules that must always hold
 1. The convoy is never cleared onto a leg unless it has valid paperwork all the way to a stopping place long enough for it.
@@ -15,6 +17,7 @@ None.
 9. The convoy is never cleared, forecast or offered a drive during any minute that the leg's hours, or its paperwork's, forbid.
 10. The convoy is cleared to leave at every time that the `--slack` line allows, from the report's time on, and no paperwork runs out on the cleared legs if it does.
 11. `--slack` adds its one line, and changes nothing else.
+12. The forecast has no application that I could leave out, making the others on their dates, with every run still cleared on time and nothing applied for before its prerequisites are granted. This and rule 6 suppose that I log each when it's granted, or a notice when it's given, with prerequisites first within a minute.
 
 ## Other rules that a user would notice
 - Lines end with LF or CR LF. Any other line break within a line is refused, even in a comment, where it could hide the next item.
@@ -32,9 +35,10 @@ None.
 - A new delay replaces the last one, and reaching a place ends it.
 - Progress is a fact, so it's accepted even past where the convoy was cleared. It can't go backward. Until it reaches a place, the convoy is taken to be at the last one.
 - A convoy that's standing where it doesn't fit is warned, and is given its soonest way out, even if that means waiting there. That's on the paperwork it holds, if that will ever do, with any sooner way as an offer. Otherwise it's the soonest that renewals allow, even if a later start would need fewer.
-- In the forecast, all of a run's paperwork is granted before the run leaves, and each clearance is applied for at most once a run. One that can't last for several runs is applied for again. If a single run would need two, the forecast ends there, though the convoy is cleared if both are logged.
+- In the forecast, all of a run's paperwork is granted before the run leaves, and a run is planned with at most one new approval of each clearance. One that can't last for several runs is applied for again. If a single run would need two, the forecast ends there, though the convoy is cleared if both are logged.
 - A survey is left as late as it can be while leaving time, before the run that it was planned for, for all that rests on it. That counts whatever a leg from that run on needs, directly or as a prerequisite, and nothing else.
-- New paperwork waits for any prerequisite that the forecast applies for, even a permit that's renewed only for its hours and hasn't lapsed.
+- Each application is listed under the first run that needs it, and keeps the dates of the run that it was planned for. So a run can list two of one clearance. If either of two surveys would do, the later one stays. A run that needs nothing keeps its heading.
+- New paperwork waits for any prerequisite that's listed under its own run or an earlier one, even a permit that's renewed only for its hours and hasn't lapsed.
 - The forecast is in order run by run. A prerequisite that only has to be redone for a later run is listed under that run, below paperwork that rests on the old approval. The list of renewals always has it first.
 - If two runs would apply for the same thing, they're joined into one when the hours let it be driven without a halt, and that takes fewer applications in all, and keeps the convoy no longer where it doesn't fit. Paperwork that wouldn't last for the joined run is then renewed too.
 - The forecast ends early if no bay ahead is long enough, if a new approval couldn't last to the next one, or if the hours leave no time to get there. Renewals past there are judged as if the convoy drove straight on, and hours are ignored.

@@ -3,8 +3,8 @@ import ./journey { Journey }
 import ./plan { ClearanceId }
 import ./reach { cleared_passages, fits_at, is_farthest, is_safe, is_soonest }
 import ./route { LegId, Passage, PlaceId }
-import ./run { Gap, Run, best_run, can_follow, holds, keeps_hours, uncovered }
-import ./schedule { Schedule, is_workable }
+import ./run { Gap, Run, best_run, can_follow, holds, is_workable, keeps_hours, uncovered }
+import ./schedule { Schedule }
 import ./slack { is_latest, is_put_back, late_start_is_safe, latest_start }
 import ./validity { Flaw, latest_flaw }
 
@@ -76,6 +76,7 @@ pub fn Outlook.sooner_way_out(self, trip: Journey) -> Run? {
     way.start == trip.position
       and way.stop == trip.plan.route.next_stop(trip.position, trip.convoy)
       and can_follow(trip, [], way)
+      and way.applications.all_distinct(each => each.clearance)
       and keeps_hours(trip, trip.approvals, way.passages)
   }
 

@@ -313,9 +313,11 @@ fn steps_that_follow(world: World, read: Printed) -> List<(Int, Step)> {
     steps.push((entry + world.drives[stop - 1], :reached(stop)))
   }
 
-  for next in read.forecasts {
-    steps.push((next.reach, :reached(next.stop)))
-    for row in next.rows { steps.push(step_for(world, row)) }
+  for next in read.forecasts { steps.push((next.reach, :reached(next.stop))) }
+
+  // Within a tick, prerequisites are logged first.
+  for row in read.forecasts.flat_map(next => next.rows).sorted_by(row => row.paper) {
+    steps.push(step_for(world, row))
   }
 
   steps.sorted_by(step => step.0)

@@ -32,7 +32,7 @@ pub fn Run.arrival(self) -> Moment { @passages[@passages.size - 1].period.until 
 spec fn is_in_order(plan: Plan, applications: [Application]) -> Bool {
   every i, each in applications {
     every ahead in applications[..i] {
-      ahead.clearance != each.clearance and not plan.rests_on(ahead.clearance, each.clearance)
+      ahead != each and not plan.rests_on(ahead.clearance, each.clearance)
     }
   }
 }
@@ -69,6 +69,12 @@ pub spec fn keeps_hours(trip: Journey, approvals: [Approval], passages: [Passage
             or covers(trip, approvals, id, passage, passage.period)
         }
       }
+  }
+}
+
+pub spec fn is_workable(trip: Journey, runs: [Run]) -> Bool {
+  every i, each in runs {
+    can_follow(trip, runs[..i], each) and keeps_hours(trip, trip.approvals, each.passages)
   }
 }
 
@@ -149,6 +155,7 @@ pub fn best_run(
 ) -> Run {
   require start < stop <= trip.plan.route.legs.size
   claim if succeeds { can_follow(trip, earlier, result) }
+  claim if succeeds { result.applications.all_distinct(each => each.clearance) }
   claim if succeeds { keeps_hours(trip, trip.approvals, result.passages) }
   claim if succeeds { result.start == start and result.stop == stop }
 

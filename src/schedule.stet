@@ -1,18 +1,20 @@
 // Plans the rest of the journey, from the farthest stop that the convoy is cleared to.
 import ./journey { Journey }
 import ./route { PlaceId }
-import ./run { Obstacle, Run, best_run, can_follow, keeps_hours }
+import ./run { Obstacle, Run, best_run, is_workable }
+import ./trim { trimmed }
 
 // The runs go to the end of the route, unless there's an obstacle after the last of them.
 pub data Schedule { runs: List<Run>, obstacle: Obstacle? = none }
 
-pub spec fn is_workable(trip: Journey, runs: [Run]) -> Bool {
-  every i, each in runs {
-    can_follow(trip, runs[..i], each) and keeps_hours(trip, trip.approvals, each.passages)
-  }
+pub fn Schedule.new(trip: Journey, origin: PlaceId, ready: Moment) -> Schedule {
+  claim is_workable(trip, result.runs)
+
+  Schedule { runs, obstacle } = draft(trip, origin, ready)
+  Schedule { runs: trimmed(trip, runs), obstacle }
 }
 
-pub fn Schedule.new(trip: Journey, origin: PlaceId, ready: Moment) -> Schedule {
+fn draft(trip: Journey, origin: PlaceId, ready: Moment) -> Schedule {
   claim is_workable(trip, result.runs)
 
   var runs = List<Run>(), start = origin

@@ -1,10 +1,11 @@
 import ./fixtures {
-  approve, fully_approved, hour, hours, of_length, paper, sample_plan, sample_route, start,
+  approve, daily, fully_approved, hour, hours, of_length, paper, sample_plan, sample_route, start,
 }
 import ./journey { Event, Terms }
 import ./model { Grant, moment, paper_of, tick, ticks_to }
 import ./plan { Plan }
 import ./reach { cleared_passages }
+import ./route { Leg, Place, Route }
 import ./run { Application }
 
 fn from_here(trip: Journey) -> Schedule { Schedule(trip, trip.position, trip.ready()) }
@@ -80,11 +81,50 @@ test "a convoy isn't left at a junction until an old booking starts" {
 test "runs from a junction are still joined if the convoy leaves no later" {
   var trip = start(Plan(sample_route(), [
     paper(:survey, "survey", "a b c d", lifetime: 60),
+    paper(:permit, "permit", "b", needs: "survey"),
     paper(:notice, "notice", "d", lead: 58, needs: "survey"),
   ]))
   trip.record(hour(0), :reached("junction"))
   trip.record(hour(0), :delay(hour(100)))
-  expect outline(trip) == ["1-3 at 100 [survey]", "3-4 at 104 [survey notice]"]
+  expect outline(trip) == ["1-3 at 100 [survey permit]", "3-4 at 104 [survey notice]"]
+}
+
+// Each leg can only be driven at midnight, and every place has a bay.
+fn by_night() -> Route {
+  road = sample_route()
+  Route(
+    road.places.map(each => Place { ..each, bay: 100 }),
+    road.legs.map(each => Leg { ..each, hours: daily(0, 2) }),
+  )
+}
+
+test "a later survey doesn't replace one that a permit is applied for on" {
+  var trip = start(Plan(by_night(), [
+    paper(:survey, "survey", "a b c d", lifetime: 110),
+    paper(:permit, "permit", "a b c d", lead: 100, needs: "survey"),
+  ]))
+  trip.record(hour(0), :delay(hour(240)))
+  expect outline(trip)
+    == ["0-1 at 240 [survey permit]", "1-2 at 264 [survey]", "2-3 at 288 []", "3-4 at 312 []"]
+}
+
+test "a notice that its own run can do without is listed under the run that can't" {
+  trip = start(Plan(by_night(), [
+    paper(:escort, "escort", "a b c d", lifetime: 26),
+    paper(:notice, "notice", "a b c d", lifetime: 50, needs: "escort"),
+  ]))
+  expect outline(trip)
+    == ["0-1 at 0 [escort notice]", "1-2 at 24 []", "2-3 at 48 [escort]", "3-4 at 72 [notice]"]
+}
+
+test "a run keeps its time when the permit that it waited for is left out" {
+  var trip = start(Plan(by_night(), [
+    paper(:survey, "survey", "a b c d"),
+    paper(:permit, "permit", "a b c d", lead: 120, needs: "survey"),
+  ]))
+  trip.record(hour(0), :roadworks("b", hours(0, 72)))
+  expect outline(trip)
+    == ["0-1 at 120 [survey permit]", "1-2 at 192 [survey]", "2-3 at 216 []", "3-4 at 240 []"]
 }
 
 test "no paperwork helps if there's nowhere long enough to stop" {
@@ -120,8 +160,9 @@ test "by the model's rules, each run can be driven on what has been granted when
     world = model.random_world(u64(seed), has_hours)
     trip = world.journey()
     planned = from_here(trip)
-    applications =
-      planned.runs.flat_map(each => each.applications).sorted_by(each => logged_at(trip, each))
+    applications = planned.runs
+      .flat_map(each => each.applications)
+      .sorted_by(each => (logged_at(trip, each), each.clearance))
     for each in applications {
       rules = world.papers[paper_of(trip, each.clearance)]
       expect each.apply >= moment(world.now) and each.granted == each.apply + rules.lead * tick
@@ -167,10 +208,12 @@ test "if waiting is enough for a run, it applies for nothing, and leaves as soon
   has_hours = each(false, true)
   var waited = 0
   for seed in 0..5000 {
-    var world = model.random_world(u64(seed), has_hours)
-    trip = world.journey()
-    var ready = world.ready()
-    for next in from_here(trip).runs {
+    logged = model.random_world(u64(seed), has_hours)
+    trip = logged.journey()
+    runs = from_here(trip).runs
+    var ready = logged.ready()
+    for at, next in runs {
+      world = after_logging(logged, trip, applications_of(runs[..at]))
       times = List.filled_by(model.horizon, wait => ready + wait)
       soonest = times.first_where(time => can_drive(world, next, time))
 
@@ -183,7 +226,6 @@ test "if waiting is enough for a run, it applies for nothing, and leaves as soon
         if time > ready { waited += 1 }
       }
 
-      world.grants += next.applications.map(each => grant_for(world, trip, each))
       ready = ticks_to(next.arrival())
     }
   }
@@ -216,13 +258,11 @@ test "a planner who logs the schedule as it happens is cleared for each run in t
     runs = from_here(trip).runs
 
     var log = List<(Moment, Event)>()
-    for next in runs {
-      log.push((next.arrival(), :reached("place{next.stop}")))
-      for each in next.applications {
-        terms = Terms { from: each.period.from, until: each.period.until, dimensions: trip.convoy }
-        name = trip.plan.clearances[each.clearance].name
-        log.push((logged_at(trip, each), :approve(name, terms)))
-      }
+    for next in runs { log.push((next.arrival(), :reached("place{next.stop}"))) }
+    for each in applications_of(runs).sorted_by(each => each.clearance) {
+      terms = Terms { from: each.period.from, until: each.period.until, dimensions: trip.convoy }
+      name = trip.plan.clearances[each.clearance].name
+      log.push((logged_at(trip, each), :approve(name, terms)))
     }
 
     log.sort_by(entry => entry.0)
@@ -280,8 +320,10 @@ fn of_each_kind(seed: Int) -> List<model.World> {
 fn applications_of(runs: [Run]) -> List<Application> { runs.flat_map(each => each.applications) }
 
 test "no application could be left out, and each is listed under the first run that needs it" {
+  // In one of these an application has to stay early, and in the other a run needs two of a kind.
+  rare = [36565, 55442]
   var repeated = 0
-  for seed in 0..4000 {
+  for seed in List.filled_by(4000, n => n) + rare {
     for world in of_each_kind(seed) {
       trip = world.journey()
       runs = from_here(trip).runs
