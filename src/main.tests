@@ -1088,3 +1088,89 @@ test "the last night's survey does for all three, and is listed under the first"
     """
   expect_report(road, log, expected)
 }
+
+test "runs aren't joined to save a booking if a later run would lose more" with scenarios {
+  road = """
+    place a bay=100
+    leg l1 drive=6h
+    place b bay=100
+    leg l2 drive=1h
+    place c bay=100
+    leg l3 drive=1h
+    place d bay=100
+    escort police legs=l1,l2 lifetime=12h lead=1d
+    permit county legs=l2 lifetime=30d lead=5d
+    survey bridge legs=l3 lifetime=90d lead=10d
+    permit crossing legs=l3 lifetime=30d lead=20d needs=bridge
+    """
+  log = """
+    2027-03-01T08:00 trailer length=70 width=4 height=4 weight=60
+    2027-03-01T08:00 approve bridge until=2027-03-06T12:00
+    2027-03-01T08:00 approve crossing length=70 width=4 height=4 weight=60
+    """
+  expected = """
+    As of 2027-03-01T08:00 the convoy is at a.
+    It is 70 m long, 4 m wide and 4 m high, and weighs 60 t.
+
+    Not cleared to leave a.
+
+    Still good:
+      bridge
+      crossing
+
+    Renewals, in order:
+      1.  police  not approved yet, and needed for l1
+      2.  county  not approved yet, and needed for l2
+
+    Forecast, not cleared: leave a 2027-03-02T08:00, reach b 2027-03-02T14:00.
+      2027-03-01T08:00  book police  valid from 2027-03-02T08:00
+    Forecast, not cleared: leave b 2027-03-06T08:00, reach c 2027-03-06T09:00.
+      2027-03-01T08:00  book police       valid from 2027-03-06T08:00
+      2027-03-01T08:00  apply for county  valid from 2027-03-06T08:00
+    Forecast, not cleared: leave c 2027-03-06T09:00, reach d 2027-03-06T10:00.
+    """
+  expect_report(road, log, expected)
+}
+
+test "runs aren't joined if the forecast would then end early" with scenarios {
+  road = """
+    place a bay=100
+    leg l1 drive=6h
+    place b bay=100
+    leg l2 drive=1h
+    place c bay=100
+    leg l3 drive=1h
+    place d bay=100
+    escort police legs=l1,l2 lifetime=12h lead=1d
+    permit county legs=l2 lifetime=30d lead=5d
+    survey bridge legs=l3 lifetime=14d lead=10d
+    permit crossing legs=l3 lifetime=30d lead=20d needs=bridge
+    """
+  log = """
+    2027-03-01T08:00 trailer length=70 width=4 height=4 weight=60
+    2027-03-01T08:00 approve bridge until=2027-03-06T12:00
+    2027-03-01T08:00 approve crossing length=70 width=4 height=4 weight=60
+    """
+  expected = """
+    As of 2027-03-01T08:00 the convoy is at a.
+    It is 70 m long, 4 m wide and 4 m high, and weighs 60 t.
+
+    Not cleared to leave a.
+
+    Still good:
+      bridge
+      crossing
+
+    Renewals, in order:
+      1.  police  not approved yet, and needed for l1
+      2.  county  not approved yet, and needed for l2
+
+    Forecast, not cleared: leave a 2027-03-02T08:00, reach b 2027-03-02T14:00.
+      2027-03-01T08:00  book police  valid from 2027-03-02T08:00
+    Forecast, not cleared: leave b 2027-03-06T08:00, reach c 2027-03-06T09:00.
+      2027-03-01T08:00  book police       valid from 2027-03-06T08:00
+      2027-03-01T08:00  apply for county  valid from 2027-03-06T08:00
+    Forecast, not cleared: leave c 2027-03-06T09:00, reach d 2027-03-06T10:00.
+    """
+  expect_report(road, log, expected)
+}
