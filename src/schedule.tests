@@ -351,3 +351,55 @@ test "no application could be left out, and each is listed under the first run t
 
   expect repeated > 5000
 }
+
+// A forecast's runs that go to each of these places in turn, and then a stop at a time. Where one
+// can't be driven without a halt, the convoy goes to the next bay and tries again.
+fn by_way_of(world: model.World, trip: Journey, halts: [Int]) -> List<Run> {
+  var runs = List<Run>()
+  loop {
+    from = runs.last()?.stop else trip.position
+    ready = runs.last()?.arrival() else trip.ready()
+    bay = from + 1 + (world.bays[from + 1..].find_where(each => each >= world.bulk[0]) else break)
+    tries = [halts.first_where(each => each > from) else bay, bay]
+    found = tries.filter_map(stop => some(best_run(trip, runs, from, stop, ready) catch _ {
+      return none
+    }))
+
+    runs.push(found.first() else break)
+  }
+
+  trimmed(trip, runs)
+}
+
+fn halts_of(runs: [Run]) -> List<Int> { runs.map(each => Int(each.stop)) }
+
+fn beats(one: [Run], other: [Run]) -> Bool {
+  (end, other_end) = (one.last()?.stop else 0, other.last()?.stop else 0)
+  end > other_end or (end == other_end and applications_of(one).size < applications_of(other).size)
+}
+
+test "a forecast only drives past a bay if that gets it farther, or saves an application in all" {
+  var passed = 0
+  for seed in 0..4000 {
+    for world in of_each_kind(seed) {
+      trip = world.journey()
+      runs = from_here(trip).runs
+      for at, joined in runs {
+        bays = joined.passages[1..].map(each => Int(each.leg)).filter(place => world.fits(place))
+        if bays.is_empty() { continue }
+
+        expect (seed, beats(runs, by_way_of(world, trip, []))) == (seed, true)
+        for added in bays.map(bay => List.filled(1, bay)) + [bays] {
+          for later in [halts_of(runs[at..]), halts_of(runs[at..=at])] {
+            apart = by_way_of(world, trip, halts_of(runs[..at]) + added + later)
+            expect (seed, beats(runs, apart)) == (seed, true)
+          }
+        }
+
+        passed += bays.size
+      }
+    }
+  }
+
+  expect passed > 1000
+}
