@@ -10,27 +10,23 @@ pub data Schedule { runs: List<Run>, obstacle: Obstacle? = none }
 pub fn Schedule.new(trip: Journey, origin: PlaceId, ready: Moment) -> Schedule {
   claim is_workable(trip, result.runs)
 
-  Schedule { runs, obstacle } = draft(trip, origin, ready)
-  Schedule { runs: trimmed(trip, runs), obstacle }
-}
+  var draft = Schedule { runs: [] }
+  while draft.add_run(trip, origin, ready, []) { join_repeats(trip, edit draft.runs, ready) }
 
-fn draft(trip: Journey, origin: PlaceId, ready: Moment) -> Schedule {
-  claim is_workable(trip, result.runs)
-
-  var runs = List<Run>(), start = origin
-  while start < trip.plan.route.legs.size {
-    stop = trip.plan.route.next_stop(start, trip.convoy)
-      else return Schedule { runs, obstacle: :nowhere_to_stop }
-    next = best_run(trip, runs, start, stop, ready_after(runs, ready)) catch obstacle {
-      return Schedule { runs, obstacle }
+  // Those joins took no account of the later runs. So this goes round the runs until a change to
+  // none of them would improve the forecast as a whole.
+  var best = Candidate(trip, draft), at = 0, unchanged = 0
+  while unchanged < best.planned.size {
+    if best.split(trip, ready, at) is some(better) {
+      best = better
+      unchanged = 0
+    } else {
+      at = (at + 1) % best.planned.size
+      unchanged += 1
     }
-
-    runs.push(next)
-    join_repeats(trip, edit runs, ready)
-    start = stop
   }
 
-  Schedule { runs }
+  best.forecast
 }
 
 // Where the forecast ends, given where it began.
@@ -39,6 +35,36 @@ pub fn Schedule.end(self, origin: PlaceId) -> PlaceId { @runs.last()?.stop else 
 fn ready_after(runs: [Run], ready: Moment) -> Moment {
   last = runs.last() else return ready
   last.arrival()
+}
+
+// Adds a run to the next of the halts, or failing that to the next bay. Returns false at the end of
+// the route, or at an obstacle.
+fn Schedule.add_run(
+  edit self,
+  trip: Journey,
+  origin: PlaceId,
+  ready: Moment,
+  halts: [PlaceId],
+) -> Bool {
+  claim if is_workable(trip, old @runs) { is_workable(trip, @runs) }
+
+  (start, from) = (@end(origin), ready_after(@runs, ready))
+  if start == trip.plan.route.legs.size { return false }
+  bay = trip.plan.route.next_stop(start, trip.convoy) else {
+    @obstacle = :nowhere_to_stop
+    return false
+  }
+
+  stop = halts.first_where(each => each > start) else bay
+  next = best_run(trip, @runs, start, stop, from) catch _ {
+    best_run(trip, @runs, start, bay, from) catch obstacle {
+      @obstacle = obstacle
+      return false
+    }
+  }
+
+  @runs.push(next)
+  true
 }
 
 // If the last run applies for something that an earlier one did, it may be better to get it once
@@ -71,4 +97,67 @@ fn join_repeats(trip: Journey, edit runs: List<Run>, ready: Moment) {
     runs.truncate(first)
     runs.push(joined)
   }
+}
+
+// One way to divide the journey into runs. `planned` has them before any application is left out.
+type Candidate { planned: List<Run>, forecast: Schedule }
+
+spec fn is_sound(trip: Journey, candidate: Candidate) -> Bool {
+  is_workable(trip, candidate.planned) and is_workable(trip, candidate.forecast.runs)
+}
+
+fn Candidate.new(trip: Journey, take draft: Schedule) -> Candidate {
+  claim if is_workable(trip, draft.runs) { is_sound(trip, result) }
+
+  forecast = Schedule { runs: trimmed(trip, draft.runs), obstacle: draft.obstacle }
+  Candidate { planned: draft.runs, forecast }
+}
+
+// The best candidate gets farthest, with the fewest applications, and has no join that it can
+// spare.
+fn Candidate.merit(self) -> (Int, Int, Int) {
+  runs = @forecast.runs
+  (runs.sum(each => each.passages.size), -runs.sum(each => each.applications.size), runs.size)
+}
+
+// Looks for a better candidate that halts at all of the bays that this run drives past, or at one.
+fn Candidate.split(self, trip: Journey, ready: Moment, at: Int) -> Candidate? {
+  claim if is_sound(trip, self) and result is some(better) { is_sound(trip, better) }
+
+  run = @planned[at]
+  bays = run.passages[1..]
+    .map(each => each.leg)
+    .filter(place => trip.plan.route.places[place].can_hold(trip.convoy))
+  before = Schedule { runs: @planned[..at] }
+  if bays.size > 1 and @beaten_by(trip, ready, before, bays + [run.stop]) is some(better) {
+    return better
+  }
+
+  for bay in bays {
+    if @beaten_by(trip, ready, before, [bay, run.stop]) is some(better) { return better }
+  }
+
+  none
+}
+
+// Carries on from `begun` by way of these halts, and returns the outcome if it's better than this
+// candidate. The runs after the last halt are tried with the joins that they have, and with none.
+fn Candidate.beaten_by(
+  self,
+  trip: Journey,
+  ready: Moment,
+  begun: Schedule,
+  halts: [PlaceId],
+) -> Candidate? {
+  claim if is_workable(trip, begun.runs) and result is some(better) { is_sound(trip, better) }
+
+  later = @planned.map(each => each.stop).filter(stop => stop > halts[halts.size - 1])
+  for stops in [halts + later, copy halts] {
+    var draft = copy begun
+    while draft.add_run(trip, @planned[0].start, ready, stops) {}
+    rival = Candidate(trip, draft)
+    if rival.merit() > @merit() { return rival }
+  }
+
+  none
 }

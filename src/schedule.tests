@@ -31,7 +31,17 @@ test "a permit isn't renewed twice because its survey is about to expire" {
   ]))
   approve(edit trip, "survey")
   trip.advance(hour(75))
-  expect outline(trip) == ["0-3 at 105 [survey permit]", "3-4 at 111 []"]
+  expect outline(trip) == ["0-2 at 95 [permit]", "2-3 at 105 [survey]", "3-4 at 107 []"]
+}
+
+test "runs are joined if the first one's permit would come too soon to rest on the new survey" {
+  var trip = start(Plan(sample_route(), [
+    paper(:survey, "survey", "a b c d", lifetime: 100, lead: 21),
+    paper(:permit, "permit", "a b c d", lead: 20, needs: "survey"),
+  ]))
+  approve(edit trip, "survey")
+  trip.advance(hour(75))
+  expect outline(trip) == ["0-3 at 116 [survey permit]", "3-4 at 122 []"]
 }
 
 test "a survey that's good for an early permit is only redone for the later run that needs it" {
@@ -81,7 +91,7 @@ test "a convoy isn't left at a junction until an old booking starts" {
 test "runs from a junction are still joined if the convoy leaves no later" {
   var trip = start(Plan(sample_route(), [
     paper(:survey, "survey", "a b c d", lifetime: 60),
-    paper(:permit, "permit", "b", needs: "survey"),
+    paper(:permit, "permit", "b c", needs: "survey"),
     paper(:notice, "notice", "d", lead: 58, needs: "survey"),
   ]))
   trip.record(hour(0), :reached("junction"))
@@ -380,7 +390,7 @@ fn beats(one: [Run], other: [Run]) -> Bool {
 
 test "a forecast only drives past a bay if that gets it farther, or saves an application in all" {
   var passed = 0
-  for seed in 0..4000 {
+  for seed in 0..5000 {
     for world in of_each_kind(seed) {
       trip = world.journey()
       runs = from_here(trip).runs
