@@ -1174,3 +1174,38 @@ test "runs aren't joined if the forecast would then end early" with scenarios {
     """
   expect_report(road, log, expected)
 }
+
+test "two runs that book one escort are joined, though the second is itself a join" with scenarios {
+  road = """
+    place a bay=100
+    leg l1 drive=1h
+    place b bay=100
+    leg l2 drive=1h
+    place c bay=100
+    leg l3 drive=1h
+    place d bay=100
+    escort police legs=l1,l3 lifetime=12h lead=1d
+    escort pilot legs=l2,l3 lifetime=12h lead=2d
+    permit county legs=l3 lifetime=30d lead=5d
+    """
+  log = """
+    2027-03-01T08:00 trailer length=70 width=4 height=4 weight=60
+    """
+  expected = """
+    As of 2027-03-01T08:00 the convoy is at a.
+    It is 70 m long, 4 m wide and 4 m high, and weighs 60 t.
+
+    Not cleared to leave a.
+
+    Renewals, in order:
+      1.  police  not approved yet, and needed for l1
+      2.  pilot   not approved yet, and needed for l2
+      3.  county  not approved yet, and needed for l3
+
+    Forecast, not cleared: leave a 2027-03-06T08:00, reach d 2027-03-06T11:00.
+      2027-03-01T08:00  book police       valid from 2027-03-06T08:00
+      2027-03-01T08:00  book pilot        valid from 2027-03-06T09:00
+      2027-03-01T08:00  apply for county  valid from 2027-03-06T10:00
+    """
+  expect_report(road, log, expected)
+}
