@@ -413,3 +413,31 @@ test "a forecast only drives past a bay if that gets it farther, or saves an app
 
   expect passed > 1000
 }
+
+test "no two runs that apply for the same thing would be better joined" {
+  var refused = 0
+  for seed in 0..5000 {
+    for world in of_each_kind(seed) {
+      trip = world.journey()
+      runs = from_here(trip).runs
+      for last, next in runs {
+        again = next.applications.map(each => each.clearance)
+        for first, earlier in runs[..last] {
+          if not earlier.applications.any(each => again.has(each.clearance)) { continue }
+          for later in [halts_of(runs[last..]), halts_of(runs[last..=last])] {
+            joined = by_way_of(world, trip, halts_of(runs[..first]) + later)
+            if joined[first].stop != next.stop { continue }
+            if not world.fits(earlier.start) and joined[first].departure() > earlier.departure() {
+              continue
+            }
+
+            expect (seed, beats(joined, runs)) == (seed, false)
+            refused += 1
+          }
+        }
+      }
+    }
+  }
+
+  expect refused > 500
+}
