@@ -40,7 +40,7 @@
 - Each application is listed under the first run that needs it, and keeps the dates of the run that it was planned for. So a run can list two of one clearance. If either of two surveys would do, the later one stays. A run that needs nothing keeps its heading.
 - New paperwork waits for any prerequisite that's listed under its own run or an earlier one, even a permit that's renewed only for its hours and hasn't lapsed.
 - The forecast is in order run by run. A prerequisite that only has to be redone for a later run is listed under that run, below paperwork that rests on the old approval. The list of renewals always has it first.
-- If two runs would apply for the same thing, they're joined into one when the hours let it be driven without a halt, it keeps the convoy no longer where it doesn't fit, and the whole forecast is better for it. Paperwork that wouldn't last for the joined run is then renewed too.
+- If any two runs would apply for the same thing, they're joined into one, with all between them, when the hours let it be driven without a halt, it keeps the convoy no longer where it doesn't fit, and the whole forecast is better for it. Paperwork that wouldn't last for the joined run is then renewed too.
 - One forecast is better than another if it ends at a later place, or at the same place with fewer applications, counted once the needless ones are left out. No run drives past a bay if halting there would be as good.
 - The forecast ends early if no bay ahead is long enough, if a new approval couldn't last to the next one, or if the hours leave no time to get there. Renewals past there are judged as if the convoy drove straight on, and hours are ignored.
 - The hours are blamed for an early end whenever those in the plan never line up for the run, even if a lifetime is too short as well. The run is still forecast if approvals with hours of their own make it possible.

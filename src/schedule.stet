@@ -17,7 +17,7 @@ pub fn Schedule.new(trip: Journey, origin: PlaceId, ready: Moment) -> Schedule {
   // none of them would improve the forecast as a whole.
   var best = Candidate(trip, draft), at = 0, unchanged = 0
   while unchanged < best.planned.size {
-    if best.split(trip, ready, at) is some(better) {
+    if (best.split(trip, ready, at) else best.join(trip, ready, at)) is some(better) {
       best = better
       unchanged = 0
     } else {
@@ -68,8 +68,7 @@ fn Schedule.add_run(
 }
 
 // If the last run applies for something that an earlier one did, it may be better to get it once
-// and drive straight through. This joins the runs if that takes fewer applications, unless it would
-// keep the convoy waiting any longer where it doesn't fit.
+// and drive straight through. This joins the runs if that takes them fewer applications.
 fn join_repeats(trip: Journey, edit runs: List<Run>, ready: Moment) {
   claim if is_workable(trip, old runs) { is_workable(trip, runs) }
 
@@ -79,24 +78,28 @@ fn join_repeats(trip: Journey, edit runs: List<Run>, ready: Moment) {
     earlier => earlier.applications.any(each => again.has(each.clearance))
   ) else return
 
-  before = runs[..first]
-  joined = best_run(
-    trip,
-    before,
-    runs[first].start,
-    last.stop,
-    ready_after(before, ready),
-  ) catch _ {
-    return  // One set of paperwork can't last that far, so the separate runs stay.
-  }
-
-  may_wait = trip.plan.route.places[joined.start].can_hold(trip.convoy)
-  if not may_wait and joined.departure() > runs[first].departure() { return }
-
+  joined = joined_run(trip, runs, first, last.stop, ready) else return
   if joined.applications.size < runs[first..].sum(each => each.applications.size) {
     runs.truncate(first)
     runs.push(joined)
   }
+}
+
+// One run in place of those from `first` as far as `stop`. There's none if the hours or one set of
+// paperwork won't allow it, or if it would keep the convoy any longer where it doesn't fit.
+fn joined_run(trip: Journey, runs: [Run], first: Size, stop: PlaceId, ready: Moment) -> Run? {
+  require first < runs.size
+  claim if is_workable(trip, runs) and result is some(joined) {
+    is_workable(trip, runs[..first] + [joined])
+  }
+
+  before = runs[..first]
+  joined = best_run(trip, before, runs[first].start, stop, ready_after(before, ready)) catch _ {
+    return none
+  }
+
+  may_wait = trip.plan.route.places[joined.start].can_hold(trip.convoy)
+  if may_wait or joined.departure() <= runs[first].departure() { joined } else { none }
 }
 
 // One way to divide the journey into runs. `planned` has them before any application is left out.
@@ -135,6 +138,23 @@ fn Candidate.split(self, trip: Journey, ready: Moment, at: Int) -> Candidate? {
 
   for bay in bays {
     if @beaten_by(trip, ready, before, [bay, run.stop]) is some(better) { return better }
+  }
+
+  none
+}
+
+// Looks for a better candidate that joins this run to a later one that applies for the same thing.
+fn Candidate.join(self, trip: Journey, ready: Moment, at: Int) -> Candidate? {
+  claim if is_sound(trip, self) and result is some(better) { is_sound(trip, better) }
+
+  applied_for = Set.of(@forecast.runs[at].applications.map(each => each.clearance))
+  for later in @forecast.runs[at + 1..] {
+    if not later.applications.any(each => applied_for.has(each.clearance)) { continue }
+
+    // Whatever rules out this run rules out any longer one.
+    joined = try joined_run(trip, @planned, at, later.stop, ready)
+    begun = Schedule { runs: @planned[..at] + [joined] }
+    if @beaten_by(trip, ready, begun, [later.stop]) is some(better) { return better }
   }
 
   none
