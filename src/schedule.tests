@@ -416,7 +416,7 @@ test "a forecast only drives past a bay if that gets it farther, or saves an app
 
 test "no two runs that apply for the same thing would be better joined" {
   var refused = 0
-  for seed in 0..5000 {
+  for seed in 0..8000 {
     for world in of_each_kind(seed) {
       trip = world.journey()
       runs = from_here(trip).runs
