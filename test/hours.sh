@@ -66,4 +66,4 @@ plan "" "" | sed 's/2000000d/36525d/' > route
 } > entries
 echo "2027-03-01T00:00 delay until=2027-03-03T00:00" >> entries
 "$PROGRAM" route entries --slack > out
-grep -q '^Cleared to leave at any time up to 2127-03-01T15:40\.$' out
+grep -q '^Cleared to leave at any time from 2027-03-03T00:00 up to 2127-03-01T15:40\.$' out

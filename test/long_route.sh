@@ -36,7 +36,7 @@ for gap in ${GAPS:-1 50}; do
   "$PROGRAM" route log > out
   grep -q "^Cleared all the way to p$legs," out
   "$PROGRAM" route log --slack > slack
-  test "$(grep -c '^Cleared to leave at any time up to ' slack)" = 1
+  test "$(grep -c '^Cleared to leave at any time from 2027-03-05T..:.. up to ' slack)" = 1
   grep -v '^Cleared to leave' slack | diff out -
 
   # With no bay at the start, new escorts would get it away sooner.
