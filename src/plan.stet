@@ -215,11 +215,6 @@ pub fn Plan.needed_from(self, place: PlaceId) -> List<Bool> {
   @with_prerequisites(@clearances.map(clearance => clearance.legs.any(leg => leg >= place)))
 }
 
-// The same, for the legs from one place to another.
-pub fn Plan.needed_between(self, start: PlaceId, stop: PlaceId) -> List<Bool> {
-  @with_prerequisites(@clearances.map(clearance => clearance.legs.any(leg => start <= leg < stop)))
-}
-
 // `after` marks just what `before` does, and the prerequisites of what it marks from `first` on.
 spec fn is_spread(plan: Plan, before: [Bool], after: [Bool], first: Size) -> Bool {
   count = plan.clearances.size

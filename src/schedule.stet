@@ -128,9 +128,7 @@ fn Candidate.split(self, trip: Journey, ready: Moment, at: Int) -> Candidate? {
   claim if is_sound(trip, self) and result is some(better) { is_sound(trip, better) }
 
   run = @planned[at]
-  bays = run.passages[1..]
-    .map(each => each.leg)
-    .filter(place => trip.plan.route.places[place].can_hold(trip.convoy))
+  bays = bays_passed(trip, run)
   before = Schedule { runs: @planned[..at] }
   if bays.size > 1 and @beaten_by(trip, ready, before, bays + [run.stop]) is some(better) {
     return better
@@ -171,13 +169,20 @@ fn Candidate.beaten_by(
 ) -> Candidate? {
   claim if is_workable(trip, begun.runs) and result is some(better) { is_sound(trip, better) }
 
-  later = @planned.map(each => each.stop).filter(stop => stop > halts[halts.size - 1])
-  for stops in [halts + later, copy halts] {
+  later = @planned[@planned.partition_point(each => each.stop <= halts[halts.size - 1])..]
+  for stops in [halts + later.map(each => each.stop), copy halts] {
     var draft = copy begun
     while draft.add_run(trip, @planned[0].start, ready, stops) {}
     rival = Candidate(trip, draft)
     if rival.merit() > @merit() { return rival }
+    if later.all(each => bays_passed(trip, each).is_empty()) { break }
   }
 
   none
+}
+
+fn bays_passed(trip: Journey, run: Run) -> List<PlaceId> {
+  run.passages[1..]
+    .map(each => each.leg)
+    .filter(place => trip.plan.route.places[place].can_hold(trip.convoy))
 }

@@ -3,9 +3,10 @@
 // A run is planned knowing only the runs before it. But a later run's survey may be granted in time
 // for an earlier one, and paperwork rests on all that's logged before it, whichever run that's for.
 import ./journey { Approval, Journey }
-import ./period { Period }
-import ./plan { Plan }
-import ./run { Application, Run, is_workable, uncovered }
+import ./plan { ClearanceId, Plan }
+import ./route { Passage }
+import ./run { Application, Run, is_workable }
+import ./validity { own_flaw, standing }
 
 // The runs keep their times, and the applications that are left keep their dates. Each is listed
 // under the first run that needs it.
@@ -22,92 +23,188 @@ pub fn trimmed(trip: Journey, take runs: List<Run>) -> List<Run> {
   }
 }
 
+// A position in a listing's entries, which are in the order of the runs that they came from.
+type EntryId = Size
+
 type Entry {
   application: Application,
+  approval: Approval,
   run: Size?,              // The run that it's listed under, or none if it's left out.
   is_final: Bool = false,  // Until it is, an earlier run may count on having it moved there.
 }
 
-// What could help to clear one run, in the order that it would be logged. Each planned approval
-// comes with the position of its entry.
-type Support { logged: List<Approval>, planned: List<(Size, Approval)> }
+// The new paperwork that one passage calls for.
+type Demand {
+  run: Size,
+  is_logged: List<Bool>,  // For each clearance, whether the log has a valid approval of it.
+
+  // For each clearance that the log doesn't cover, the entries that could, oldest first.
+  options: Map<ClearanceId, List<EntryId>>,
+
+  // One way to clear the passage. Any entry that isn't in it can go without a second look.
+  choice: Choice = [],
+}
+
+// For each clearance, the entry that's used, if one is.
+type Choice = List<EntryId?>
 
 type Listing {
   entries: List<Entry>,
-  supports: List<Support>,
+  by_clearance: List<List<EntryId>>,
+  dependents: List<List<ClearanceId>>,  // For each clearance, those that need it directly.
 
-  // The positions of the entries that share their clearance with another. Nothing could stand in
-  // for any of the rest.
-  repeats: List<Size>,
+  // The clearances with more than one entry. Nothing could stand in for an entry of any other.
+  repeated: List<ClearanceId>,
+  demands: List<Demand> = [],
 }
 
 fn Listing.new(trip: Journey, runs: [Run]) -> Listing {
-  var entries = List<Entry>(), counts = List.filled(trip.plan.clearances.size, 0)
+  entries = entries_of(trip, runs)
+  var by_clearance = List.filled(trip.plan.clearances.size, List<EntryId>())
+  for at, entry in entries { by_clearance[entry.application.clearance].push(at) }
+
+  var dependents = List.filled(trip.plan.clearances.size, List<ClearanceId>())
+  var repeated = List<ClearanceId>()
+  for id, clearance in trip.plan.clearances {
+    for each in clearance.prerequisites { dependents[each].push(id) }
+    if by_clearance[id].size > 1 { repeated.push(id) }
+  }
+
+  var listing = Listing { entries, by_clearance, dependents, repeated }
+  listing.demands = listing.demands_of(trip, runs)
+  listing
+}
+
+fn entries_of(trip: Journey, runs: [Run]) -> List<Entry> {
+  var entries = List<Entry>()
   for run, each in runs {
     for application in each.applications {
-      entries.push(Entry { application, run })
-      counts[application.clearance] += 1
+      entries.push(Entry { application, approval: as_logged(trip, application), run })
     }
   }
 
-  var repeats = List<Size>()
-  for at, entry in entries {
-    if counts[entry.application.clearance] > 1 { repeats.push(at) }
+  entries
+}
+
+fn Listing.demands_of(self, trip: Journey, runs: [Run]) -> List<Demand> {
+  var demands = List<Demand>()
+  for run, each in runs {
+    for passage in each.passages {
+      var demand = @demand_of(trip, run, passage) else continue
+      demand.choice =
+        @choose(trip.plan, runs, demand) else panic("a run is planned with all that it lacks")
+      demands.push(demand)
+    }
   }
 
-  Listing { supports: runs.map(each => support_for(trip, entries, each)), entries, repeats }
+  demands
+}
+
+// Returns none if the passage needs nothing that's applied for twice.
+fn Listing.demand_of(self, trip: Journey, run: Size, passage: Passage) -> Demand? {
+  is_needed = trip.plan.needed_on(passage.leg)
+  if not @repeated.any(id => is_needed[id]) { return none }
+
+  logged = standing(trip, trip.approvals, passage, is_needed)
+  var options = Map<ClearanceId, List<EntryId>>()
+  for id, entries in @by_clearance {
+    if not is_needed[id] or logged.waits[id] == 0s { continue }
+    var usable = entries.filter(at => own_flaw(trip, @entries[at].approval, passage) is none)
+    usable.sort_by(at => @entries[at].approval.date)
+    options[id] = usable
+  }
+
+  Demand { run, is_logged: logged.since.map(date => date is not none), options }
 }
 
 // Paperwork is tried before its prerequisites, and one clearance's applications in the order of
 // their runs, so that it's the latest survey that stays.
 fn Listing.leave_out_needless(edit self, trip: Journey, runs: [Run]) {
-  for at in @repeats.sorted_by(at => -@entries[at].application.clearance) {
-    if @first_need(trip, runs, at) is none { @entries[at].run = none }
+  for at in @repeated.reversed().flat_map(id => @by_clearance[id]) {
+    if @first_need(trip.plan, runs, at) is none { @settle(trip.plan, runs, at, none) }
   }
 }
 
 // This goes from the last to the first, so a run that could use either of two keeps its own.
 fn Listing.move_to_first_needs(edit self, trip: Journey, runs: [Run]) {
-  for at in @repeats.reversed() {
-    if @entries[at].run is not none
-        and @first_need(trip, runs, at) is some(run)
-        and @may_move(trip.plan, runs, at, run, without: at) {
-      @entries[at].run = run
-    }
+  for at in reverse @repeated.flat_map(id => @by_clearance[id]).sorted() {
+    listed = @entries[at].run else continue
+    need = @first_need(trip.plan, runs, at)
+    has_to_stay = need is some(run) and run != listed and not @may_move(trip.plan, runs, at, run)
+    @settle(trip.plan, runs, at, if has_to_stay { listed } else { need })
+  }
+}
 
-    @entries[at].is_final = true
+fn Listing.settle(edit self, plan: Plan, runs: [Run], at: EntryId, run: Size?) {
+  @entries[at].run = run
+  @entries[at].is_final = true
+  id = @entries[at].application.clearance
+  for i in 0..@demands.size {
+    if @demands[i].choice[id] == at and @demands[i].run < (run else runs.size) {
+      @demands[i].choice = @choose(plan, runs, @demands[i]) else panic("no run loses what it needs")
+    }
   }
 }
 
 // The first run that wouldn't be cleared without this entry.
-fn Listing.first_need(self, trip: Journey, runs: [Run], without: Size) -> Size? {
-  for run, support in @supports {
-    if not support.planned.any(((at, _)) => at == without) { continue }
+fn Listing.first_need(self, plan: Plan, runs: [Run], at: EntryId) -> Size? {
+  id = @entries[at].application.clearance
+  @demands.first_where(demand => {
+    demand.choice[id] == at
+      and (demand.options[id].all(other => other == at or @entries[other].run is none)
+        or @choose(plan, runs, demand, without: at) is none)
+  })?.run
+}
 
-    var approvals = copy support.logged
-    for (at, approval) in support.planned {
-      listed = @entries[at].run else continue
-      if at == without { continue }
-      if listed <= run
-          or (not @entries[at].is_final and @may_move(trip.plan, runs, at, run, without)) {
-        approvals.push(approval)
-      }
-    }
+// Picks each clearance's oldest valid entry, since the most can rest on that. Returns none if the
+// passage can't be cleared.
+fn Listing.choose(
+  self,
+  plan: Plan,
+  runs: [Run],
+  demand: Demand,
+  without: EntryId? = none,
+) -> Choice? {
+  var choice = List<EntryId?>.filled(plan.clearances.size, none)
+  for id, options in demand.options {
+    found = try options.first_where(at => {
+      @is_available(runs, at, demand.run, without)
+        and plan.clearances[id].prerequisites.all(each => {
+          demand.is_logged[each]
+            or (choice[each] is some(other)
+              and @entries[other].approval.date <= @entries[at].approval.date)
+        })
+    })
 
-    gaps = uncovered(trip, approvals, runs[run].passages, runs[run].stop)
-    if gaps.any(gap => not gap.is_empty()) { return run }
+    choice[id] = found
   }
 
-  none
+  choice
+}
+
+// Whether the entry is listed by this run, or could still be moved up to it. For that, it has to be
+// granted before the run leaves, and before anything from there on that needs it is applied for.
+fn Listing.is_available(self, runs: [Run], at: EntryId, run: Size, without: EntryId?) -> Bool {
+  entry = @entries[at]
+  listed = entry.run else return false
+  if at == without { return false }
+  if listed <= run { return true }
+
+  not entry.is_final
+    and entry.application.granted <= runs[run].departure()
+    and @dependents[entry.application.clearance].all(id => @by_clearance[id].all(other => {
+      other == without
+        or not (@entries[other].run is some(its_run) and its_run >= run)
+        or entry.application.granted <= @entries[other].application.apply
+    }))
 }
 
 // Whether the entry is granted by the time that the run leaves, and listing it there would have
 // nothing applied for before a prerequisite from its own run or an earlier one is granted.
-fn Listing.may_move(self, plan: Plan, runs: [Run], at: Size, run: Size, without: Size) -> Bool {
+fn Listing.may_move(self, plan: Plan, runs: [Run], at: EntryId, run: Size) -> Bool {
   moved = @entries[at].application
-  for position, other in @entries {
+  for other in @entries {
     listed = other.run else continue
-    if position == without { continue }
     if listed >= run and is_too_soon(plan, other.application, moved) { return false }
     if listed <= run and is_too_soon(plan, moved, other.application) { return false }
   }
@@ -131,22 +228,6 @@ fn Listing.listed_under(self, run: Size) -> List<Application> {
   }
 
   applications.sorted_by(each => each.clearance)
-}
-
-fn support_for(trip: Journey, entries: [Entry], run: Run) -> Support {
-  is_needed = trip.plan.needed_between(run.start, run.stop)
-  drive = Period { from: run.departure(), until: run.arrival() }
-  var planned = List<(Size, Approval)>()
-  for at, Entry { application, .. } in entries {
-    if is_needed[application.clearance] and application.period.overlaps(drive) {
-      planned.push((at, as_logged(trip, application)))
-    }
-  }
-
-  // Within a minute, prerequisites are logged first.
-  planned.sort_by(((_, approval)) => (approval.date, approval.clearance))
-  logged = trip.approvals.filter(each => is_needed[each.clearance] and each.period.overlaps(drive))
-  Support { logged, planned }
 }
 
 // A notice is logged when it's given, and anything else when it's granted.

@@ -290,7 +290,7 @@ pub fn latest_flaw(trip: Journey, id: ClearanceId, passage: Passage) -> Flaw? {
 }
 
 // What's wrong with the approval itself, leaving its prerequisites aside.
-fn own_flaw(trip: Journey, approval: Approval, passage: Passage) -> Flaw? {
+pub fn own_flaw(trip: Journey, approval: Approval, passage: Passage) -> Flaw? {
   claim (result is none) == stands(trip, approval, passage)
 
   clearance = trip.plan.clearances[approval.clearance]
