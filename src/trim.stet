@@ -15,6 +15,8 @@ pub fn trimmed(trip: Journey, take runs: List<Run>) -> List<Run> {
 
   // Leaving out one application may free another, which was only there for its sake.
   loop {
+    invariant if is_workable(trip, old runs) { is_workable(trip, runs) }
+
     var listing = Listing(trip, runs)
     listing.leave_out_needless(trip, runs)
     listing.move_to_first_needs(trip, runs)
@@ -31,6 +33,26 @@ type Entry {
   approval: Approval,
   run: Size?,              // The run that it's listed under, or none if it's left out.
   is_final: Bool = false,  // Until it is, an earlier run may count on having it moved there.
+}
+
+// Each entry that's listed can be applied for on its date, and is granted in time for its run.
+spec fn are_in_time(trip: Journey, runs: [Run], entries: [Entry]) -> Bool {
+  every entry in entries {
+    if entry.run is some(listed) {
+      runs.get(listed) is some(run)
+        and trip.plan.clearances.get(entry.application.clearance) is some(clearance)
+        and trip.now <= entry.application.apply
+        and entry.application.apply + clearance.lead == entry.application.granted
+        and entry.application.granted <= run.departure()
+        and every other in entries {
+          if other.run is some(earlier)
+              and earlier <= listed
+              and clearance.prerequisites.has(other.application.clearance) {
+            other.application.granted <= entry.application.apply
+          }
+        }
+    }
+  }
 }
 
 // The new paperwork that one passage calls for.
@@ -59,6 +81,8 @@ type Listing {
 }
 
 fn Listing.new(trip: Journey, runs: [Run]) -> Listing {
+  claim if is_workable(trip, runs) { are_in_time(trip, runs, result.entries) }
+
   entries = entries_of(trip, runs)
   var by_clearance = List.filled(trip.plan.clearances.size, List<EntryId>())
   for at, entry in entries { by_clearance[entry.application.clearance].push(at) }
@@ -76,6 +100,10 @@ fn Listing.new(trip: Journey, runs: [Run]) -> Listing {
 }
 
 fn entries_of(trip: Journey, runs: [Run]) -> List<Entry> {
+  claim every entry in result {
+    entry.run is some(at) and runs.get(at) is some(run) and run.applications.has(entry.application)
+  }
+
   var entries = List<Entry>()
   for run, each in runs {
     for application in each.applications {
@@ -120,28 +148,39 @@ fn Listing.demand_of(self, trip: Journey, run: Size, passage: Passage) -> Demand
 // Paperwork is tried before its prerequisites, and one clearance's applications in the order of
 // their runs, so that it's the latest survey that stays.
 fn Listing.leave_out_needless(edit self, trip: Journey, runs: [Run]) {
+  claim if are_in_time(trip, runs, old @entries) { are_in_time(trip, runs, @entries) }
+
   for at in @repeated.reversed().flat_map(id => @by_clearance[id]) {
-    if @first_need(trip.plan, runs, at) is none { @settle(trip.plan, runs, at, none) }
+    if @first_need(trip.plan, runs, at) is none { @settle(trip, runs, at, none) }
   }
 }
 
 // This goes from the last to the first, so a run that could use either of two keeps its own.
 fn Listing.move_to_first_needs(edit self, trip: Journey, runs: [Run]) {
+  claim if are_in_time(trip, runs, old @entries) { are_in_time(trip, runs, @entries) }
+
   for at in reverse @repeated.flat_map(id => @by_clearance[id]).sorted() {
-    listed = @entries[at].run else continue
-    need = @first_need(trip.plan, runs, at)
-    has_to_stay = need is some(run) and run != listed and not @may_move(trip.plan, runs, at, run)
-    @settle(trip.plan, runs, at, if has_to_stay { listed } else { need })
+    invariant if are_in_time(trip, runs, old @entries) { are_in_time(trip, runs, @entries) }
+
+    if @entries[at].run is not none { @settle(trip, runs, at, @first_need(trip.plan, runs, at)) }
   }
 }
 
-fn Listing.settle(edit self, plan: Plan, runs: [Run], at: EntryId, run: Size?) {
-  @entries[at].run = run
+// Leaves the entry out, or lists it under a run for good. It stays where it is if it can't be
+// moved.
+fn Listing.settle(edit self, trip: Journey, runs: [Run], at: EntryId, run: Size?) {
+  require at < @entries.size, @entries[at].run is not none
+  claim if are_in_time(trip, runs, old @entries) { are_in_time(trip, runs, @entries) }
+
+  has_to_stay =
+    run is some(to) and run != @entries[at].run and not @may_move(trip.plan, runs, at, to)
+  if not has_to_stay { @entries[at].run = run }
   @entries[at].is_final = true
   id = @entries[at].application.clearance
   for i in 0..@demands.size {
-    if @demands[i].choice[id] == at and @demands[i].run < (run else runs.size) {
-      @demands[i].choice = @choose(plan, runs, @demands[i]) else panic("no run loses what it needs")
+    if @demands[i].choice[id] == at and @demands[i].run < (@entries[at].run else runs.size) {
+      @demands[i].choice =
+        @choose(trip.plan, runs, @demands[i]) else panic("no run loses what it needs")
     }
   }
 }
@@ -202,6 +241,16 @@ fn Listing.is_available(self, runs: [Run], at: EntryId, run: Size, without: Entr
 // Whether the entry is granted by the time that the run leaves, and listing it there would have
 // nothing applied for before a prerequisite from its own run or an earlier one is granted.
 fn Listing.may_move(self, plan: Plan, runs: [Run], at: EntryId, run: Size) -> Bool {
+  require at < @entries.size, run < runs.size
+  claim if result {
+    @entries[at].application.granted <= runs[run].departure() and every other in @entries {
+      if other.run is some(listed) {
+        (listed < run or not is_too_soon(plan, other.application, @entries[at].application))
+          and (listed > run or not is_too_soon(plan, @entries[at].application, other.application))
+      }
+    }
+  }
+
   moved = @entries[at].application
   for other in @entries {
     listed = other.run else continue
@@ -222,12 +271,29 @@ fn Listing.applied_to(self, runs: [Run]) -> List<Run> {
 }
 
 fn Listing.listed_under(self, run: Size) -> List<Application> {
-  var applications = List<Application>()
-  for entry in @entries {
-    if entry.run == run { applications.push_unique(entry.application) }
+  claim every each in result {
+    any entry in @entries { entry.run == run and entry.application == each }
   }
 
-  applications.sorted_by(each => each.clearance)
+  claim every i, each in result {
+    every ahead in result[..i] { ahead != each and ahead.clearance <= each.clearance }
+  }
+
+  listed = @entries
+    .filter(each => each.run == run)
+    .map(each => each.application)
+    .sorted_by(each => each.clearance)
+  var applications = List<Application>()
+  for at, application in listed {
+    invariant every each in applications { listed[..at].has(each) }
+    invariant every i, each in applications {
+      every ahead in applications[..i] { ahead != each and ahead.clearance <= each.clearance }
+    }
+
+    applications.push_unique(application)
+  }
+
+  applications
 }
 
 // A notice is logged when it's given, and anything else when it's granted.
