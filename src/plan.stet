@@ -38,7 +38,11 @@ pub fn Clearance.wait_for(self, hours: Hours?, passage: Passage) -> Wait {
   if hours is not none and @legs.has(passage.leg) { wait_for(hours, passage.period) } else { 0s }
 }
 
-pub type Plan { pub readonly route: Route, pub readonly clearances: List<Clearance> }
+pub type Plan {
+  pub readonly route: Route,
+  pub readonly clearances: List<Clearance>,
+  needed: List<List<Bool>>,  // What needed_on returns for each leg, since every search asks.
+}
   // Each clearance comes after its prerequisites, so one pass over the list follows every chain.
   claim is_in_dependency_order(@clearances)
 
@@ -48,6 +52,10 @@ pub type Plan { pub readonly route: Route, pub readonly clearances: List<Clearan
   // No leg can be driven without paperwork.
   claim every leg in 0..@route.legs.size {
     any each in @clearances { each.legs.has(leg) }
+  }
+
+  claim every leg, marks in @needed {
+    is_spread(@clearances, @clearances.map(each => each.legs.has(leg)), marks, 0)
   }
 
 spec fn is_in_dependency_order(clearances: [Clearance]) -> Bool {
@@ -132,7 +140,16 @@ pub fn Plan.new(take route: Route, requirements: [Requirement]) -> Plan {
     if not covered.has(id) { fail PlanError.leg_without_paperwork(leg.name) }
   }
 
-  Plan { route, clearances }
+  var needed = List<List<Bool>>()
+  for leg in 0..route.legs.size {
+    invariant needed.size == leg and every done, marks in needed {
+      is_spread(clearances, clearances.map(each => each.legs.has(done)), marks, 0)
+    }
+
+    needed.push(with_prerequisites(clearances, clearances.map(each => each.legs.has(leg))))
+  }
+
+  Plan { route, clearances, needed }
 }
 
 // Returns the positions of the requirements, each after those of its prerequisites.
@@ -200,7 +217,7 @@ pub fn Plan.needed_on(self, leg: LegId) -> List<Bool> {
     spread_is_needed(self, leg, result, 0)
   }
 
-  @with_prerequisites(@clearances.map(clearance => clearance.legs.has(leg)))
+  @needed[leg]
 }
 
 // The same, for all of the legs from a place to the end of the route.
@@ -212,27 +229,29 @@ pub fn Plan.needed_from(self, place: PlaceId) -> List<Bool> {
     spread_has_needed(self, place, result, 0)
   }
 
-  @with_prerequisites(@clearances.map(clearance => clearance.legs.any(leg => leg >= place)))
+  with_prerequisites(
+    @clearances,
+    @clearances.map(clearance => clearance.legs.any(leg => leg >= place)),
+  )
 }
 
 // `after` marks just what `before` does, and the prerequisites of what it marks from `first` on.
-spec fn is_spread(plan: Plan, before: [Bool], after: [Bool], first: Size) -> Bool {
-  count = plan.clearances.size
+spec fn is_spread(clearances: [Clearance], before: [Bool], after: [Bool], first: Size) -> Bool {
+  count = clearances.size
   before.size == count and after.size == count and every id in 0..count {
     after[id]
-      == (before[id] or any later in first..count {
-        after[later] and plan.clearances[later].prerequisites.has(id)
-      })
+      == (before[id]
+        or any later in first..count { after[later] and clearances[later].prerequisites.has(id) })
   }
 }
 
-fn Plan.with_prerequisites(self, take is_needed: List<Bool>) -> List<Bool> {
-  proved require is_needed.size == @clearances.size
-  claim is_spread(self, old is_needed, result, 0)
+fn with_prerequisites(clearances: [Clearance], take is_needed: List<Bool>) -> List<Bool> {
+  proved require is_needed.size == clearances.size, is_in_dependency_order(clearances)
+  claim is_spread(clearances, old is_needed, result, 0)
 
-  for id, clearance in reverse @clearances {
+  for id, clearance in reverse clearances {
     // Prerequisites come earlier, so the marks from `id` on are final.
-    invariant is_spread(self, old is_needed, is_needed, id)
+    invariant is_spread(clearances, old is_needed, is_needed, id)
 
     if not is_needed[id] { continue }
     spec so_far = is_needed
@@ -249,7 +268,12 @@ fn Plan.with_prerequisites(self, take is_needed: List<Bool>) -> List<Bool> {
 }
 
 proof fn spread_is_needed(plan: Plan, leg: LegId, marks: [Bool], first: Size) {
-  require is_spread(plan, plan.clearances.map(clearance => clearance.legs.has(leg)), marks, 0)
+  require is_spread(
+    plan.clearances,
+    plan.clearances.map(clearance => clearance.legs.has(leg)),
+    marks,
+    0,
+  )
   decreases marks.size - first
   claim every id in first..marks.size { marks[id] == plan.needs(leg, id) }
 
@@ -257,7 +281,12 @@ proof fn spread_is_needed(plan: Plan, leg: LegId, marks: [Bool], first: Size) {
 }
 
 proof fn spread_has_needed(plan: Plan, place: PlaceId, marks: [Bool], first: Size) {
-  require is_spread(plan, plan.clearances.map(each => each.legs.any(leg => leg >= place)), marks, 0)
+  require is_spread(
+    plan.clearances,
+    plan.clearances.map(each => each.legs.any(leg => leg >= place)),
+    marks,
+    0,
+  )
   decreases marks.size - first
   claim every id in first..marks.size {
     if plan.needs_from(place, id) { marks[id] }
