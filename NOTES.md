@@ -3,7 +3,7 @@
 ## Open questions about the spec
 - Should the forecast's dates be worked out again once an application is left out? The ticket keeps "the others on their dates", so for now they aren't. A run can then wait out the lead time of a permit that it no longer applies for.
 - Should a survey leave time for a later run's permit before its own run leaves? It always has, and the ticket only excludes paperwork that no remaining leg needs. So a survey can be ordered sooner than that permit's own run calls for, even if the permit is already held.
-- Where does an application go if the first run that needs it would list it with, or after, a prerequisite that's granted later than it's applied for? For now "prerequisites first" wins, and it stays under the earlier run whose paperwork it's applied for on. About one random journey in 20,000 has this.
+- Does "before its prerequisites are granted" include a new prerequisite when an older approval of it would do? For now it does, if that's listed under the same run or an earlier one, as it always has. So a survey is kept if its stand-in would be listed above paperwork that's applied for before the stand-in is granted. Likewise, an application stays under the run that it was planned for, if the first that needs it would put it below such a prerequisite. About one random journey in 20,000 has either.
 
 ## Rules that must always hold
 1. The convoy is never cleared onto a leg unless it has valid paperwork all the way to a stopping place long enough for it.

@@ -137,6 +137,29 @@ test "a run keeps its time when the permit that it waited for is left out" {
     == ["0-1 at 120 [survey permit]", "1-2 at 192 [survey]", "2-3 at 216 []", "3-4 at 240 []"]
 }
 
+test "a run keeps its time even if all of its applications are left out" {
+  var trip = start(Plan(by_night(), [
+    paper(:survey, "survey", "a b c d"),
+    paper(:permit, "permit", "a c", lead: 120, needs: "survey"),
+  ]))
+  for leg in ["b", "c"] { trip.record(hour(0), :roadworks(leg, hours(0, 72))) }
+  expect outline(trip)
+    == ["0-1 at 120 [survey permit]", "1-2 at 144 [survey]", "2-3 at 192 []", "3-4 at 216 []"]
+}
+
+test "a survey isn't moved above a permit that's applied for sooner, even if an old one backs that" {
+  var trip = start(Plan(by_night(), [
+    paper(:survey, "survey", "a b c d"),
+    paper(:permit, "permit", "b", lead: 10, needs: "survey"),
+    paper(:permit, "town", "d", lead: 60, needs: "survey"),
+  ]))
+  approve(edit trip, "survey")
+  trip.record(hour(0), :roadworks("a", hours(0, 10)))
+  trip.record(hour(0), :roadworks("c", hours(0, 20)))
+  expect outline(trip)
+    == ["0-1 at 24 [survey]", "1-2 at 48 [permit]", "2-3 at 72 [survey]", "3-4 at 96 [town]"]
+}
+
 test "no paperwork helps if there's nowhere long enough to stop" {
   var trip = fully_approved()
   trip.record(hour(0), :trailer(of_length(101)))
