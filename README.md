@@ -46,6 +46,8 @@ Sooner way out, not cleared: leave roundabout 2027-03-01T10:00, reach truck-stop
   2027-03-01T09:00  book police  valid from 2027-03-01T10:00
 ```
 
+The forecast lists each application under the first run that needs it, and leaves out any that it can do without. To follow it, log each when it's granted, or a notice when it's given, and **within a minute, log prerequisites first**. Two runs that apply for the same thing are joined if the whole forecast then gets farther, or as far with fewer applications.
+
 If the forecast ends early, paperwork that a leg past its end needs, directly or as a prerequisite, isn't called still good. Unless it's a renewal, it's listed under `Not certain, since it's needed past the forecast:`.
 
 ## The plan and the log
@@ -105,7 +107,7 @@ There's no line if the convoy isn't cleared to move, or is standing where it doe
 ## The library
 Build a `Route` and a `Plan`, start a `Journey`, `record` events on it, and ask for its `Outlook`, and for that outlook's `sooner_way_out` and `latest_departure`. A `Leg`, a `Requirement` and an approval's `Terms` may have `Hours`, which are built from `Window`s or read by `hours_text.parse`. None of it reads files or the clock. [examples/library.stet](examples/library.stet) is a whole example, and `plan_file` and `log_file` read the formats above.
 
-To read the code, follow src/ in this order: hours, route, plan, journey, validity, reach, line_up, run, search, schedule, lasting, cover, slack, outlook. waiting and farthest hold only the proofs for reach, and lateness those for slack.
+To read the code, follow src/ in this order: hours, route, plan, journey, validity, reach, line_up, run, search, trim, schedule, lasting, cover, slack, outlook. waiting and farthest hold only the proofs for reach, and lateness those for slack.
 
 ## What's proved, and what's tested
 The proofs start at the requirements and events that the library is given, and stop at the `Outlook`, its sooner way out and its latest departure. They don't rule out a crash or a call that never ends. **They only hold for the journey that the outlook was made from**, so if you use the library, make a new outlook whenever the journey changes.
@@ -125,7 +127,7 @@ Proved, of every `Outlook`:
 - No renewal is listed twice, or ahead of anything that it rests on, however long the chain.
 
 Proved, of each run in the forecast, and of a sooner way out:
-- No application is listed twice in one run, or ahead of anything in that run that it rests on.
+- No application is listed twice in one run, or ahead of anything in that run that it rests on. A sooner way out has at most one for each clearance.
 - No application is to be made in the past, or before a direct prerequisite from its own run or an earlier one is granted. Every lead time is over when its run leaves.
 - Each drive is within its leg's hours. For each clearance that lists the leg, it's within the hours in the plan, or those of a valid approval in the log.
 - A sooner way out is only offered where the convoy doesn't fit. It leaves before the cleared timetable does, and names the next bay that's long enough.
@@ -142,12 +144,14 @@ Proved, of the latest departure:
 Only tested, against a slow model on 2,000 to 8,000 random journeys, each with hours and without. Their plans come in any order, and their logs have every kind of entry, spread over time:
 - The two files are read just as they were written.
 - The printed report has the right stop, timetable and waits, everything that's still good or not certain, a true reason for each renewal, and its lists in order.
-- `--slack` prints the right time under the timetable, and changes nothing else in the report.
-- Following the forecast gets the convoy through, and it only asks for what a run lacks. If waiting at a bay is enough for a run, it asks for nothing and leaves as soon as it can. It's planned a stop at a time, so it may not be the quickest or the cheapest overall.
+- `--slack` prints the right times under the timetable, and changes nothing else in the report. The convoy may leave at every time that the line allows.
+- Following the forecast gets the convoy through, and it only asks for what a run lacks. If waiting at a bay is enough for a run, it asks for nothing and leaves as soon as it can, except that it keeps its time if an application that it waited for is left out. It's planned a stop at a time, so it may not be the quickest or the cheapest overall.
+- No application could be left out of the forecast, and each is listed under the first run that needs it. NOTES.md has the rare cases in which waiting for a prerequisite comes first. Paperwork that no remaining leg needs has no bearing on a run's dates.
+- Halting at a bay that a run drives past would make the forecast worse, and joining two runs that apply for the same thing wouldn't make it better. These two tests plan the other forecasts with the program's own runs.
 - A first run from a bay has the fewest applications that any departure would, and leaves as soon as it can with that many. If the forecast ends early for want of a run, the hours are blamed just when those in the plan never line up.
 - A run from a place where the convoy doesn't fit leaves as soon as renewals allow.
 - A sooner way out is offered whenever there is one, and asks for just what it lacks. Following it gets the convoy cleared for the time that it shows.
 
-Only tested, on fewer cases: `--at` and `--replay`, the messages for mistakes, the exit codes, when runs are joined, and how soon a later run that needs renewals can leave a bay.
+Only tested, on fewer cases: `--at` and `--replay`, the messages for mistakes, the exit codes, and how soon a later run that needs renewals can leave a bay.
 
-A report on 50 legs and 200 clearances usually takes a few hundredths of a second, and under a second even if the paperwork lasts for years and the hours never line up. The exceptions that were found have clearances of about twenty legs or more, and approvals with hours of their own whose starts are spread over a year or more. They also have either no bay for all 50 legs, or a short booking for the whole route. Those take one to four seconds. `--slack` adds under a tenth of a second on 50 legs, and `--replay` makes a report for each entry. On 500 legs with 2,000 clearances of one leg each, a report takes under a second. It's much slower if one clearance for the whole route has to be redone for run after run: the worst input tried took over two minutes on 500 legs.
+A report on 50 legs and 200 clearances usually takes a few hundredths of a second, and under a second even if the paperwork lasts for years and the hours never line up. The exceptions that were found have clearances of about twenty legs or more, and approvals with hours of their own whose starts are spread over a year or more. They also have either no bay for all 50 legs, or a short booking for the whole route. Those take one to four seconds. Trying joins takes most of an ordinary report's time, and about a second if each of 50 runs could be joined to any other and none should be. `--slack` adds under a tenth of a second on 50 legs. `--replay` makes a report for each entry, so 200 entries can take a few seconds. On 500 legs with 2,000 clearances of one leg each, a report takes under a second. It's much slower if one clearance for the whole route has to be redone for run after run: on 500 legs, that takes about half a minute if the runs can be joined, and the worst input tried took over two minutes.
