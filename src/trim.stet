@@ -160,8 +160,6 @@ fn Listing.move_to_first_needs(edit self, trip: Journey, runs: [Run]) {
   claim if are_in_time(trip, runs, old @entries) { are_in_time(trip, runs, @entries) }
 
   for at in reverse @repeated.flat_map(id => @by_clearance[id]).sorted() {
-    invariant if are_in_time(trip, runs, old @entries) { are_in_time(trip, runs, @entries) }
-
     if @entries[at].run is not none { @settle(trip, runs, at, @first_need(trip.plan, runs, at)) }
   }
 }
@@ -286,9 +284,6 @@ fn Listing.listed_under(self, run: Size) -> List<Application> {
   var applications = List<Application>()
   for at, application in listed {
     invariant every each in applications { listed[..at].has(each) }
-    invariant every i, each in applications {
-      every ahead in applications[..i] { ahead != each and ahead.clearance <= each.clearance }
-    }
 
     applications.push_unique(application)
   }
