@@ -48,7 +48,7 @@ fn Schedule.add_run(
 ) -> Bool {
   claim if is_workable(trip, old @runs) { is_workable(trip, @runs) }
 
-  (start, from) = (@end(origin), ready_after(@runs, ready))
+  start = @end(origin)
   if start == trip.plan.route.legs.size { return false }
   bay = trip.plan.route.next_stop(start, trip.convoy) else {
     @obstacle = :nowhere_to_stop
@@ -56,11 +56,10 @@ fn Schedule.add_run(
   }
 
   stop = halts.first_where(each => each > start) else bay
-  next = best_run(trip, @runs, start, stop, from) catch _ {
-    best_run(trip, @runs, start, bay, from) catch obstacle {
-      @obstacle = obstacle
-      return false
-    }
+  next = best_run(trip, @runs, start, stop, ready_after(@runs, ready)) catch obstacle {
+    if stop > bay { return @add_run(trip, origin, ready, []) }
+    @obstacle = obstacle
+    return false
   }
 
   @runs.push(next)
