@@ -154,4 +154,4 @@ Only tested, against a slow model on 2,000 to 8,000 random journeys, each with h
 
 Only tested, on fewer cases: `--at` and `--replay`, the messages for mistakes, the exit codes, and how soon a later run that needs renewals can leave a bay.
 
-A report on 50 legs and 200 clearances usually takes a few hundredths of a second, and under a second even if the paperwork lasts for years and the hours never line up. The exceptions that were found have clearances of about twenty legs or more, and approvals with hours of their own whose starts are spread over a year or more. They also have either no bay for all 50 legs, or a short booking for the whole route. Those take one to four seconds. Trying joins takes most of an ordinary report's time, and about a second if each of 50 runs could be joined to any other and none should be. `--slack` adds under a tenth of a second on 50 legs. `--replay` makes a report for each entry, so 200 entries can take a few seconds. On 500 legs with 2,000 clearances of one leg each, a report takes under a second. It's much slower if one clearance for the whole route has to be redone for run after run: on 500 legs, that takes about half a minute if the runs can be joined, and the worst input tried took over two minutes.
+A report on 50 legs and 200 clearances usually takes a few hundredths of a second, and under a second even if the paperwork lasts for years and the hours never line up. The exceptions that were found have clearances of about twenty legs or more, and approvals with hours of their own whose starts are spread over a year or more. They also have either no bay for all 50 legs, or a short booking for the whole route. Those take from a second to several. Trying joins takes most of an ordinary report's time, and about a second if each of 50 runs could be joined to any other and none should be. `--slack` adds under a tenth of a second on 50 legs. `--replay` makes a report for each entry, so 200 entries can take a few seconds. On 500 legs with 2,000 clearances of one leg each, a report takes under a second. It's much slower if one clearance for the whole route has to be redone for run after run: on 500 legs, that takes about half a minute if the runs can be joined, and the worst input tried took over two minutes.
