@@ -1,10 +1,5 @@
 # Notes
 
-## Open questions about the spec
-- Should the forecast's dates be worked out again once an application is left out? The ticket keeps "the others on their dates", so for now they aren't. A run can then wait out the lead time of a permit that it no longer applies for.
-- Should a survey leave time for a later run's permit before its own run leaves? It always has, and the ticket only excludes paperwork that no remaining leg needs. So a survey can be ordered sooner than that permit's own run calls for, even if the permit is already held.
-- Does "before its prerequisites are granted" include a new prerequisite when an older approval of it would do? For now it does, if that's listed under the same run or an earlier one, as it always has. So a survey is kept if its stand-in would be listed above paperwork that's applied for before the stand-in is granted. Likewise, an application stays under the run that it was planned for, if the first that needs it would put it below such a prerequisite. About one random journey in 20,000 has either.
-
 ## Rules that must always hold
 1. The convoy is never cleared onto a leg unless it has valid paperwork all the way to a stopping place long enough for it.
 2. A permit covers only the dimensions it states.
@@ -36,9 +31,10 @@
 - Progress is a fact, so it's accepted even past where the convoy was cleared. It can't go backward. Until it reaches a place, the convoy is taken to be at the last one.
 - A convoy that's standing where it doesn't fit is warned, and is given its soonest way out, even if that means waiting there. That's on the paperwork it holds, if that will ever do, with any sooner way as an offer. Otherwise it's the soonest that renewals allow, even if a later start would need fewer.
 - In the forecast, all of a run's paperwork is granted before the run leaves, and a run is planned with at most one new approval of each clearance. One that can't last for several runs is applied for again. If a single run would need two, the forecast ends there, though the convoy is cleared if both are logged.
-- A survey is left as late as it can be while leaving time, before the run that it was planned for, for all that rests on it. That counts whatever a leg from that run on needs, directly or as a prerequisite, and nothing else.
+- A survey is left as late as it can be while leaving time, before the run that it was planned for, for all that rests on it. That counts whatever a leg from that run on needs, directly or as a prerequisite, and nothing else. So it leaves time for a later run's permit, even one that's already held.
+- Dates aren't worked out again when an application is left out, so a run can wait out the lead time of a permit that it no longer applies for.
 - Each application is listed under the first run that needs it, and keeps the dates of the run that it was planned for. So a run can list two of one clearance. If either of two surveys would do, the later one stays. A run that needs nothing keeps its heading.
-- New paperwork waits for any prerequisite that's listed under its own run or an earlier one, even a permit that's renewed only for its hours and hasn't lapsed.
+- New paperwork waits for any prerequisite that's listed under its own run or an earlier one, even if an older approval of that would do. An application isn't moved or left out if the list would then break this rule.
 - The forecast is in order run by run. A prerequisite that only has to be redone for a later run is listed under that run, below paperwork that rests on the old approval. The list of renewals always has it first.
 - If any two runs would apply for the same thing, they're joined into one, with all between them, when the hours let it be driven without a halt, it keeps the convoy no longer where it doesn't fit, and the whole forecast is better for it. Paperwork that wouldn't last for the joined run is then renewed too.
 - One forecast is better than another if it ends at a later place, or at the same place with fewer applications, counted once the needless ones are left out. No run drives past a bay if halting there would be as good.
