@@ -1209,3 +1209,228 @@ test "two runs that book one escort are joined, though the second is itself a jo
     """
   expect_report(road, log, expected)
 }
+
+test "a run still waits for a permit that has been left out" with scenarios {
+  road = """
+    place a bay=100
+    leg l1 drive=4h hours=22:00-05:00
+    place b bay=100
+    leg l2 drive=4h hours=22:00-05:00
+    place c bay=100
+    leg l3 drive=4h hours=22:00-05:00
+    place d bay=100
+    survey road legs=l1,l2,l3 lifetime=90d lead=1d
+    permit county legs=l1,l2,l3 lifetime=30d lead=10d needs=road
+    """
+  log = """
+    2027-03-01T08:00 trailer length=70 width=4 height=4 weight=60
+    2027-03-01T08:00 roadworks l2 from=2027-03-01T08:00 until=2027-03-09T08:00
+    """
+  expected = """
+    As of 2027-03-01T08:00 the convoy is at a.
+    It is 70 m long, 4 m wide and 4 m high, and weighs 60 t.
+
+    Not cleared to leave a.
+
+    Renewals, in order:
+      1.  road    not approved yet, and needed for l1
+      2.  county  not approved yet, and needed for l1
+
+    Forecast, not cleared: leave a 2027-03-12T22:00, reach b 2027-03-13T02:00.
+      2027-03-01T22:00  order road        valid from 2027-03-02T22:00
+      2027-03-02T22:00  apply for county  valid from 2027-03-12T22:00
+    Forecast, not cleared: leave b 2027-03-19T22:00, reach c 2027-03-20T02:00.
+      2027-03-08T22:00  order road  valid from 2027-03-09T22:00
+    Forecast, not cleared: leave c 2027-03-20T22:00, reach d 2027-03-21T02:00.
+    """
+  expect_report(road, log, expected)
+}
+
+test "--slack ends when the drive would meet roadworks" with scenarios {
+  road = """
+    place a bay=100
+    leg l1 drive=2h
+    place b bay=100
+    permit county legs=l1 lifetime=28d lead=5d
+    """
+  log = """
+    2027-03-01T08:00 trailer length=70 width=4 height=4 weight=60
+    2027-03-01T08:00 approve county length=70 width=4 height=4 weight=60
+    2027-03-01T08:00 roadworks l1 from=2027-03-01T12:30 until=2027-03-01T13:00
+    """
+  expected = """
+    As of 2027-03-01T08:00 the convoy is at a.
+    It is 70 m long, 4 m wide and 4 m high, and weighs 60 t.
+
+    Cleared all the way to b, leaving 2027-03-01T08:00 and arriving 2027-03-01T10:00.
+      2027-03-01T08:00  l1  a to b
+    Cleared to leave at any time up to 2027-03-01T10:30.
+
+    Still good:
+      county
+    """
+  expect_report(road, log, expected, command: "plan log --slack")
+}
+
+test "days only belong to the window that they're written on" with scenarios {
+  road = """
+    place a bay=100
+    leg l1 drive=2h hours=mon-fri/09:00-12:00,13:00-17:00
+    place b bay=100
+    permit county legs=l1 lifetime=28d lead=5d
+    """
+  log = """
+    2027-03-01T08:00 trailer length=70 width=4 height=4 weight=60
+    2027-03-01T08:00 approve county length=70 width=4 height=4 weight=60
+    2027-03-01T08:00 delay until=2027-03-06T08:00
+    """
+  expected = """
+    As of 2027-03-01T08:00 the convoy is at a.
+    It is 70 m long, 4 m wide and 4 m high, and weighs 60 t.
+
+    Cleared all the way to b, leaving 2027-03-06T13:00 and arriving 2027-03-06T15:00.
+      2027-03-06T13:00  l1  a to b
+
+    Still good:
+      county
+    """
+  expect_report(road, log, expected)
+}
+
+test "a tighter approval doesn't replace the old one" with scenarios {
+  road = """
+    place a bay=100
+    leg l1 drive=2h
+    place b bay=100
+    permit county legs=l1 lifetime=28d lead=5d
+    """
+  log = """
+    2027-03-01T08:00 trailer length=70 width=4 height=4 weight=60
+    2027-03-01T08:00 approve county length=70 width=4 height=4 weight=60
+    2027-03-02T08:00 approve county length=60 width=4 height=4 weight=60 hours=22:00-05:00
+    """
+  expected = """
+    As of 2027-03-02T08:00 the convoy is at a.
+    It is 70 m long, 4 m wide and 4 m high, and weighs 60 t.
+
+    Cleared all the way to b, leaving 2027-03-02T08:00 and arriving 2027-03-02T10:00.
+      2027-03-02T08:00  l1  a to b
+
+    Still good:
+      county
+    """
+  expect_report(road, log, expected)
+}
+
+test "a bay that's a millimetre short ends the forecast" with scenarios {
+  road = """
+    place a bay=100
+    leg l1 drive=2h
+    place b bay=69.999
+    permit county legs=l1 lifetime=28d lead=5d
+    """
+  log = """
+    2027-03-01T08:00 trailer length=70 width=4 height=4 weight=60
+    2027-03-01T08:00 approve county length=70 width=4 height=4 weight=60 from=2027-03-05T08:00
+    """
+  expected = """
+    As of 2027-03-01T08:00 the convoy is at a.
+    It is 70 m long, 4 m wide and 4 m high, and weighs 60 t.
+
+    Not cleared to leave a.
+
+    Renewals, in order:
+      1.  county  starts at 2027-03-05T08:00, too late for l1
+
+    There is no forecast past a: no stopping place after it is 70 m long.
+    Paperwork past there is judged as if the convoy drove straight on.
+    """
+  expect_report(road, log, expected)
+}
+
+test "--replay shows a permit lost to a heavier trailer, and good again on the old one"
+    with scenarios {
+  road = """
+    place a bay=100
+    leg l1 drive=2h
+    place b bay=100
+    permit county legs=l1 lifetime=28d lead=5d
+    """
+  log = """
+    2027-03-01T08:00 trailer length=70 width=4 height=4 weight=60
+    2027-03-01T08:00 approve county length=70 width=4 height=4 weight=60
+    2027-03-02T08:00 trailer length=70 width=4 height=4 weight=60.001
+    2027-03-03T08:00 trailer length=70 width=4 height=4 weight=60
+    2027-03-03T10:00 reached b
+    """
+  expected = """
+    2027-03-01T08:00 trailer length=70 width=4 height=4 weight=60
+      Not cleared to leave a.
+      Needs county.
+
+    2027-03-01T08:00 approve county length=70 width=4 height=4 weight=60
+      Cleared all the way to b, leaving 2027-03-01T08:00 and arriving 2027-03-01T10:00.
+
+    2027-03-02T08:00 trailer length=70 width=4 height=4 weight=60.001
+      Not cleared to leave a.
+      Needs county.
+
+    2027-03-03T08:00 trailer length=70 width=4 height=4 weight=60
+      Cleared all the way to b, leaving 2027-03-03T08:00 and arriving 2027-03-03T10:00.
+
+    2027-03-03T10:00 reached b
+      Arrived at b.
+
+    As of 2027-03-03T10:00 the convoy is at b.
+    It is 70 m long, 4 m wide and 4 m high, and weighs 60 t.
+
+    Arrived at b.
+    """
+  expect_report(road, log, expected, command: "plan log --replay")
+}
+
+test "the forecast ends where one run would need two bookings" with scenarios {
+  road = """
+    place a bay=100
+    leg l1 drive=5h
+    place b
+    leg l2 drive=5h
+    place c bay=100
+    escort police legs=l1,l2 lifetime=8h lead=1d
+    """
+  log = """
+    2027-03-01T08:00 trailer length=70 width=4 height=4 weight=60
+    """
+  expected = """
+    As of 2027-03-01T08:00 the convoy is at a.
+    It is 70 m long, 4 m wide and 4 m high, and weighs 60 t.
+
+    Not cleared to leave a.
+
+    Renewals, in order:
+      1.  police  not approved yet, and needed for l1
+
+    There is no forecast past a: a new police would run out before the next stop.
+    Paperwork past there is judged as if the convoy drove straight on.
+    """
+  expect_report(road, log, expected)
+}
+
+test "a circle of prerequisites is refused" with scenarios {
+  road = """
+    place a bay=100
+    leg l1 drive=2h
+    place b bay=100
+    permit county legs=l1 lifetime=28d lead=5d needs=police
+    escort police legs=l1 lifetime=12h lead=1d needs=county
+    """
+  log = """
+    2027-03-01T08:00 trailer length=70 width=4 height=4 weight=60
+    """
+  with_example(() => {
+    write_file("plan", road)
+    write_file("log", log)
+    ran = run_command("plan log")
+    expect ran.exit_code == 1 and ran.stdout == "" and ran.stderr.contains("circle")
+  })
+}
