@@ -1,5 +1,10 @@
 // Plans the rest of the journey, from the farthest stop that the convoy is cleared to.
+//
+// All that's chosen here is where to halt, since joining two runs can save applying for the same
+// thing twice. The method is a local search: make a first draft, and then split or join one run at
+// a time for as long as that gives a better forecast.
 import ./journey { Journey }
+import ./plan { ClearanceId }
 import ./route { PlaceId }
 import ./run { Obstacle, Run, best_run, is_workable }
 import ./trim { trimmed }
@@ -10,20 +15,10 @@ pub data Schedule { runs: List<Run>, obstacle: Obstacle? = none }
 pub fn Schedule.new(trip: Journey, origin: PlaceId, ready: Moment) -> Schedule {
   claim is_workable(trip, result.runs)
 
-  var draft = Schedule { runs: [] }
-  while draft.add_run(trip, origin, ready, []) { join_repeats(trip, edit draft.runs, ready) }
-
-  // Those joins took no account of the later runs. So this goes round the runs until a change to
-  // none of them would improve the forecast as a whole.
-  var best = Candidate(trip, draft), at = 0, unchanged = 0
-  while unchanged < best.planned.size {
-    if (best.split(trip, ready, at) else best.join(trip, ready, at)) is some(better) {
-      best = better
-      unchanged = 0
-    } else {
-      at = (at + 1) % best.planned.size
-      unchanged += 1
-    }
+  var best = Candidate(trip, first_draft(trip, origin, ready)), last_changed = 0
+  while best.next_improvement(trip, last_changed) is some((better, at)) {
+    best = better
+    last_changed = at
   }
 
   best.forecast
@@ -32,23 +27,132 @@ pub fn Schedule.new(trip: Journey, origin: PlaceId, ready: Moment) -> Schedule {
 // Where the forecast ends, given where it began.
 pub fn Schedule.end(self, origin: PlaceId) -> PlaceId { @runs.last()?.stop else origin }
 
-fn ready_after(runs: [Run], ready: Moment) -> Moment {
-  last = runs.last() else return ready
-  last.arrival()
+// The better forecast gets farther, or failing that has fewer applications. If they tie, it's the
+// one that halts more often, so that no join is kept for nothing.
+fn Schedule.is_better_than(self, other: Schedule) -> Bool {
+  extra_legs = leg_count(@runs) - leg_count(other.runs)
+  if extra_legs != 0 { return extra_legs > 0 }
+  saved = application_count(other.runs) - application_count(@runs)
+  if saved != 0 { return saved > 0 }
+  @runs.size > other.runs.size
+}
+
+// Runs as they're planned, each knowing only those before it, and with no application left out.
+type Draft { origin: PlaceId, ready: Moment, runs: List<Run> = [], obstacle: Obstacle? = none }
+
+// A draft, and the forecast that it comes to once its needless applications are left out.
+type Candidate { draft: Draft, forecast: Schedule }
+
+spec fn is_sound(trip: Journey, candidate: Candidate) -> Bool {
+  is_workable(trip, candidate.draft.runs) and is_workable(trip, candidate.forecast.runs)
+}
+
+fn Candidate.new(trip: Journey, take draft: Draft) -> Candidate {
+  claim if is_workable(trip, draft.runs) { is_sound(trip, result) }
+
+  forecast = Schedule { runs: trimmed(trip, draft.runs), obstacle: draft.obstacle }
+  Candidate { draft, forecast }
+}
+
+// Where the search starts. It goes a bay at a time, and guesses at the joins as it goes. The search
+// undoes any that the whole forecast is no better for.
+//
+// Starting with no joins would give other answers, and mostly worse ones. The search takes one step
+// at a time, and only joins runs that list the same clearance once the draft is trimmed. Trimming
+// can move or drop a repeated application, and so hide a join that's worth making.
+fn first_draft(trip: Journey, origin: PlaceId, ready: Moment) -> Draft {
+  claim is_workable(trip, result.runs)
+
+  var draft = Draft { origin, ready }
+  while draft.add_run(trip, []) {
+    if draft.guess_join(trip) is some(joined) { draft = joined }
+  }
+
+  draft
+}
+
+// Joins the last run to the nearest that applies for the same thing, if the joined run takes fewer
+// applications than those that it replaces.
+fn Draft.guess_join(self, trip: Journey) -> Draft? {
+  claim if is_workable(trip, @runs) and result is some(joined) { is_workable(trip, joined.runs) }
+
+  last = @runs[@runs.size - 1]
+  wanted = applied_for(last)
+  first = try @runs[..@runs.size - 1].find_last_where(each => applies_for_any(each, wanted))
+  joined = try @joined(trip, first, last.stop)
+  if application_count(joined.runs) < application_count(@runs) { joined } else { none }
+}
+
+// Goes once round the runs, beginning at `from`. Returns the first better candidate that splitting
+// or joining one of them gives, and that run's position.
+fn Candidate.next_improvement(self, trip: Journey, from: Int) -> (Candidate, Int)? {
+  claim if is_sound(trip, self) and result is some((better, _)) { is_sound(trip, better) }
+
+  for step in 0..@draft.runs.size {
+    at = (from + step) % @draft.runs.size
+    if (@better_split(trip, at) else @better_join(trip, at)) is some(better) { return (better, at) }
+  }
+
+  none
+}
+
+// Tries halting at all of the bays that this run drives past, and then at each alone.
+fn Candidate.better_split(self, trip: Journey, at: Int) -> Candidate? {
+  claim if is_sound(trip, self) and result is some(better) { is_sound(trip, better) }
+
+  run = @draft.runs[at]
+  bays = bays_passed(trip, run)
+  if bays.size > 1 and @better_ending(trip, @draft.before(at), bays + [run.stop]) is some(better) {
+    return better
+  }
+
+  for bay in bays {
+    if @better_ending(trip, @draft.before(at), [bay, run.stop]) is some(better) { return better }
+  }
+
+  none
+}
+
+// Tries joining this run to each later one that applies for the same thing.
+fn Candidate.better_join(self, trip: Journey, at: Int) -> Candidate? {
+  claim if is_sound(trip, self) and result is some(better) { is_sound(trip, better) }
+
+  wanted = applied_for(@forecast.runs[at])
+  for later in @forecast.runs[at + 1..] {
+    if not applies_for_any(later, wanted) { continue }
+
+    // Whatever rules out this run rules out any longer one.
+    joined = try @draft.joined(trip, at, later.stop)
+    if @better_ending(trip, joined, [later.stop]) is some(better) { return better }
+  }
+
+  none
+}
+
+// Plans the rest of the journey after `begun`, by way of these halts, and returns the outcome if
+// it's better than this candidate. Past the last halt, it tries the joins that this candidate has,
+// and then none.
+fn Candidate.better_ending(self, trip: Journey, begun: Draft, halts: [PlaceId]) -> Candidate? {
+  claim if is_workable(trip, begun.runs) and result is some(better) { is_sound(trip, better) }
+
+  later = @draft.runs[@draft.runs.partition_point(each => each.stop <= halts[halts.size - 1])..]
+  for stops in [halts + later.map(each => each.stop), copy halts] {
+    var draft = copy begun
+    while draft.add_run(trip, stops) {}
+    rival = Candidate(trip, draft)
+    if rival.forecast.is_better_than(@forecast) { return rival }
+    if later.all(each => bays_passed(trip, each).is_empty()) { break }
+  }
+
+  none
 }
 
 // Adds a run to the next of the halts, or failing that to the next bay. Returns false at the end of
 // the route, or at an obstacle.
-fn Schedule.add_run(
-  edit self,
-  trip: Journey,
-  origin: PlaceId,
-  ready: Moment,
-  halts: [PlaceId],
-) -> Bool {
+fn Draft.add_run(edit self, trip: Journey, halts: [PlaceId]) -> Bool {
   claim if is_workable(trip, old @runs) { is_workable(trip, @runs) }
 
-  start = @end(origin)
+  start = @runs.last()?.stop else @origin
   if start == trip.plan.route.legs.size { return false }
   bay = trip.plan.route.next_stop(start, trip.convoy) else {
     @obstacle = :nowhere_to_stop
@@ -56,8 +160,8 @@ fn Schedule.add_run(
   }
 
   stop = halts.first_where(each => each > start) else bay
-  next = best_run(trip, @runs, start, stop, ready_after(@runs, ready)) catch obstacle {
-    if stop > bay { return @add_run(trip, origin, ready, []) }
+  next = best_run(trip, @runs, start, stop, @ready_for(@runs.size)) catch obstacle {
+    if stop > bay { return @add_run(trip, []) }
     @obstacle = obstacle
     return false
   }
@@ -66,118 +170,40 @@ fn Schedule.add_run(
   true
 }
 
-// If the last run applies for something that an earlier one did, it may be better to get it once
-// and drive straight through. This joins the runs if that takes them fewer applications.
-fn join_repeats(trip: Journey, edit runs: List<Run>, ready: Moment) {
-  claim if is_workable(trip, old runs) { is_workable(trip, runs) }
+// The runs before `first`, and then one from there to `stop`. There's none if the hours or one set
+// of paperwork won't allow that run, or if it would keep the convoy any longer where it doesn't
+// fit.
+fn Draft.joined(self, trip: Journey, first: Size, stop: PlaceId) -> Draft? {
+  require first < @runs.size
+  claim if is_workable(trip, @runs) and result is some(joined) { is_workable(trip, joined.runs) }
 
-  last = runs[runs.size - 1]
-  again = Set.of(last.applications.map(each => each.clearance))
-  first = runs[..runs.size - 1].find_last_where(
-    earlier => earlier.applications.any(each => again.has(each.clearance))
-  ) else return
-
-  joined = joined_run(trip, runs, first, last.stop, ready) else return
-  if joined.applications.size < runs[first..].sum(each => each.applications.size) {
-    runs.truncate(first)
-    runs.push(joined)
-  }
-}
-
-// One run in place of those from `first` as far as `stop`. There's none if the hours or one set of
-// paperwork won't allow it, or if it would keep the convoy any longer where it doesn't fit.
-fn joined_run(trip: Journey, runs: [Run], first: Size, stop: PlaceId, ready: Moment) -> Run? {
-  require first < runs.size
-  claim if is_workable(trip, runs) and result is some(joined) {
-    is_workable(trip, runs[..first] + [joined])
-  }
-
-  before = runs[..first]
-  joined = best_run(trip, before, runs[first].start, stop, ready_after(before, ready)) catch _ {
+  replaced = @runs[first]
+  run = best_run(trip, @runs[..first], replaced.start, stop, @ready_for(first)) catch _ {
     return none
   }
 
-  may_wait = trip.plan.route.places[joined.start].can_hold(trip.convoy)
-  if may_wait or joined.departure() <= runs[first].departure() { joined } else { none }
+  may_wait = trip.plan.route.places[run.start].can_hold(trip.convoy)
+  if not may_wait and run.departure() > replaced.departure() { return none }
+  Draft { origin: @origin, ready: @ready, runs: @runs[..first] + [run] }
 }
 
-// One way to divide the journey into runs. `planned` has them before any application is left out.
-type Candidate { planned: List<Run>, forecast: Schedule }
-
-spec fn is_sound(trip: Journey, candidate: Candidate) -> Bool {
-  is_workable(trip, candidate.planned) and is_workable(trip, candidate.forecast.runs)
+fn Draft.before(self, at: Int) -> Draft {
+  Draft { origin: @origin, ready: @ready, runs: @runs[..at] }
 }
 
-fn Candidate.new(trip: Journey, take draft: Schedule) -> Candidate {
-  claim if is_workable(trip, draft.runs) { is_sound(trip, result) }
+// When the convoy is ready for the run at this position.
+fn Draft.ready_for(self, at: Size) -> Moment { @runs[..at].last()?.arrival() else @ready }
 
-  forecast = Schedule { runs: trimmed(trip, draft.runs), obstacle: draft.obstacle }
-  Candidate { planned: draft.runs, forecast }
+fn leg_count(runs: [Run]) -> Int { runs.sum(each => each.passages.size) }
+
+fn application_count(runs: [Run]) -> Int { runs.sum(each => each.applications.size) }
+
+fn applied_for(run: Run) -> Set<ClearanceId> {
+  Set.of(run.applications.map(each => each.clearance))
 }
 
-// The best candidate gets farthest, with the fewest applications, and has no join that it can
-// spare.
-fn Candidate.merit(self) -> (Int, Int, Int) {
-  runs = @forecast.runs
-  (runs.sum(each => each.passages.size), -runs.sum(each => each.applications.size), runs.size)
-}
-
-// Looks for a better candidate that halts at all of the bays that this run drives past, or at one.
-fn Candidate.split(self, trip: Journey, ready: Moment, at: Int) -> Candidate? {
-  claim if is_sound(trip, self) and result is some(better) { is_sound(trip, better) }
-
-  run = @planned[at]
-  bays = bays_passed(trip, run)
-  before = Schedule { runs: @planned[..at] }
-  if bays.size > 1 and @beaten_by(trip, ready, before, bays + [run.stop]) is some(better) {
-    return better
-  }
-
-  for bay in bays {
-    if @beaten_by(trip, ready, before, [bay, run.stop]) is some(better) { return better }
-  }
-
-  none
-}
-
-// Looks for a better candidate that joins this run to a later one that applies for the same thing.
-fn Candidate.join(self, trip: Journey, ready: Moment, at: Int) -> Candidate? {
-  claim if is_sound(trip, self) and result is some(better) { is_sound(trip, better) }
-
-  applied_for = Set.of(@forecast.runs[at].applications.map(each => each.clearance))
-  for later in @forecast.runs[at + 1..] {
-    if not later.applications.any(each => applied_for.has(each.clearance)) { continue }
-
-    // Whatever rules out this run rules out any longer one.
-    joined = try joined_run(trip, @planned, at, later.stop, ready)
-    begun = Schedule { runs: @planned[..at] + [joined] }
-    if @beaten_by(trip, ready, begun, [later.stop]) is some(better) { return better }
-  }
-
-  none
-}
-
-// Carries on from `begun` by way of these halts, and returns the outcome if it's better than this
-// candidate. The runs after the last halt are tried with the joins that they have, and with none.
-fn Candidate.beaten_by(
-  self,
-  trip: Journey,
-  ready: Moment,
-  begun: Schedule,
-  halts: [PlaceId],
-) -> Candidate? {
-  claim if is_workable(trip, begun.runs) and result is some(better) { is_sound(trip, better) }
-
-  later = @planned[@planned.partition_point(each => each.stop <= halts[halts.size - 1])..]
-  for stops in [halts + later.map(each => each.stop), copy halts] {
-    var draft = copy begun
-    while draft.add_run(trip, @planned[0].start, ready, stops) {}
-    rival = Candidate(trip, draft)
-    if rival.merit() > @merit() { return rival }
-    if later.all(each => bays_passed(trip, each).is_empty()) { break }
-  }
-
-  none
+fn applies_for_any(run: Run, ids: Set<ClearanceId>) -> Bool {
+  run.applications.any(each => ids.has(each.clearance))
 }
 
 fn bays_passed(trip: Journey, run: Run) -> List<PlaceId> {

@@ -99,6 +99,19 @@ test "runs from a junction are still joined if the convoy leaves no later" {
   expect outline(trip) == ["1-3 at 100 [survey permit]", "3-4 at 104 [survey notice]"]
 }
 
+// Apart, the first two runs each book the escort, but the second booking is listed under the third
+// run. So only the first draft sees that they repeat it, and without its join there'd be five
+// applications.
+test "the first draft makes a join that trimming would hide from the search" {
+  var trip = start(Plan(sample_route(), [
+    paper(:permit, "permit", "c", lifetime: 14, lead: 10),
+    paper(:escort, "escort", "a b c d", lifetime: 12, lead: 10, needs: "permit"),
+    paper(:survey, "survey", "a d", lifetime: 2, lead: 10),
+  ]))
+  approve(edit trip, "permit")
+  expect outline(trip) == ["0-3 at 20 [permit escort survey]", "3-4 at 26 [survey]"]
+}
+
 // Each leg can only be driven at midnight, and every place has a bay.
 fn by_night() -> Route {
   road = sample_route()
