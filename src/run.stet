@@ -18,6 +18,19 @@ pub data Application {
   period: Period,   // When it should be in force.
 }
 
+// The approval that the application will become. A notice is logged when it's given, and anything
+// else when it's granted.
+pub fn Application.as_logged(self, trip: Journey) -> Approval {
+  clearance = trip.plan.clearances[@clearance]
+  Approval {
+    clearance: @clearance,
+    date: if clearance.kind == :notice { @apply } else { @granted },
+    period: @period,
+    limit: trip.convoy,
+    hours: clearance.hours,
+  }
+}
+
 pub data Run {
   start: PlaceId,
   stop: PlaceId,
@@ -129,14 +142,7 @@ fn Holdings.after(trip: Journey, earlier: [Run], start: PlaceId) -> Holdings {
   var settled = List.filled(trip.plan.clearances.size, trip.now)
   for run in earlier {
     for each in run.applications {
-      approvals.push(Approval {
-        clearance: each.clearance,
-        date: each.granted,  // A notice is logged sooner, but what rests on it waits until then.
-        period: each.period,
-        limit: trip.convoy,
-        hours: trip.plan.clearances[each.clearance].hours,
-      })
-
+      approvals.push(each.as_logged(trip))
       settled[each.clearance] = max(settled[each.clearance], each.granted)
     }
   }

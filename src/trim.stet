@@ -107,7 +107,7 @@ fn entries_of(trip: Journey, runs: [Run]) -> List<Entry> {
   var entries = List<Entry>()
   for run, each in runs {
     for application in each.applications {
-      entries.push(Entry { application, approval: as_logged(trip, application), run })
+      entries.push(Entry { application, approval: application.as_logged(trip), run })
     }
   }
 
@@ -289,16 +289,4 @@ fn Listing.listed_under(self, run: Size) -> List<Application> {
   }
 
   applications
-}
-
-// A notice is logged when it's given, and anything else when it's granted.
-fn as_logged(trip: Journey, application: Application) -> Approval {
-  clearance = trip.plan.clearances[application.clearance]
-  Approval {
-    clearance: application.clearance,
-    date: if clearance.kind == :notice { application.apply } else { application.granted },
-    period: application.period,
-    limit: trip.convoy,
-    hours: clearance.hours,
-  }
 }
