@@ -1,10 +1,12 @@
 // The library's answer: how far the convoy may go, and which paperwork must be redone.
+import ./gap { Gap, holds, uncovered }
 import ./journey { Journey }
 import ./plan { ClearanceId }
 import ./reach { cleared_passages, fits_at, is_farthest, is_safe, is_soonest }
 import ./route { LegId, Passage, PlaceId }
-import ./run { Gap, Run, best_run, can_follow, holds, is_workable, keeps_hours, uncovered }
+import ./run { Run, can_follow, is_workable, keeps_hours }
 import ./schedule { Schedule }
+import ./search { best_run }
 import ./slack { is_latest, is_put_back, late_start_is_safe, latest_start }
 import ./validity { Flaw, latest_flaw }
 

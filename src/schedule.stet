@@ -6,7 +6,8 @@
 import ./journey { Journey }
 import ./plan { ClearanceId }
 import ./route { PlaceId }
-import ./run { Obstacle, Run, best_run, is_workable }
+import ./run { Obstacle, Run, is_workable }
+import ./search { best_run }
 import ./trim { trimmed }
 
 // The runs go to the end of the route, unless there's an obstacle after the last of them.

@@ -1,6 +1,77 @@
-// Looks for a run's best departure. From each that won't do, it skips to the first that might.
-part of run
+// Plans one run, by looking for its best departure.
+import time
+import ./dating { are_planned, in_hand, renew }
+import ./gap { Gap, uncovered }
+import ./holdings { Holdings, only_logged_hours_differ }
+import ./hours { allows, week }
+import ./journey { Journey }
+import ./line_up { are_lined_up, lined_up, wait_for_plan, with_hours }
+import ./period { Wait, least }
+import ./plan { ClearanceId, Plan }
+import ./reach { useful_waits }
+import ./route { Passage, PlaceId }
+import ./run { Application, Obstacle, Run, can_follow, keeps_hours }
+import ./validity { closes }
 
+// Returns the run with the fewest applications, and of those, the one that leaves soonest. But if
+// the convoy doesn't fit at `start`, leaving soonest comes first.
+pub fn best_run(
+  trip: Journey,
+  earlier: [Run],
+  start: PlaceId,
+  stop: PlaceId,
+  ready: Moment,
+) -> Run {
+  require start < stop <= trip.plan.route.legs.size
+  claim if succeeds { can_follow(trip, earlier, result) }
+  claim if succeeds { result.applications.all_distinct(each => each.clearance) }
+  claim if succeeds { keeps_hours(trip, trip.approvals, result.passages) }
+  claim if succeeds { result.start == start and result.stop == stop }
+
+  held = Holdings.after(trip, earlier, start)
+
+  // If the search finds nothing, first_run says what's in the way.
+  best = search(trip, held, start, stop, ready) else first_run(trip, held, start, stop, ready)
+  proof only_logged_hours_differ(trip, held.approvals, best.passages)
+  best
+}
+
+spec fn is_ready_in_time(trip: Journey, settled: [Moment], run: Run) -> Bool {
+  are_planned(trip, settled, run.applications)
+    and run.departure() <= Moment.from_ms(time.max_millis)
+    and every each in run.applications { each.granted <= run.departure() }
+}
+
+// Puts the departure off until the plan's hours line up, the road is open and the renewals are
+// ready, or fails with the first obstacle. Each wait may outlast more of the paperwork, so the
+// renewals are worked out again. That ends, because there's only so much paperwork to outlast and
+// so many roadworks to meet.
+fn first_run(trip: Journey, held: Holdings, start: PlaceId, stop: PlaceId, ready: Moment) -> Run {
+  claim if succeeds { is_ready_in_time(trip, held.settled, result) }
+  claim if succeeds { keeps_hours(trip, held.approvals, result.passages) }
+  claim if succeeds { result.start == start and result.stop == stop }
+
+  var departure = ready
+  loop {
+    passages = lined_up(trip.plan, with_hours(trip.plan), start, stop, departure)
+      else fail Obstacle.hours_never_line_up
+    departure = passages[0].period.from
+    if not passages.all(each => each.period.is_on_calendar()) { fail Obstacle.off_calendar }
+    if wait_for_roadworks(trip, passages) is some(wait) {
+      departure += wait
+      continue
+    }
+
+    applications = renew(trip, held, uncovered(trip, held.approvals, passages, stop), departure)
+    if in_hand(applications, departure) == departure {
+      return Run { start, stop, applications, passages }
+    }
+
+    departure = in_hand(applications, departure)
+  }
+}
+
+// From each departure that won't do, this skips to the first that might.
 fn search(trip: Journey, held: Holdings, start: PlaceId, stop: PlaceId, ready: Moment) -> Run? {
   claim if result is some(run) { is_ready_in_time(trip, held.settled, run) }
   claim if result is some(run) { run.start == start and run.stop == stop }
@@ -59,6 +130,16 @@ fn with_fixed_hours(plan: Plan, held: Holdings) -> List<ClearanceId> {
       .map(each => each.clearance)
   )
   with_hours(plan).filter(id => not replaced.has(id))
+}
+
+fn wait_for_roadworks(trip: Journey, passages: [Passage]) -> Duration? {
+  for passage in passages {
+    if trip.roadworks.first_where(each => closes(each, passage)) is some(works) {
+      return works.period.until - passage.period.from
+    }
+  }
+
+  none
 }
 
 // The least wait that the hours call for, whatever is renewed.
