@@ -14,7 +14,8 @@ import ./run { Application, Obstacle, Run, can_follow, keeps_hours }
 import ./validity { closes }
 
 // Returns the run with the fewest applications, and of those, the one that leaves soonest. But if
-// the convoy doesn't fit at `start`, leaving soonest comes first.
+// the convoy doesn't fit at `start`, leaving soonest comes first. If there's no run, it fails with
+// the obstacle.
 pub fn best_run(
   trip: Journey,
   earlier: [Run],
@@ -29,53 +30,69 @@ pub fn best_run(
   claim if succeeds { result.start == start and result.stop == stop }
 
   held = Holdings.after(trip, earlier, start)
-
-  // If the search finds nothing, first_run says what's in the way.
-  best = search(trip, held, start, stop, ready) else first_run(trip, held, start, stop, ready)
+  best = best_departure(trip, held, start, stop, ready)
+    else first_in_plan_hours(trip, held, start, stop, ready)
   proof only_logged_hours_differ(trip, held.approvals, best.passages)
   best
 }
 
-spec fn is_ready_in_time(trip: Journey, settled: [Moment], run: Run) -> Bool {
-  are_planned(trip, settled, run.applications)
+// The run's applications are in hand when it leaves, and it keeps to the hours.
+spec fn is_ready(trip: Journey, held: Holdings, run: Run) -> Bool {
+  are_planned(trip, held.settled, run.applications)
     and run.departure() <= Moment.from_ms(time.max_millis)
-    and every each in run.applications { each.granted <= run.departure() }
+    and (every each in run.applications { each.granted <= run.departure() })
+    and keeps_hours(trip, held.approvals, run.passages)
 }
 
-// Puts the departure off until the plan's hours line up, the road is open and the renewals are
-// ready, or fails with the first obstacle. Each wait may outlast more of the paperwork, so the
-// renewals are worked out again. That ends, because there's only so much paperwork to outlast and
-// so many roadworks to meet.
-fn first_run(trip: Journey, held: Holdings, start: PlaceId, stop: PlaceId, ready: Moment) -> Run {
-  claim if succeeds { is_ready_in_time(trip, held.settled, result) }
-  claim if succeeds { keeps_hours(trip, held.approvals, result.passages) }
-  claim if succeeds { result.start == start and result.stop == stop }
+// What comes of trying one departure.
+type Attempt =
+  | works(run: Run, gaps: List<Gap>)
+  | put_off(Duration)                             // No renewals could make up for a shorter wait.
+  | too_soon(in_hand: Moment, gaps: List<Gap>)    // The renewals wouldn't be granted in time.
+  | blocked(obstacle: Obstacle, gaps: List<Gap>)  // One of the renewals would be no use.
+  | never_fewer                                   // No wait would leave few enough gaps.
+  | off_calendar
 
-  var departure = ready
-  loop {
-    passages = lined_up(trip.plan, with_hours(trip.plan), start, stop, departure)
-      else fail Obstacle.hours_never_line_up
-    departure = passages[0].period.from
-    if not passages.all(each => each.period.is_on_calendar()) { fail Obstacle.off_calendar }
-    if wait_for_roadworks(trip, passages) is some(wait) {
-      departure += wait
-      continue
-    }
+// Tries to leave at this time, with no more than `most` applications.
+fn attempt(
+  trip: Journey,
+  held: Holdings,
+  start: PlaceId,
+  stop: PlaceId,
+  departure: Moment,
+  most: Int,
+) -> Attempt {
+  claim if result is :works(run, _) { is_ready(trip, held, run) }
+  claim if result is :works(run, _) { run.start == start and run.stop == stop }
 
-    applications = renew(trip, held, uncovered(trip, held.approvals, passages, stop), departure)
-    if in_hand(applications, departure) == departure {
-      return Run { start, stop, applications, passages }
-    }
+  passages = trip.plan.route.drive(start, stop, departure)
+  if not passages.all(each => each.period.is_on_calendar()) { return :off_calendar }
+  if wait_for_roadworks(trip, passages) is some(wait) { return :put_off(wait) }
 
-    departure = in_hand(applications, departure)
+  gaps = uncovered(trip, held.approvals, passages, stop)
+  until_fewer = wait_for_fewer(gaps, most) else return :never_fewer
+  wait = max(wait_for_hours(trip.plan, passages, gaps), until_fewer)
+  if wait > 0s { return :put_off(wait) }
+
+  applications = renew(trip, held, gaps, departure) catch obstacle {
+    return :blocked(obstacle, gaps)
   }
+
+  granted = in_hand(applications, departure)
+  if granted > departure { return :too_soon(granted, gaps) }
+  :works(Run { start, stop, applications, passages }, gaps)
 }
 
-// From each departure that won't do, this skips to the first that might.
-fn search(trip: Journey, held: Holdings, start: PlaceId, stop: PlaceId, ready: Moment) -> Run? {
-  claim if result is some(run) { is_ready_in_time(trip, held.settled, run) }
+// Goes through the departures in order. From each, it skips to the first that might do better.
+fn best_departure(
+  trip: Journey,
+  held: Holdings,
+  start: PlaceId,
+  stop: PlaceId,
+  ready: Moment,
+) -> Run? {
+  claim if result is some(run) { is_ready(trip, held, run) }
   claim if result is some(run) { run.start == start and run.stop == stop }
-  claim if result is some(run) { keeps_hours(trip, held.approvals, run.passages) }
 
   road = trip.plan.route
   soonest = try lined_up(trip.plan, with_fixed_hours(trip.plan, held), start, stop, ready)
@@ -83,8 +100,7 @@ fn search(trip: Journey, held: Holdings, start: PlaceId, stop: PlaceId, ready: M
   var best: Run? = none, most = trip.plan.clearances.size
   var week_began = departure, lead_ends: Moment? = none
   loop {
-    invariant if best is some(run) { is_ready_in_time(trip, held.settled, run) }
-    invariant if best is some(run) { keeps_hours(trip, held.approvals, run.passages) }
+    invariant if best is some(run) { is_ready(trip, held, run) }
 
     // The hours repeat. So after a whole week, nothing is better until an approval starts,
     // roadworks end, or one of that week's lead times has run.
@@ -95,31 +111,57 @@ fn search(trip: Journey, held: Holdings, start: PlaceId, stop: PlaceId, ready: M
       week_began = departure
     }
 
-    passages = road.drive(start, stop, departure)
-    if not passages.all(each => each.period.is_on_calendar()) { break }
-    if wait_for_roadworks(trip, passages) is some(wait) {
-      departure += wait
-      continue
-    }
-
-    gaps = uncovered(trip, held.approvals, passages, stop)
-    wait = max(wait_for_hours(trip.plan, passages, gaps), wait_for_fewer(gaps, most) else break)
-    if wait > 0s {
-      departure += wait
-    } else if try_to_renew(trip, held, gaps, departure) is some(applications)
-        and in_hand(applications, departure) == departure {
-      most = applications.size - 1
-      best = Run { start, stop, applications, passages }
-      if not road.places[start].can_hold(trip.convoy) { break }
-      departure += wait_for_fewer(gaps, most) else break
-    } else {
-      (renewed, relieved) = next_chances(trip, held, gaps, departure)
-      lead_ends = sooner(renewed, lead_ends)
-      departure = sooner(renewed, relieved) else break
+    match take attempt(trip, held, start, stop, departure, most) {
+      :works(run, gaps) => {
+        most = run.applications.size - 1
+        best = run
+        if not road.places[start].can_hold(trip.convoy) { break }
+        departure += wait_for_fewer(gaps, most) else break
+      }
+      :put_off(wait) => departure += wait
+      :too_soon(_, gaps) | :blocked(_, gaps) => {
+        (renewed, relieved) = next_chances(trip, held, gaps, departure)
+        lead_ends = sooner(renewed, lead_ends)
+        departure = sooner(renewed, relieved) else break
+      }
+      :never_fewer | :off_calendar => break
     }
   }
 
   best
+}
+
+// The last resort, for when `best_departure` finds nothing. It only tries times that the plan's
+// hours allow, and fails with the first obstacle that it meets, which is the one that's reported.
+// That ends, because there's only so much paperwork to outlast and so many roadworks to meet.
+//
+// It can still find a run. `best_departure` supposes that a wider gap is never easier to fill. But
+// a wider gap's approval may start sooner, and so end on the calendar where a narrower one's
+// wouldn't.
+fn first_in_plan_hours(
+  trip: Journey,
+  held: Holdings,
+  start: PlaceId,
+  stop: PlaceId,
+  ready: Moment,
+) -> Run {
+  claim if succeeds { is_ready(trip, held, result) }
+  claim if succeeds { result.start == start and result.stop == stop }
+
+  var departure = ready
+  loop {
+    passages = lined_up(trip.plan, with_hours(trip.plan), start, stop, departure)
+      else fail Obstacle.hours_never_line_up
+    departure = passages[0].period.from
+    match take attempt(trip, held, start, stop, departure, trip.plan.clearances.size) {
+      :works(run, _) => return run
+      :put_off(wait) => departure += wait
+      :too_soon(granted, _) => departure = granted
+      :blocked(obstacle, _) => fail obstacle
+      :off_calendar => fail Obstacle.off_calendar
+      :never_fewer => panic("every clearance may be applied for")
+    }
+  }
 }
 
 // The clearances whose hours bind whichever approval is used.

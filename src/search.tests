@@ -1,7 +1,9 @@
 import ./fixtures {
   approve, daily, fully_approved, hour, hours, paper, sample_plan, sample_route, start,
 }
+import ./journey { Terms }
 import ./model
+import ./period { calendar_end }
 
 // The run's applications, each with the hour to apply, and then the hour that it leaves.
 fn outline(trip: Journey, from: PlaceId, stop: PlaceId) -> Text {
@@ -74,6 +76,17 @@ test "a survey has to last for its permit's lead time and the drive" {
 test "a lead time that runs off the calendar is an obstacle" {
   slow = Plan(sample_route(), [paper(:permit, "permit", "a b c d", lead: 300_000_000)])
   expect outline(start(slow), 0, 2) fails :off_calendar
+}
+
+test "a run is still found if only a booking for all of it would end on the calendar" {
+  lifetime = (calendar_end - hour(9)) / 1h
+  var trip = start(Plan(sample_route(), [
+    paper(:escort, "escort", "a b c d", lifetime: lifetime, during: daily(9, 12)),
+  ]))
+  trip.record(hour(8), :approve("escort", Terms { until: hour(10), hours: daily(8, 2) }))
+
+  // Leaving at 8 would take a new booking from 10, for the second leg alone.
+  expect outline(trip, 0, 2) == "escort 8, leave 9"
 }
 
 test "a booking's own hours are still waited for after a lead time of many weeks" {
