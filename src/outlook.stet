@@ -1,11 +1,11 @@
 // The library's answer: how far the convoy may go, and which paperwork must be redone.
+import ./forecast { Forecast }
 import ./gap { Gap, holds, uncovered }
 import ./journey { Journey }
 import ./plan { ClearanceId }
 import ./reach { cleared_passages, fits_at, is_farthest, is_safe, is_soonest }
 import ./route { LegId, Passage, PlaceId }
 import ./run { Run, can_follow, is_workable, keeps_hours }
-import ./schedule { Schedule }
 import ./search { best_run }
 import ./slack { is_latest, is_put_back, late_start_is_safe, latest_start }
 import ./validity { Flaw, latest_flaw }
@@ -19,7 +19,9 @@ pub type Outlook {
   pub readonly surviving: List<ClearanceId>,  // Those that are still needed, and will hold.
   pub readonly uncertain: List<ClearanceId>,  // Not renewals, but needed past the forecast's end.
   pub readonly renewals: List<Renewal>,
-  pub readonly schedule: Schedule,  // A forecast from `stop` onward. It clears nothing.
+
+  // From `stop` onward. It clears nothing. The library's callers know the field by this name.
+  pub readonly schedule: Forecast,
 }
 
 pub fn Outlook.new(trip: Journey) -> Outlook {
@@ -39,7 +41,7 @@ pub fn Outlook.new(trip: Journey) -> Outlook {
   claim is_workable(trip, result.schedule.runs)
 
   // The renewals are just what wouldn't hold on the way, and none of that is called still good.
-  spec ahead = forecast(trip, result.cleared, result.schedule)
+  spec ahead = passages_ahead(trip, result.cleared, result.schedule)
   claim every id in 0..trip.plan.clearances.size {
     if holds(trip, trip.approvals, id, ahead, result.schedule.end(result.stop)) {
       every renewal in result.renewals { renewal.clearance != id }
@@ -57,10 +59,12 @@ pub fn Outlook.new(trip: Journey) -> Outlook {
 
   cleared = cleared_passages(trip)
   stop = trip.position + cleared.size
-  schedule = Schedule(trip, stop, trip.ready_after(cleared))
-  gaps = uncovered(trip, trip.approvals, forecast(trip, cleared, schedule), schedule.end(stop))
-  (surviving, uncertain) = survivors(trip, gaps, schedule.end(stop))
-  Outlook { cleared, stop, surviving, uncertain, renewals: renewals_for(trip, gaps), schedule }
+  forecast = Forecast(trip, stop, trip.ready_after(cleared))
+  gaps =
+    uncovered(trip, trip.approvals, passages_ahead(trip, cleared, forecast), forecast.end(stop))
+  (surviving, uncertain) = survivors(trip, gaps, forecast.end(stop))
+  renewals = renewals_for(trip, gaps)
+  Outlook { cleared, stop, surviving, uncertain, renewals, schedule: forecast }
 }
 
 // If the convoy is cleared, but has to wait where it doesn't fit, this is the run on new paperwork
@@ -122,9 +126,9 @@ pub fn Outlook.latest_departure(self, trip: Journey) -> Moment? {
 
 // When the convoy expects to be on each leg ahead. Past an obstacle nobody can say, so this
 // supposes that it drives straight on.
-fn forecast(trip: Journey, cleared: [Passage], schedule: Schedule) -> List<Passage> {
+fn passages_ahead(trip: Journey, cleared: [Passage], forecast: Forecast) -> List<Passage> {
   road = trip.plan.route
-  planned = cleared + schedule.runs.flat_map(each => each.passages)
+  planned = cleared + forecast.runs.flat_map(each => each.passages)
   planned + road.drive(trip.position + planned.size, road.legs.size, trip.ready_after(planned))
 }
 

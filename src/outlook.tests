@@ -74,10 +74,10 @@ test "a survey that would hold on a drive straight on isn't a renewal, even if i
   approve(edit trip, "survey")
   expect outline(trip) == "to port, keep [], redo [permit]"
   expect Outlook(trip).uncertain == [0]
-  expect Outlook(trip).schedule == Schedule { runs: [], obstacle: :too_short_lived(0) }
+  expect Outlook(trip).schedule == Forecast { runs: [], obstacle: :too_short_lived(0) }
 }
 
-test "the renewals are just what the model finds invalid, and just what the schedule applies for" {
+test "the renewals are just what the model finds invalid, and just what the forecast applies for" {
   has_hours = each(false, true)
   for seed in 0..5000 {
     world = model.random_world(u64(seed), has_hours)

@@ -16,7 +16,7 @@ pub fn status(trip: Journey, view: Outlook, shows_slack: Bool = false) -> Text {
     listed(trip, "Still good", view.surviving),
     listed(trip, "Not certain, since it's needed past the forecast", view.uncertain),
     renewals(trip, view),
-    schedule(trip, view),
+    forecast(trip, view),
     view.schedule.obstacle.map(each => obstacle(trip, view, each)) else "",
   ]
   sections.filter(section => not section.is_empty()).join("\n")
@@ -102,7 +102,7 @@ fn reason(trip: Journey, renewal: Renewal) -> Text {
   }
 }
 
-fn schedule(trip: Journey, view: Outlook) -> Text {
+fn forecast(trip: Journey, view: Outlook) -> Text {
   view.schedule.runs.map(each => planned_run(trip, "Forecast", each)).join("")
 }
 

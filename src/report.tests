@@ -7,17 +7,17 @@ import ./plan { Kind }
 import ./plan_file
 
 data Row { apply: Int, verb: Text, paper: Int, from: Int }
-data Forecast { start: Int, leave: Int, stop: Int, reach: Int, rows: List<Row> = [] }
+data PrintedRun { start: Int, leave: Int, stop: Int, reach: Int, rows: List<Row> = [] }
 
 data Printed {
   prose: List<Text> = [],
   timetable: List<Text> = [],
   waits: List<(Int, Text)> = [],  // Each row, and how many legs are listed above it.
-  sooner: List<Forecast> = [],
+  sooner: List<PrintedRun> = [],
   still_good: List<Int> = [],
   not_certain: List<Int> = [],
   renewals: List<(Int, Text)> = [],  // Each paper, and the reason that's given.
-  forecasts: List<Forecast> = [],
+  forecasts: List<PrintedRun> = [],
 }
 
 fn journey_from_text(world: World) -> Journey {
@@ -56,9 +56,9 @@ fn printed_for(world: World) -> Printed {
   read
 }
 
-fn run_of(words: [Str]) -> Forecast {
+fn run_of(words: [Str]) -> PrintedRun {
   ["leave", start, leave, "reach", stop, reach] = words else panic("can't read a run")
-  Forecast {
+  PrintedRun {
     start: number_in(start, "place"),
     leave: ticks_in(leave),
     stop: number_in(stop, "place"),

@@ -11,9 +11,9 @@ import ./search { best_run }
 import ./trim { trimmed }
 
 // The runs go to the end of the route, unless there's an obstacle after the last of them.
-pub data Schedule { runs: List<Run>, obstacle: Obstacle? = none }
+pub data Forecast { runs: List<Run>, obstacle: Obstacle? = none }
 
-pub fn Schedule.new(trip: Journey, origin: PlaceId, ready: Moment) -> Schedule {
+pub fn Forecast.new(trip: Journey, origin: PlaceId, ready: Moment) -> Forecast {
   claim is_workable(trip, result.runs)
 
   var best = Candidate(trip, first_draft(trip, origin, ready)), last_changed = 0
@@ -26,11 +26,11 @@ pub fn Schedule.new(trip: Journey, origin: PlaceId, ready: Moment) -> Schedule {
 }
 
 // Where the forecast ends, given where it began.
-pub fn Schedule.end(self, origin: PlaceId) -> PlaceId { @runs.last()?.stop else origin }
+pub fn Forecast.end(self, origin: PlaceId) -> PlaceId { @runs.last()?.stop else origin }
 
 // The better forecast gets farther, or failing that has fewer applications. If they tie, it's the
 // one that halts more often, so that no join is kept for nothing.
-fn Schedule.is_better_than(self, other: Schedule) -> Bool {
+fn Forecast.is_better_than(self, other: Forecast) -> Bool {
   extra_legs = leg_count(@runs) - leg_count(other.runs)
   if extra_legs != 0 { return extra_legs > 0 }
   saved = application_count(other.runs) - application_count(@runs)
@@ -42,7 +42,7 @@ fn Schedule.is_better_than(self, other: Schedule) -> Bool {
 type Draft { origin: PlaceId, ready: Moment, runs: List<Run> = [], obstacle: Obstacle? = none }
 
 // A draft, and the forecast that it comes to once its needless applications are left out.
-type Candidate { draft: Draft, forecast: Schedule }
+type Candidate { draft: Draft, forecast: Forecast }
 
 spec fn is_sound(trip: Journey, candidate: Candidate) -> Bool {
   is_workable(trip, candidate.draft.runs) and is_workable(trip, candidate.forecast.runs)
@@ -51,7 +51,7 @@ spec fn is_sound(trip: Journey, candidate: Candidate) -> Bool {
 fn Candidate.new(trip: Journey, take draft: Draft) -> Candidate {
   claim if is_workable(trip, draft.runs) { is_sound(trip, result) }
 
-  forecast = Schedule { runs: trimmed(trip, draft.runs), obstacle: draft.obstacle }
+  forecast = Forecast { runs: trimmed(trip, draft.runs), obstacle: draft.obstacle }
   Candidate { draft, forecast }
 }
 

@@ -8,7 +8,7 @@ import ./reach { cleared_passages }
 import ./route { Leg, Place, Route }
 import ./run { Application }
 
-fn from_here(trip: Journey) -> Schedule { Schedule(trip, trip.position, trip.ready()) }
+fn from_here(trip: Journey) -> Forecast { Forecast(trip, trip.position, trip.ready()) }
 
 fn hour_of(time: Moment) -> Int { (time - hour(0)) / 1h }
 
@@ -176,7 +176,7 @@ test "a survey isn't moved above a permit that's applied for sooner, even if an 
 test "no paperwork helps if there's nowhere long enough to stop" {
   var trip = fully_approved()
   trip.record(hour(0), :trailer(of_length(101)))
-  expect from_here(trip) == Schedule { runs: [], obstacle: :nowhere_to_stop }
+  expect from_here(trip) == Forecast { runs: [], obstacle: :nowhere_to_stop }
 }
 
 // A notice is logged when it's given, and anything else when it's granted.
@@ -296,7 +296,7 @@ test "a convoy that stands where it doesn't fit is forecast to leave as soon as 
   expect with_renewals > 1000
 }
 
-test "a planner who logs the schedule as it happens is cleared for each run in turn" {
+test "a planner who logs the forecast as it happens is cleared for each run in turn" {
   has_hours = each(false, true)
   for seed in 0..2000 {
     world = model.random_world(u64(seed), has_hours)
@@ -327,7 +327,7 @@ test "a planner who logs the schedule as it happens is cleared for each run in t
   }
 }
 
-test "with long lifetimes and room at the end, there's always a schedule" (seed: u64) {
+test "with long lifetimes and room at the end, there's always a whole forecast" (seed: u64) {
   var world = model.random_world(seed)
   for edit each in world.papers { each.lifetime += 50 }
   world.bays[world.drives.size] = 3
