@@ -1,5 +1,5 @@
 // How far a drive can be put back without a break in its cover.
-import ./hours { Hours, allows, is_put_off, repeats_weekly, time_left, wait_for, week }
+import ./hours { Hours, allows, is_put_off, repeats_weekly, time_left, wait_past_closures, week }
 import ./period { Period, calendar_end, least }
 
 // Covers any drive that's within the hours, and is over by `until`.
@@ -59,7 +59,7 @@ fn longest_lasting(covers: [Cover], drive: Period) -> Cover? {
   }
 
   covers
-    .filter(each => drive.until <= each.until and wait_for(each.hours, drive) == 0s)
+    .filter(each => drive.until <= each.until and wait_past_closures(each.hours, drive) == 0s)
     .max_by(each => each.until)
 }
 

@@ -15,7 +15,9 @@ test "a drive is put back as far as one cover or another has it at every half ho
   var finish = drive.until
   loop {
     late = Period { from: finish + 30m - length * 1h, until: finish + 30m }
-    if not covers.any(each => late.until <= each.until and wait_for(each.hours, late) == 0s) {
+    if not covers.any(
+      each => late.until <= each.until and wait_past_closures(each.hours, late) == 0s
+    ) {
       break
     }
 

@@ -5,7 +5,7 @@ import ./holdings { Holdings, are_granted_by }
 import ./journey { Journey }
 import ./period { Period }
 import ./plan { Clearance, Plan }
-import ./run { Application, Obstacle, waits_for }
+import ./run { Application, Obstacle, follows_prerequisites }
 import ./validity { has_to_follow }
 
 // The applications are in the plan's order. Unless one is granted too late for any calendar, it's
@@ -17,7 +17,7 @@ pub spec fn are_planned(trip: Journey, settled: [Moment], applications: [Applica
       and if each.granted <= Moment.from_ms(time.max_millis) {
         each.apply + clearance.lead == each.granted
           and (clearance.prerequisites.size > 0 or trip.now <= each.apply)
-          and waits_for(trip.plan, each, applications[..i])
+          and follows_prerequisites(trip.plan, each, applications[..i])
           and every id in clearance.prerequisites {
             settled.get(id) is some(moment) and moment <= each.apply
           }

@@ -97,7 +97,7 @@ pub spec fn skips_nothing(wait: Wait?, drive: Period, later: Period) -> Bool {
 
 // Returns how long the drive has to be put off to get past the closures that it meets. It may then
 // meet others, but no shorter wait will do, in this week or any other.
-pub fn wait_for(hours: Hours?, drive: Period) -> Wait {
+pub fn wait_past_closures(hours: Hours?, drive: Period) -> Wait {
   claim (result == 0s) == allows(hours, drive)
   claim every later: Period {
     if allows(hours, later) { skips_nothing(result, drive, later) }

@@ -14,14 +14,14 @@ test "the week begins on Monday, before 1970 too" (day: i16) {
 test "a drive may start as a window opens and end as it closes, and not an instant outside it" {
   night = Hours([Window { opens: 22h, length: 7h }])
   whole = drive(22, 7)
-  expect wait_for(night, whole) == 0s
-  expect wait_for(night, Period { ..whole, from: whole.from - 1us }) == 1us
-  expect wait_for(night, Period { ..whole, until: whole.until + 1us }) > 0s
+  expect wait_past_closures(night, whole) == 0s
+  expect wait_past_closures(night, Period { ..whole, from: whole.from - 1us }) == 1us
+  expect wait_past_closures(night, Period { ..whole, until: whole.until + 1us }) > 0s
 }
 
 test "windows that fill the week allow a drive of any length" {
   always_open = Hours(List.filled_by(7, day => Window { opens: day * 24h + 6h, length: 24h }))
-  expect wait_for(always_open, drive(5, 1000)) == 0s
+  expect wait_past_closures(always_open, drive(5, 1000)) == 0s
 }
 
 type HourOfWeek = Int where 0 <= it < 168
@@ -38,7 +38,7 @@ test "a drive waits just when one of its hours is in no window, and never past a
   joined = Hours(windows.map(((opens, lasts)) => Window { opens: opens * 1h, length: lasts * 1h }))
   open = List.filled_by(3 * 168, at => is_open(windows, at))
   for from in 0..168 {
-    wait = wait_for(joined, drive(from, length)) / 1h
+    wait = wait_past_closures(joined, drive(from, length)) / 1h
     expect (wait > 0) == open[from..from + length].has(false)
     for skipped in from..from + wait { expect open[skipped..skipped + length].has(false) }
   }

@@ -1,5 +1,5 @@
 // When the hours in the plan allow a drive without a halt, whatever has been logged.
-import ./hours { allows, wait_for, week }
+import ./hours { allows, wait_past_closures, week }
 import ./period { Wait }
 import ./plan { ClearanceId, Plan }
 import ./route { Passage, PlaceId }
@@ -20,7 +20,7 @@ pub fn lined_up(
   var held_back = 0s
   while held_back < week {
     passages = plan.route.drive(start, stop, ready + held_back)
-    wait = wait_for_plan(plan, ids, passages)
+    wait = wait_for_plan_hours(plan, ids, passages)
     if wait == 0s { return passages }
     held_back += wait
   }
@@ -39,18 +39,19 @@ pub spec fn are_lined_up(plan: Plan, ids: [ClearanceId], passages: [Passage]) ->
   }
 }
 
-pub fn wait_for_plan(plan: Plan, ids: [ClearanceId], passages: [Passage]) -> Wait {
+// The least wait that the plan's hours call for: those of the legs, and of these clearances.
+pub fn wait_for_plan_hours(plan: Plan, ids: [ClearanceId], passages: [Passage]) -> Wait {
   claim if result == 0s { are_lined_up(plan, ids, passages) }
 
   var longest: Wait = 0s
   for at, passage in passages {
-    longest = max(longest, wait_for(plan.route.legs[passage.leg].hours, passage.period))
+    longest = max(longest, wait_past_closures(plan.route.legs[passage.leg].hours, passage.period))
     for i, id in ids {
       invariant if longest == 0s { are_lined_up(plan, ids, passages[..at]) }
       invariant if longest == 0s { are_lined_up(plan, ids[..i], passages[at..at + 1]) }
 
       clearance = plan.clearances[id]
-      longest = max(longest, clearance.wait_for(clearance.hours, passage))
+      longest = max(longest, clearance.wait_for_approval_hours(clearance.hours, passage))
     }
   }
 

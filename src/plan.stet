@@ -1,6 +1,6 @@
 // What the planner supplies: the route, and the clearances that each leg needs.
 import graph
-import ./hours { Hours, wait_for }
+import ./hours { Hours, wait_past_closures }
 import ./period { PositiveDuration, Wait }
 import ./route { LegId, Passage, PlaceId, Route }
 
@@ -34,8 +34,12 @@ pub data Clearance {
 }
 
 // The wait that an approval with these hours calls for. They only bind the legs that are listed.
-pub fn Clearance.wait_for(self, hours: Hours?, passage: Passage) -> Wait {
-  if hours is not none and @legs.has(passage.leg) { wait_for(hours, passage.period) } else { 0s }
+pub fn Clearance.wait_for_approval_hours(self, hours: Hours?, passage: Passage) -> Wait {
+  if hours is not none and @legs.has(passage.leg) {
+    wait_past_closures(hours, passage.period)
+  } else {
+    0s
+  }
 }
 
 pub type Plan {

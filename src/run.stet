@@ -47,7 +47,11 @@ spec fn is_in_order(plan: Plan, applications: [Application]) -> Bool {
 }
 
 // The application isn't made until any of the others that are its prerequisites have been granted.
-pub spec fn waits_for(plan: Plan, application: Application, others: [Application]) -> Bool {
+pub spec fn follows_prerequisites(
+  plan: Plan,
+  application: Application,
+  others: [Application],
+) -> Bool {
   plan.clearances.get(application.clearance) is some(clearance) and every other in others {
     if clearance.prerequisites.has(other.clearance) { other.granted <= application.apply }
   }
@@ -61,8 +65,8 @@ pub spec fn can_follow(trip: Journey, earlier: [Run], run: Run) -> Bool {
       and trip.now <= each.apply
       and each.apply + clearance.lead == each.granted
       and each.granted <= run.departure()
-      and waits_for(trip.plan, each, run.applications)
-      and every before in earlier { waits_for(trip.plan, each, before.applications) }
+      and follows_prerequisites(trip.plan, each, run.applications)
+      and every before in earlier { follows_prerequisites(trip.plan, each, before.applications) }
   }
 }
 

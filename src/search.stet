@@ -5,7 +5,7 @@ import ./gap { Gap, uncovered }
 import ./holdings { Holdings, only_logged_hours_differ }
 import ./hours { allows, week }
 import ./journey { Journey }
-import ./line_up { are_lined_up, lined_up, wait_for_plan, with_hours }
+import ./line_up { are_lined_up, lined_up, wait_for_plan_hours, with_hours }
 import ./period { Wait, least }
 import ./plan { ClearanceId, Plan }
 import ./reach { useful_waits }
@@ -71,7 +71,7 @@ fn attempt(
 
   gaps = uncovered(trip, held.approvals, passages, stop)
   until_fewer = wait_for_fewer(gaps, most) else return :never_fewer
-  wait = max(wait_for_hours(trip.plan, passages, gaps), until_fewer)
+  wait = max(wait_for_held_or_plan_hours(trip.plan, passages, gaps), until_fewer)
   if wait > 0s { return :put_off(wait) }
 
   applications = renew(trip, held, gaps, departure) catch obstacle {
@@ -184,8 +184,10 @@ fn wait_for_roadworks(trip: Journey, passages: [Passage]) -> Duration? {
   none
 }
 
-// The least wait that the hours call for, whatever is renewed.
-fn wait_for_hours(plan: Plan, passages: [Passage], gaps: [Gap]) -> Wait {
+// The least wait that the hours call for, whatever is renewed. Besides its leg's hours, a passage
+// in a gap waits for an approval that's held, or for the plan's hours on a new one if that's
+// sooner.
+fn wait_for_held_or_plan_hours(plan: Plan, passages: [Passage], gaps: [Gap]) -> Wait {
   claim if result == 0s {
     are_lined_up(plan, [], passages) and every id, clearance in plan.clearances {
       every lack in gaps[id] {
@@ -196,10 +198,13 @@ fn wait_for_hours(plan: Plan, passages: [Passage], gaps: [Gap]) -> Wait {
     }
   }
 
-  var longest = wait_for_plan(plan, [], passages)
+  var longest = wait_for_plan_hours(plan, [], passages)
   for id, clearance in plan.clearances {
     for lack in gaps[id] {
-      longest = max(longest, least(clearance.wait_for(clearance.hours, lack.passage), lack.wait))
+      longest = max(
+        longest,
+        least(clearance.wait_for_approval_hours(clearance.hours, lack.passage), lack.wait),
+      )
     }
   }
 

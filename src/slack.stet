@@ -2,7 +2,7 @@
 part lateness
 
 import ./cover { Cover, has_cover, latest_finish }
-import ./hours { allows, is_put_off, wait_for }
+import ./hours { allows, is_put_off, wait_past_closures }
 import ./journey { Approval, Journey }
 import ./period { Period, calendar_end }
 import ./reach { is_safe }
@@ -122,7 +122,7 @@ fn paperwork_deadline(passage: Passage, valid: [Approval]) -> Moment {
       }
     }
 
-    if wait_for(approval.hours, passage.period) == 0s {
+    if wait_past_closures(approval.hours, passage.period) == 0s {
       covers.push(Cover { hours: approval.hours, until: approval.period.until })
     }
   }

@@ -2,7 +2,7 @@
 // worked out afresh for each passage, from all that has been logged.
 part lasting
 
-import ./hours { allows, skips_nothing, wait_for }
+import ./hours { allows, skips_nothing, wait_past_closures }
 import ./journey { Approval, Journey, Roadworks }
 import ./period { Period, PositiveDuration, Wait, least }
 import ./plan { Clearance, ClearanceId }
@@ -144,7 +144,7 @@ pub fn wait_to_drive(trip: Journey, passage: Passage) -> Wait? {
 
   is_needed = trip.plan.needed_on(passage.leg)
   waits = standing(trip, trip.approvals, passage, is_needed).waits
-  var longest = wait_for(trip.plan.route.legs[passage.leg].hours, passage.period)
+  var longest = wait_past_closures(trip.plan.route.legs[passage.leg].hours, passage.period)
   for id, clearance in trip.plan.clearances {
     invariant (longest == 0s)
       == (allows(trip.plan.route.legs[passage.leg].hours, passage.period) and every done in 0..id {
@@ -233,7 +233,7 @@ pub fn standing(
       pending[id] = least(start, pending[id])
     }
 
-    wait = max(start, trip.plan.clearances[id].wait_for(approval.hours, passage))
+    wait = max(start, trip.plan.clearances[id].wait_for_approval_hours(approval.hours, passage))
     waits[id] = least(wait, waits[id])
   }
 
@@ -286,7 +286,7 @@ pub fn latest_flaw(trip: Journey, id: ClearanceId, passage: Passage) -> Flaw? {
     if not is_behind(since[each], approval) { return :lost_prerequisite(each) }
   }
 
-  if clearance.wait_for(approval.hours, passage) > 0s { :out_of_hours } else { none }
+  if clearance.wait_for_approval_hours(approval.hours, passage) > 0s { :out_of_hours } else { none }
 }
 
 // What's wrong with the approval itself, leaving its prerequisites aside.
