@@ -183,8 +183,7 @@ fn Draft.joined(self, trip: Journey, first: Size, stop: PlaceId) -> Draft? {
     return none
   }
 
-  may_wait = trip.plan.route.places[run.start].can_hold(trip.convoy)
-  if not may_wait and run.departure() > replaced.departure() { return none }
+  if not trip.convoy_fits(run.start) and run.departure() > replaced.departure() { return none }
   Draft { origin: @origin, ready: @ready, runs: @runs[..first] + [run] }
 }
 
@@ -208,7 +207,5 @@ fn applies_for_any(run: Run, ids: Set<ClearanceId>) -> Bool {
 }
 
 fn bays_passed(trip: Journey, run: Run) -> List<PlaceId> {
-  run.passages[1..]
-    .map(each => each.leg)
-    .filter(place => trip.plan.route.places[place].can_hold(trip.convoy))
+  run.passages[1..].map(each => each.leg).filter(place => trip.convoy_fits(place))
 }

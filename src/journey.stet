@@ -75,6 +75,11 @@ pub fn Journey.new(take plan: Plan, now: Moment, convoy: Dimensions) -> Journey 
   Journey { plan, now, convoy, trailers: [Trailer { fitted: now, convoy }] }
 }
 
+// Whether the place has a bay that's long enough for the convoy as it is now.
+pub fn Journey.convoy_fits(self, place: PlaceId) -> Bool {
+  @plan.route.places[place].can_hold(@convoy)
+}
+
 // The soonest that the convoy can move.
 pub fn Journey.ready(self) -> Moment {
   claim result >= @now and (if @held_until is some(until) { result >= until })

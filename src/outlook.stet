@@ -72,7 +72,7 @@ pub fn Outlook.new(trip: Journey) -> Outlook {
 // so its search is left until it's asked for.
 pub fn Outlook.sooner_way_out(self, trip: Journey) -> Run? {
   claim if result is some(way) {
-    not trip.plan.route.places[trip.position].can_hold(trip.convoy)
+    not fits_at(trip, trip.position)
       and @cleared.first() is some(first)
       and way.departure() < first.period.from
   }
@@ -88,7 +88,7 @@ pub fn Outlook.sooner_way_out(self, trip: Journey) -> Run? {
 
   road = trip.plan.route
   cleared_at = (try @cleared.first()).period.from
-  if road.places[trip.position].can_hold(trip.convoy) { return none }
+  if trip.convoy_fits(trip.position) { return none }
 
   stop = road.next_stop(trip.position, trip.convoy) else panic("a clearance ends at a bay")
   way = best_run(trip, [], trip.position, stop, trip.ready()) catch _ {
@@ -117,9 +117,7 @@ pub fn Outlook.latest_departure(self, trip: Journey) -> Moment? {
     if result is some(latest) { late_start_is_safe(trip, @cleared, latest, late) }
   }
 
-  if @cleared.is_empty() or not trip.plan.route.places[trip.position].can_hold(trip.convoy) {
-    return none
-  }
+  if @cleared.is_empty() or not trip.convoy_fits(trip.position) { return none }
 
   latest_start(trip, @cleared)
 }

@@ -12,6 +12,7 @@ import ./validity {
   covers, is_allowed, is_allowed_during, is_valid_by, valid_means_approved, wait_to_drive,
 }
 
+// The claims' own wording of Journey.convoy_fits, so that one slip can't change both.
 pub spec fn fits_at(trip: Journey, place: Int) -> Bool {
   trip.plan.route.places.get(place) is some(there)
     and there.bay is some(length)

@@ -32,7 +32,12 @@ pub fn summary(trip: Journey, view: Outlook) -> Text {
 fn situation(trip: Journey) -> Text {
   size = trip.convoy
   here = trip.plan.route.places[trip.position]
-  warning = if here.can_hold(size) { "" } else { ", which is NOT a safe stopping place for it" }
+  warning = if trip.convoy_fits(trip.position) {
+    ""
+  } else {
+    ", which is NOT a safe stopping place for it"
+  }
+
   "As of {format_moment(trip.now)} the convoy is at {here.name}{warning}.\n"
     + "It is {number(size.length)} m long, {number(size.width)} m wide and "
     + "{number(size.height)} m high, and weighs {number(size.weight)} t.\n"

@@ -115,7 +115,7 @@ fn best_departure(
       :works(run, gaps) => {
         most = run.applications.size - 1
         best = run
-        if not road.places[start].can_hold(trip.convoy) { break }
+        if not trip.convoy_fits(start) { break }
         departure += wait_for_fewer(gaps, most) else break
       }
       :put_off(wait) => departure += wait
