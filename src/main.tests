@@ -1,12 +1,34 @@
 // These tests run the real main on a simulated machine.
-import tasks
 import server/scenarios { CommandResult, run_command, write_file }
 import ./model
 import ./model_text { log_text, plan_text, time_text, writable_world }
 
-const example_plan: Str = embed "../examples/blade.plan"
-const example_log: Str = embed "../examples/blade.log"
+pub const example_plan: Str = embed "../examples/blade.plan"
+pub const example_log: Str = embed "../examples/blade.log"
 const example_status: Str = embed "../test/blade.status"
+
+pub const one_leg = "place x bay=80\nleg a drive=1h\nplace y bay=80"
+pub const size = "length=70 width=4 height=4 weight=60"
+pub const tall_size = "length=70 width=4 height=5 weight=60"
+
+// The first entry of a log. March 1st is a Monday.
+pub const trailer: Text = "2027-03-01T08:00 trailer {size}"
+pub const tall_trailer: Text = "2027-03-01T08:00 trailer {tall_size}"
+pub const midnight_trailer: Text = "2027-03-01T00:00 trailer {size}"
+
+// Runs the command on a new machine, whose files `plan` and `log` have these lines.
+pub fn run_on(plan_lines: [Str], log_lines: [Str], command: Str = "plan log") -> CommandResult {
+  (plan, log) = (plan_lines.join("\n"), log_lines.join("\n"))
+  var ran: CommandResult? = none
+  scenarios.run(main, autostart: false, files: [("plan", plan), ("log", log)], () => {
+    ran = run_command(command)
+  })
+
+  ran else panic("the scene has run")
+}
+
+// A success that prints these lines, and nothing else.
+pub fn printed(lines: Str) -> CommandResult { CommandResult { stdout: "{lines}\n" } }
 
 fn with_example(scene: fn()) {
   scenarios.run(
@@ -86,12 +108,9 @@ test "the command reports on a random journey as of any time, as if its log ende
   })
 }
 
-const one_leg = "place x bay=80\nleg a drive=1h\nplace y bay=80\n"
-const trailer = "2027-03-01T00:00 trailer length=70 width=4 height=4 weight=60\n"
-
 fn status_for(clearances: Str, entries: Str) -> Text {
-  write_file("plan", one_leg + clearances)
-  write_file("log", trailer + entries)
+  write_file("plan", one_leg + "\n" + clearances)
+  write_file("log", midnight_trailer + "\n" + entries)
   run_command("plan log").stdout
 }
 
@@ -110,7 +129,10 @@ test "a convoy isn't cleared on the first of two prerequisites" with scenarios {
         survey bridge legs=b lifetime=9d lead=1d
         """,
     )
-    write_file("log", trailer + "2027-03-01T00:00 approve road\n2027-03-01T00:00 approve police")
+    write_file(
+      "log",
+      midnight_trailer + "\n" + "2027-03-01T00:00 approve road\n2027-03-01T00:00 approve police",
+    )
     expect run_command("plan log --replay").stdout.contains("""
       2027-03-01T00:00 approve police
         Not cleared to leave x.
@@ -134,74 +156,6 @@ test "paperwork that would run off the calendar ends the forecast" with scenario
     times = each("lifetime=3000000d lead=1d", "lifetime=1d lead=3000000d")
     expect status_for("escort e legs=a {times}", "")
       .contains("no forecast past x: the paperwork would run past the year 9999.")
-  })
-}
-
-test "--at doesn't hide an entry that's out of order" with scenarios {
-  with_example(() => {
-    write_file("plan", one_leg + "escort e legs=a lifetime=9d lead=0m")
-    mistyped = "2027-04-01T01:00 trailer length=99 width=4 height=4 weight=60\n"
-    write_file("log", trailer + mistyped + "2027-03-01T02:00 approve e")
-    ran = run_command("plan log --at 2027-03-02T00:00")
-    expect ran.stdout == ""
-    expect ran.stderr == "convoy: log, line 3: this is earlier than the entry before it\n"
-  })
-}
-
-test "a trailer change isn't lost in a comment that ends with a bare CR" with scenarios {
-  with_example(() => {
-    write_file("plan", one_leg + "escort e legs=a lifetime=9d lead=0m")
-    longer = "2027-03-01T01:00 trailer length=99 width=4 height=4 weight=60\n"
-    write_file("log", trailer + "2027-03-01T00:00 approve e  # By phone.\r" + longer)
-    expect run_command("plan log") == CommandResult {
-      exit_code: 1,
-      stderr: "convoy: log, line 2: there's a line break here that isn't LF or CR LF\n",
-    }
-  })
-}
-
-test "a mistake in either file prints no clearance" with scenarios {
-  with_example(() => {
-    expect run_command("plan x")
-      == CommandResult { exit_code: 2, stderr: "convoy: \"x\": no such file or folder\n" }
-
-    write_file("log", example_log + "2027-03-11T07:00 approve visa")
-    expect run_command("plan log") == CommandResult {
-      exit_code: 1,
-      stderr: "convoy: log, line 12: the plan has no clearance called visa\n",
-    }
-
-    write_file("plan", "place port")
-    expect run_command("plan log")
-      == CommandResult { exit_code: 1, stderr: "convoy: plan: the route has no legs\n" }
-  })
-}
-
-// Changes one byte, or cuts the text there.
-fn damaged(text: Str, position: u16, new_byte: u8?) -> Text {
-  var input = copy text.bytes
-  index = Int(position) % input.size
-  if new_byte is some(byte) { input[index] = byte } else { input.truncate(index) }
-  input.utf8_lossy()
-}
-
-test "damaged input is answered or refused, with no crash or hang" (
-  in_plan: Bool,
-  position: u16,
-  new_byte: u8?,
-) {
-  plan_text = if in_plan { damaged(example_plan, position, new_byte) } else { copy example_plan }
-  log_text = if in_plan { copy example_log } else { damaged(example_log, position, new_byte) }
-  tasks.isolated(limits: tasks.Limits { cpu: :total(5s), memory: 1 << 28 }, () => {
-    trip = log_file.replay(
-      plan_file.parse(plan_text),
-      log_file.parse(log_text),
-      (_, _) => {},
-    ) catch _ {
-      return
-    }
-
-    _ = report.status(trip, Outlook(trip), shows_slack: true)
   })
 }
 
@@ -397,20 +351,6 @@ test "a survey that can't last until its permit comes isn't called still good" w
     There is no forecast past yard: a new road-survey would run out before the next stop.
     Paperwork past there is judged as if the convoy drove straight on.
     """)
-}
-
-test "a # inside a word doesn't drop the rest of its line, in either file" with scenarios {
-  with_example(() => {
-    why = "a # only starts a comment after white space, or at the start of a line"
-    write_file("plan", one_leg + "escort police legs=a lifetime=12h lead=1d")
-    write_file("log", trailer + "2027-03-01T08:00 approve police#2 from=2027-03-20T08:00")
-    expect run_command("plan log")
-      == CommandResult { exit_code: 1, stderr: "convoy: log, line 2: {why}\n" }
-
-    write_file("plan", "place layby#2 bay=100")
-    expect run_command("plan log")
-      == CommandResult { exit_code: 1, stderr: "convoy: plan, line 1: {why}\n" }
-  })
 }
 
 test "a wait for an escort gets a row, unless it's before the first leg" with scenarios {
@@ -653,26 +593,6 @@ test "a sooner way out keeps to the leg's hours and those of the new booking" wi
     Still good:
       police
     """)
-}
-
-test "a window that ends when it starts is refused by its line" with scenarios {
-  road = """
-    place port bay=100
-    leg road drive=2h hours=22:00-05:00
-    place site bay=100
-    escort police legs=road lifetime=12h lead=1d hours=22:00-22:00
-    """
-  log = """
-    2027-03-01T08:00 trailer length=70 width=4 height=5 weight=60
-    2027-03-01T08:00 approve police
-    """
-  with_example(() => {
-    write_file("plan", road)
-    write_file("log", log)
-    why = "hours= should be windows such as mon-fri/22:00-05:00,sun/06:00-10:00"
-    expect run_command("plan log")
-      == CommandResult { exit_code: 1, stderr: "convoy: plan, line 4: {why}\n" }
-  })
 }
 
 test "--slack gives the last departure that finishes as the escort runs out" with scenarios {
@@ -926,8 +846,8 @@ test "--slack stops short of roadworks and closed hours, though the escort lasts
       ("", "hours=22:00-05:00", ""),
     )
     road = one_leg.replace("drive=1h", "drive=1h {leg_hours}")
-    write_file("plan", road + "escort e legs=a lifetime=9d lead=0m {escort_hours}")
-    write_file("log", trailer + "2027-03-01T00:00 approve e\n" + entry)
+    write_file("plan", road + "\nescort e legs=a lifetime=9d lead=0m {escort_hours}")
+    write_file("log", midnight_trailer + "\n" + "2027-03-01T00:00 approve e\n" + entry)
     expect run_command("plan log --slack").stdout
       .contains("  a  x to y\nCleared to leave at any time up to 2027-03-01T04:00.\n")
   })
@@ -1414,23 +1334,4 @@ test "the forecast ends where one run would need two bookings" with scenarios {
     Paperwork past there is judged as if the convoy drove straight on.
     """
   expect_report(road, log, expected)
-}
-
-test "a circle of prerequisites is refused" with scenarios {
-  road = """
-    place a bay=100
-    leg l1 drive=2h
-    place b bay=100
-    permit county legs=l1 lifetime=28d lead=5d needs=police
-    escort police legs=l1 lifetime=12h lead=1d needs=county
-    """
-  log = """
-    2027-03-01T08:00 trailer length=70 width=4 height=4 weight=60
-    """
-  with_example(() => {
-    write_file("plan", road)
-    write_file("log", log)
-    ran = run_command("plan log")
-    expect ran.exit_code == 1 and ran.stdout == "" and ran.stderr.contains("circle")
-  })
 }
