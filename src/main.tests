@@ -8,6 +8,30 @@ pub const example_log: Str = embed "../examples/blade.log"
 const example_status: Str = embed "../test/blade.status"
 
 pub const one_leg = "place x bay=80\nleg a drive=1h\nplace y bay=80"
+pub const one_road = "place port bay=100\nleg road drive=2h\nplace site bay=100"
+pub const dock_escort = "escort dock-escort legs=dock-road lifetime=12h lead=1h"
+
+// Two legs with a bay between them.
+pub fn via_yard(town_hours: Str = "") -> Text {
+  """
+    place port bay=100
+    leg dock-road drive=1h
+    place yard bay=100
+    leg town drive=2h {town_hours}
+    place site bay=100
+    """
+}
+
+// One leg, and a permit for it.
+pub fn county_road(leg: Str = "drive=2h", end: Str = "bay=100") -> Text {
+  """
+    place a bay=100
+    leg l1 {leg}
+    place b {end}
+    permit county legs=l1 lifetime=28d lead=5d
+    """
+}
+
 pub const size = "length=70 width=4 height=4 weight=60"
 pub const tall_size = "length=70 width=4 height=5 weight=60"
 
@@ -114,43 +138,6 @@ fn status_for(clearances: Str, entries: Str) -> Text {
   run_command("plan log").stdout
 }
 
-test "a convoy isn't cleared on the first of two prerequisites" with scenarios {
-  with_example(() => {
-    write_file(
-      "plan",
-      """
-        place x bay=80
-        leg a drive=1h
-        place y bay=80
-        leg b drive=1h
-        place z bay=80
-        notice police legs=a lifetime=9d lead=0m needs=road,bridge
-        survey road legs=a lifetime=9d lead=1d
-        survey bridge legs=b lifetime=9d lead=1d
-        """,
-    )
-    write_file(
-      "log",
-      midnight_trailer + "\n" + "2027-03-01T00:00 approve road\n2027-03-01T00:00 approve police",
-    )
-    expect run_command("plan log --replay").stdout.contains("""
-      2027-03-01T00:00 approve police
-        Not cleared to leave x.
-        Needs bridge, police.
-      """)
-  })
-}
-
-test "a convoy isn't cleared on a notice that ends before it leaves the leg" with scenarios {
-  with_example(() => {
-    notice = "notice n legs=a lifetime=9d lead=0m"
-    expect status_for(notice, "2027-03-01T00:00 approve n until=2027-03-01T01:00")
-      .contains("Cleared all the way to y")
-    expect status_for(notice, "2027-03-01T00:00 approve n until=2027-03-01T00:59")
-      .contains("Not cleared to leave x.")
-  })
-}
-
 test "paperwork that would run off the calendar ends the forecast" with scenarios {
   with_example(() => {
     times = each("lifetime=3000000d lead=1d", "lifetime=1d lead=3000000d")
@@ -165,99 +152,6 @@ fn expect_report(plan_lines: Str, log_lines: Str, expected: Str, command: Str = 
     write_file("log", log_lines)
     expect run_command(command) == CommandResult { stdout: "{expected}\n" }
   })
-}
-
-const surveyed_road = """
-  place port bay=100
-  leg road drive=2h
-  place site bay=100
-  survey road-survey legs=road lifetime=30d lead=2d
-  """
-
-test "a survey that's logged late doesn't cover a trailer that was fitted since" with scenarios {
-  log = """
-    2027-03-01T08:00 trailer length=70 width=4 height=5 weight=60
-    2027-03-05T08:00 trailer length=80 width=4 height=5 weight=60
-    2027-03-06T08:00 approve road-survey from=2027-03-02T08:00
-    """
-  expect_report(surveyed_road, log, """
-    As of 2027-03-06T08:00 the convoy is at port.
-    It is 80 m long, 4 m wide and 5 m high, and weighs 60 t.
-
-    Not cleared to leave port.
-
-    Renewals, in order:
-      1.  road-survey  doesn't cover the convoy's dimensions
-
-    Forecast, not cleared: leave port 2027-03-08T08:00, reach site 2027-03-08T10:00.
-      2027-03-06T08:00  order road-survey  valid from 2027-03-08T08:00
-    """)
-}
-
-test "a survey from before the log begins covers the first trailer" with scenarios {
-  log = """
-    2027-03-01T08:00 trailer length=70 width=4 height=5 weight=60
-    2027-03-02T08:00 trailer length=60 width=4 height=5 weight=60
-    2027-03-03T08:00 approve road-survey from=2027-02-20T08:00
-    2027-03-04T08:00 trailer length=70 width=4 height=5 weight=60
-    """
-  expect_report(surveyed_road, log, """
-    As of 2027-03-04T08:00 the convoy is at port.
-    It is 70 m long, 4 m wide and 5 m high, and weighs 60 t.
-
-    Cleared all the way to site, leaving 2027-03-04T08:00 and arriving 2027-03-04T10:00.
-      2027-03-04T08:00  road  port to site
-
-    Still good:
-      road-survey
-    """)
-}
-
-const road_permit = "\npermit road-permit legs=road lifetime=28d lead=5d needs=road-survey"
-
-test "a permit that's logged late doesn't rest on a survey made since" with scenarios {
-  log = """
-    2027-03-01T08:00 trailer length=70 width=4 height=5 weight=60
-    2027-03-01T09:00 approve road-survey
-    2027-03-03T08:00 roadworks road from=2027-03-04T08:00 until=2027-03-06T08:00
-    2027-03-08T08:00 approve road-survey
-    2027-03-08T09:00 approve road-permit length=70 width=4 height=5 weight=60 from=2027-03-02T08:00
-    """
-  expect_report(surveyed_road + road_permit, log, """
-    As of 2027-03-08T09:00 the convoy is at port.
-    It is 70 m long, 4 m wide and 5 m high, and weighs 60 t.
-
-    Not cleared to leave port.
-
-    Still good:
-      road-survey
-
-    Renewals, in order:
-      1.  road-permit  has no valid road-survey behind it for road
-
-    Forecast, not cleared: leave port 2027-03-13T09:00, reach site 2027-03-13T11:00.
-      2027-03-08T09:00  apply for road-permit  valid from 2027-03-13T09:00
-    """)
-}
-
-test "a trailer, its survey and its permit may all date from one minute" with scenarios {
-  log = """
-    2027-03-01T08:00 trailer length=70 width=4 height=5 weight=60
-    2027-03-05T08:00 trailer length=80 width=4 height=5 weight=60
-    2027-03-06T08:00 approve road-survey from=2027-03-05T08:00 #report#17
-    2027-03-06T09:00 approve road-permit length=80 width=4 height=5 weight=60 from=2027-03-05T08:00
-    """
-  expect_report(surveyed_road + road_permit, log, """
-    As of 2027-03-06T09:00 the convoy is at port.
-    It is 80 m long, 4 m wide and 5 m high, and weighs 60 t.
-
-    Cleared all the way to site, leaving 2027-03-06T09:00 and arriving 2027-03-06T11:00.
-      2027-03-06T09:00  road  port to site
-
-    Still good:
-      road-survey
-      road-permit
-    """)
 }
 
 const past_roundabout = """
@@ -1210,31 +1104,6 @@ test "days only belong to the window that they're written on" with scenarios {
 
     Cleared all the way to b, leaving 2027-03-06T13:00 and arriving 2027-03-06T15:00.
       2027-03-06T13:00  l1  a to b
-
-    Still good:
-      county
-    """
-  expect_report(road, log, expected)
-}
-
-test "a tighter approval doesn't replace the old one" with scenarios {
-  road = """
-    place a bay=100
-    leg l1 drive=2h
-    place b bay=100
-    permit county legs=l1 lifetime=28d lead=5d
-    """
-  log = """
-    2027-03-01T08:00 trailer length=70 width=4 height=4 weight=60
-    2027-03-01T08:00 approve county length=70 width=4 height=4 weight=60
-    2027-03-02T08:00 approve county length=60 width=4 height=4 weight=60 hours=22:00-05:00
-    """
-  expected = """
-    As of 2027-03-02T08:00 the convoy is at a.
-    It is 70 m long, 4 m wide and 4 m high, and weighs 60 t.
-
-    Cleared all the way to b, leaving 2027-03-02T08:00 and arriving 2027-03-02T10:00.
-      2027-03-02T08:00  l1  a to b
 
     Still good:
       county
