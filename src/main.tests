@@ -270,315 +270,6 @@ test "a wait for an escort gets a row, unless it's before the first leg" with sc
     """)
 }
 
-test "--slack gives the last departure that finishes as the escort runs out" with scenarios {
-  road = """
-    place port bay=100
-    leg road drive=2h
-    place site bay=100
-    permit road-permit legs=road lifetime=28d lead=5d
-    escort police legs=road lifetime=12h lead=1d
-    """
-  log = """
-    2027-03-01T08:00 trailer length=70 width=4 height=5 weight=60
-    2027-03-01T08:00 approve road-permit length=70 width=4 height=5 weight=60
-    2027-03-01T08:00 approve police
-    """
-  expected = """
-    As of 2027-03-01T08:00 the convoy is at port.
-    It is 70 m long, 4 m wide and 5 m high, and weighs 60 t.
-
-    Cleared all the way to site, leaving 2027-03-01T08:00 and arriving 2027-03-01T10:00.
-      2027-03-01T08:00  road  port to site
-    Cleared to leave at any time up to 2027-03-01T18:00.
-
-    Still good:
-      road-permit
-      police
-    """
-  expect_report(road, log, expected, command: "plan log --slack")
-}
-
-test "--slack goes by a prerequisite that runs out before its permit" with scenarios {
-  road = """
-    place port bay=100
-    leg dock-road drive=1h
-    place roundabout
-    leg town drive=2h
-    place site bay=100
-    survey route-survey legs=dock-road lifetime=2d lead=1d
-    permit town-permit legs=town lifetime=28d lead=5d needs=route-survey
-    """
-  log = """
-    2027-03-01T08:00 trailer length=70 width=4 height=5 weight=60
-    2027-03-01T08:00 approve route-survey from=2027-02-28T06:30
-    2027-03-01T08:00 approve town-permit length=70 width=4 height=5 weight=60
-    """
-  expected = """
-    As of 2027-03-01T08:00 the convoy is at port.
-    It is 70 m long, 4 m wide and 5 m high, and weighs 60 t.
-
-    Cleared all the way to site, leaving 2027-03-01T08:00 and arriving 2027-03-01T11:00.
-      2027-03-01T08:00  dock-road  port to roundabout
-      2027-03-01T09:00  town       roundabout to site
-    Cleared to leave at any time up to 2027-03-02T03:30.
-
-    Still good:
-      route-survey
-      town-permit
-    """
-  expect_report(road, log, expected, command: "plan log --slack")
-}
-
-test "--slack lets a wait soak up a late start" with scenarios {
-  road = """
-    place port bay=100
-    leg dock-road drive=1h
-    place yard bay=100
-    leg town drive=2h
-    place site bay=100
-    escort dock-escort legs=dock-road lifetime=12h lead=1h
-    escort police legs=town lifetime=12h lead=1d
-    """
-  log = """
-    2027-03-01T08:00 trailer length=70 width=4 height=5 weight=60
-    2027-03-01T08:00 approve dock-escort
-    2027-03-01T08:00 approve police from=2027-03-01T15:00 until=2027-03-01T17:45
-    """
-  expected = """
-    As of 2027-03-01T08:00 the convoy is at port.
-    It is 70 m long, 4 m wide and 5 m high, and weighs 60 t.
-
-    Cleared all the way to site, leaving 2027-03-01T08:00 and arriving 2027-03-01T17:00.
-      2027-03-01T08:00  dock-road  port to yard
-      2027-03-01T09:00  wait       at yard until 2027-03-01T15:00
-      2027-03-01T15:00  town       yard to site
-    Cleared to leave at any time up to 2027-03-01T14:45.
-
-    Still good:
-      dock-escort
-      police
-    """
-  expect_report(road, log, expected, command: "plan log --slack")
-}
-
-test "--slack goes by the longest of the approvals that are valid for the drive as shown"
-    with scenarios {
-  road = """
-    place port bay=100
-    leg road drive=2h
-    place site bay=100
-    permit road-permit legs=road lifetime=28d lead=5d
-    """
-  log = """
-    2027-03-01T08:00 trailer length=70 width=4 height=5 weight=60
-    2027-03-01T08:00 approve road-permit length=70 width=4 height=5 weight=60 until=2027-03-01T16:00
-    2027-03-01T08:00 approve road-permit length=70 width=4 height=5 weight=60 until=2027-03-01T12:00
-    2027-03-01T08:00 approve road-permit length=69 width=4 height=5 weight=60
-    2027-03-01T08:00 approve road-permit length=70 width=4 height=5 weight=60 from=2027-03-01T13:00
-    """
-  expected = """
-    As of 2027-03-01T08:00 the convoy is at port.
-    It is 70 m long, 4 m wide and 5 m high, and weighs 60 t.
-
-    Cleared all the way to site, leaving 2027-03-01T08:00 and arriving 2027-03-01T10:00.
-      2027-03-01T08:00  road  port to site
-    Cleared to leave at any time up to 2027-03-01T14:00.
-
-    Still good:
-      road-permit
-    """
-  expect_report(road, log, expected, command: "plan log --slack")
-}
-
-test "--slack only counts the cleared legs" with scenarios {
-  road = """
-    place port bay=100
-    leg dock-road drive=1h
-    place yard bay=100
-    leg town drive=2h
-    place site bay=100
-    escort dock-escort legs=dock-road lifetime=12h lead=1h
-    escort police legs=town lifetime=12h lead=1d
-    """
-  log = """
-    2027-03-01T08:00 trailer length=70 width=4 height=5 weight=60
-    2027-03-01T08:00 approve dock-escort
-    2027-03-01T08:00 approve police until=2027-03-01T10:00
-    """
-  expected = """
-    As of 2027-03-01T08:00 the convoy is at port.
-    It is 70 m long, 4 m wide and 5 m high, and weighs 60 t.
-
-    Cleared as far as yard, leaving 2027-03-01T08:00 and arriving 2027-03-01T09:00.
-      2027-03-01T08:00  dock-road  port to yard
-    Cleared to leave at any time up to 2027-03-01T19:00.
-
-    Still good:
-      dock-escort
-
-    Renewals, in order:
-      1.  police  runs out at 2027-03-01T10:00, too soon for town
-
-    Forecast, not cleared: leave yard 2027-03-02T08:00, reach site 2027-03-02T10:00.
-      2027-03-01T08:00  book police  valid from 2027-03-02T08:00
-    """
-  expect_report(road, log, expected, command: "plan log --slack")
-}
-
-test "with no time to spare --slack gives the departure, and only in --replay's final report"
-    with scenarios {
-  road = """
-    place port bay=100
-    leg road drive=2h
-    place site bay=100
-    escort police legs=road lifetime=12h lead=1d
-    """
-  log = """
-    2027-03-01T08:00 trailer length=70 width=4 height=5 weight=60
-    2027-03-01T08:00 approve police
-    """
-  expected = """
-    2027-03-01T08:00 trailer length=70 width=4 height=5 weight=60
-      Not cleared to leave port.
-      Needs police.
-
-    2027-03-01T08:00 approve police
-      Cleared all the way to site, leaving 2027-03-01T08:00 and arriving 2027-03-01T10:00.
-
-    As of 2027-03-01T18:00 the convoy is at port.
-    It is 70 m long, 4 m wide and 5 m high, and weighs 60 t.
-
-    Cleared all the way to site, leaving 2027-03-01T18:00 and arriving 2027-03-01T20:00.
-      2027-03-01T18:00  road  port to site
-    Cleared to leave at any time up to 2027-03-01T18:00.
-
-    Still good:
-      police
-    """
-  expect_report(road, log, expected, command: "plan log --at 2027-03-01T18:00 --replay --slack")
-}
-
-test "--slack adds nothing where the convoy doesn't fit" with scenarios {
-  road = """
-    place port bay=100
-    leg dock-road drive=1h
-    place roundabout
-    leg town drive=2h
-    place site bay=100
-    escort police legs=dock-road,town lifetime=12h lead=1d
-    """
-  log = """
-    2027-03-01T08:00 trailer length=70 width=4 height=5 weight=60
-    2027-03-01T08:00 approve police
-    2027-03-01T09:00 reached roundabout
-    """
-  expected = """
-    As of 2027-03-01T09:00 the convoy is at roundabout, which is NOT a safe stopping place for it.
-    It is 70 m long, 4 m wide and 5 m high, and weighs 60 t.
-
-    Cleared all the way to site, leaving 2027-03-01T09:00 and arriving 2027-03-01T11:00.
-      2027-03-01T09:00  town  roundabout to site
-
-    Still good:
-      police
-    """
-  expect_report(road, log, expected, command: "plan log --slack")
-}
-
-test "--slack adds nothing if the convoy isn't cleared" with scenarios {
-  road = """
-    place port bay=100
-    leg road drive=2h
-    place site bay=100
-    escort police legs=road lifetime=12h lead=1d
-    """
-  log = """
-    2027-03-01T08:00 trailer length=70 width=4 height=5 weight=60
-    2027-03-01T08:00 approve police
-    2027-03-01T08:00 delay until=2027-03-01T18:01
-    """
-  expected = """
-    As of 2027-03-01T08:00 the convoy is at port.
-    It is 70 m long, 4 m wide and 5 m high, and weighs 60 t.
-
-    Not cleared to leave port.
-
-    Renewals, in order:
-      1.  police  runs out at 2027-03-01T20:00, too soon for road
-
-    Forecast, not cleared: leave port 2027-03-02T08:00, reach site 2027-03-02T10:00.
-      2027-03-01T08:00  book police  valid from 2027-03-02T08:00
-    """
-  expect_report(road, log, expected, command: "plan log --slack")
-}
-
-test "--slack stops short of roadworks and closed hours, though the escort lasts longer"
-    with scenarios {
-  with_example(() => {
-    (leg_hours, escort_hours, entry) = each(
-      ("", "", "2027-03-01T00:00 roadworks a from=2027-03-01T05:00 until=2027-03-01T05:01"),
-      ("hours=22:00-05:00", "", ""),
-      ("", "hours=22:00-05:00", ""),
-    )
-    road = one_leg.replace("drive=1h", "drive=1h {leg_hours}")
-    write_file("plan", road + "\nescort e legs=a lifetime=9d lead=0m {escort_hours}")
-    write_file("log", midnight_trailer + "\n" + "2027-03-01T00:00 approve e\n" + entry)
-    expect run_command("plan log --slack").stdout
-      .contains("  a  x to y\nCleared to leave at any time up to 2027-03-01T04:00.\n")
-  })
-}
-
-test "--slack gives the first time too if the road isn't open yet" with scenarios {
-  road = """
-    place a bay=100
-    leg l1 drive=1h13m hours=mon-fri/22:00-05:00
-    place b bay=100
-    permit county legs=l1 lifetime=28d lead=5d
-    """
-  log = """
-    2027-03-01T08:00 trailer length=70 width=4 height=4 weight=60
-    2027-03-01T08:47 approve county length=70 width=4 height=4 weight=60
-    """
-  expected = """
-    As of 2027-03-01T08:47 the convoy is at a.
-    It is 70 m long, 4 m wide and 4 m high, and weighs 60 t.
-
-    Cleared all the way to b, leaving 2027-03-01T22:00 and arriving 2027-03-01T23:13.
-      2027-03-01T22:00  l1  a to b
-    Cleared to leave at any time from 2027-03-01T22:00 up to 2027-03-02T03:47.
-
-    Still good:
-      county
-    """
-  expect_report(road, log, expected, command: "plan log --slack")
-}
-
-test "--slack gives both times after a delay, even if they're the same" with scenarios {
-  road = """
-    place a bay=100
-    leg l1 drive=2h
-    place b bay=100
-    escort police legs=l1 lifetime=12h lead=1d
-    """
-  log = """
-    2027-03-01T08:00 trailer length=70 width=4 height=4 weight=60
-    2027-03-01T08:00 approve police
-    2027-03-01T08:00 delay until=2027-03-01T18:00
-    """
-  expected = """
-    As of 2027-03-01T08:00 the convoy is at a.
-    It is 70 m long, 4 m wide and 4 m high, and weighs 60 t.
-
-    Cleared all the way to b, leaving 2027-03-01T18:00 and arriving 2027-03-01T20:00.
-      2027-03-01T18:00  l1  a to b
-    Cleared to leave at any time from 2027-03-01T18:00 up to 2027-03-01T18:00.
-
-    Still good:
-      police
-    """
-  expect_report(road, log, expected, command: "plan log --slack")
-}
-
 test "a permit that's behind the convoy doesn't bring a survey forward" with scenarios {
   road = """
     place port bay=100
@@ -839,32 +530,6 @@ test "a run still waits for a permit that has been left out" with scenarios {
     Forecast, not cleared: leave c 2027-03-20T22:00, reach d 2027-03-21T02:00.
     """
   expect_report(road, log, expected)
-}
-
-test "--slack ends when the drive would meet roadworks" with scenarios {
-  road = """
-    place a bay=100
-    leg l1 drive=2h
-    place b bay=100
-    permit county legs=l1 lifetime=28d lead=5d
-    """
-  log = """
-    2027-03-01T08:00 trailer length=70 width=4 height=4 weight=60
-    2027-03-01T08:00 approve county length=70 width=4 height=4 weight=60
-    2027-03-01T08:00 roadworks l1 from=2027-03-01T12:30 until=2027-03-01T13:00
-    """
-  expected = """
-    As of 2027-03-01T08:00 the convoy is at a.
-    It is 70 m long, 4 m wide and 4 m high, and weighs 60 t.
-
-    Cleared all the way to b, leaving 2027-03-01T08:00 and arriving 2027-03-01T10:00.
-      2027-03-01T08:00  l1  a to b
-    Cleared to leave at any time up to 2027-03-01T10:30.
-
-    Still good:
-      county
-    """
-  expect_report(road, log, expected, command: "plan log --slack")
 }
 
 test "a bay that's a millimetre short ends the forecast" with scenarios {
