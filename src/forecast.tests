@@ -1,23 +1,12 @@
 import ./fixtures {
   approve, daily, fully_approved, hour, hours, of_length, paper, sample_plan, sample_route, start,
 }
-import ./journey { Event, Terms }
-import ./model { Grant, moment, paper_of, tick, ticks_to }
+import ./following { after_following, applications_of, from_here, of_each_kind, outline }
+import ./model { moment, paper_of, tick, ticks_to }
 import ./plan { Plan }
 import ./reach { cleared_passages }
 import ./route { Leg, Place, Route }
 import ./run { Application }
-
-fn from_here(trip: Journey) -> Forecast { Forecast(trip, trip.position, trip.ready()) }
-
-fn hour_of(time: Moment) -> Int { (time - hour(0)) / 1h }
-
-fn outline(trip: Journey) -> List<Text> {
-  from_here(trip).runs.map(each => {
-    names = each.applications.map(one => trip.plan.clearances[one.clearance].name)
-    "{each.start}-{each.stop} at {hour_of(each.departure())} [{names.join(" ")}]"
-  })
-}
 
 test "later runs use the paperwork that earlier ones obtained" {
   expect outline(start(sample_plan()))
@@ -179,26 +168,6 @@ test "no paperwork helps if there's nowhere long enough to stop" {
   expect from_here(trip) == Forecast { runs: [], obstacle: :nowhere_to_stop }
 }
 
-// A notice is logged when it's given, and anything else when it's granted.
-fn logged_at(trip: Journey, application: Application) -> Moment {
-  if trip.plan.clearances[application.clearance].kind == :notice {
-    application.apply
-  } else {
-    application.granted
-  }
-}
-
-fn grant_for(world: model.World, trip: Journey, application: Application) -> Grant {
-  Grant {
-    paper: paper_of(trip, application.clearance),
-    date: ticks_to(logged_at(trip, application)),
-    from: ticks_to(application.period.from),
-    until: ticks_to(application.period.until),
-    limit: world.bulk,
-    hours: world.papers[paper_of(trip, application.clearance)].hours,
-  }
-}
-
 test "by the model's rules, each run can be driven on what has been granted when it leaves" {
   has_hours = each(false, true)
   var finished = 0
@@ -206,9 +175,7 @@ test "by the model's rules, each run can be driven on what has been granted when
     world = model.random_world(u64(seed), has_hours)
     trip = world.journey()
     planned = from_here(trip)
-    applications = planned.runs
-      .flat_map(each => each.applications)
-      .sorted_by(each => (logged_at(trip, each), each.clearance))
+    applications = applications_of(planned.runs)
     for each in applications {
       rules = world.papers[paper_of(trip, each.clearance)]
       expect each.apply >= moment(world.now) and each.granted == each.apply + rules.lead * tick
@@ -218,11 +185,8 @@ test "by the model's rules, each run can be driven on what has been granted when
 
     var place = world.position, time = world.ready()
     for next in planned.runs {
-      granted = applications
-        .filter(each => each.granted <= next.departure())
-        .map(each => grant_for(world, trip, each))
-
-      renewed = model.World { ..world, grants: world.grants + granted }
+      granted = applications.filter(each => each.granted <= next.departure())
+      renewed = after_following(world, trip, granted)
 
       expect next.start == place and ticks_to(next.departure()) >= time
       time = ticks_to(next.departure())
@@ -259,7 +223,7 @@ test "if waiting is enough for a run, it applies for nothing, and leaves as soon
     runs = from_here(trip).runs
     var ready = logged.ready()
     for at, next in runs {
-      world = after_logging(logged, trip, applications_of(runs[..at]))
+      world = after_following(logged, trip, applications_of(runs[..at]))
       times = List.filled_by(model.horizon, wait => ready + wait)
       soonest = times.first_where(time => can_drive(world, next, time))
 
@@ -300,29 +264,12 @@ test "a planner who logs the forecast as it happens is cleared for each run in t
   has_hours = each(false, true)
   for seed in 0..2000 {
     world = model.random_world(u64(seed), has_hours)
-    var trip = world.journey()
+    trip = world.journey()
     runs = from_here(trip).runs
-
-    var log = List<(Moment, Event)>()
-    for next in runs { log.push((next.arrival(), :reached("place{next.stop}"))) }
-    for each in applications_of(runs).sorted_by(each => each.clearance) {
-      terms = Terms { from: each.period.from, until: each.period.until, dimensions: trip.convoy }
-      name = trip.plan.clearances[each.clearance].name
-      log.push((logged_at(trip, each), :approve(name, terms)))
-    }
-
-    log.sort_by(entry => entry.0)
-
-    var logged = 0
     for next in runs {
-      while log.get(logged) is some((at, event)) and at <= next.departure() {
-        trip.record(at, event)
-        logged += 1
-      }
-
-      trip.advance(next.departure())
-      expect (seed, cleared_passages(trip).first_items(next.passages.size) == next.passages)
-        == (seed, true)
+      so_far = after_following(world, trip, applications_of(runs), runs, until: next.departure())
+      cleared = cleared_passages(so_far.journey())
+      expect (seed, cleared.first_items(next.passages.size) == next.passages) == (seed, true)
     }
   }
 }
@@ -334,17 +281,11 @@ test "with long lifetimes and room at the end, there's always a whole forecast" 
   expect from_here(world.journey()).obstacle is none
 }
 
-// What the log holds once these are logged, with prerequisites first within a tick.
-fn after_logging(world: model.World, trip: Journey, applications: [Application]) -> model.World {
-  grants = applications.map(each => grant_for(world, trip, each))
-  model.World { ..world, grants: world.grants + grants.sorted_by(each => (each.date, each.paper)) }
-}
-
 // Whether a planner who makes just these applications is cleared for the run on time, and has been
 // granted its prerequisites for the run before making each one that's listed under it.
 fn works_out(world: model.World, trip: Journey, made: [Application], next: Run) -> Bool {
   for listed in next.applications.filter(each => made.has(each)) {
-    held = after_logging(world, trip, made.filter(each => each.granted <= listed.apply))
+    held = after_following(world, trip, made.filter(each => each.granted <= listed.apply))
     number = paper_of(trip, listed.clearance)
     for passage in next.passages.filter(each => world.is_needed(number, each.leg)) {
       for need in world.papers[number].needs {
@@ -355,15 +296,9 @@ fn works_out(world: model.World, trip: Journey, made: [Application], next: Run) 
     }
   }
 
-  logged = made.filter(each => logged_at(trip, each) <= next.departure())
-  can_drive(after_logging(world, trip, logged), next, ticks_to(next.departure()))
+  on_leaving = after_following(world, trip, made, until: next.departure())
+  can_drive(on_leaving, next, ticks_to(next.departure()))
 }
-
-fn of_each_kind(seed: Int) -> List<model.World> {
-  [model.random_haul(u64(seed)), model.random_world(u64(seed), has_hours: seed % 2 == 0)]
-}
-
-fn applications_of(runs: [Run]) -> List<Application> { runs.flat_map(each => each.applications) }
 
 test "no application could be left out, and each is listed under the first run that needs it" {
   // In one of these an application has to stay early, and in the other a run needs two of a kind.
