@@ -59,3 +59,12 @@ fn logged_at(trip: Journey, application: Application) -> Moment {
     application.granted
   }
 }
+
+// Whether the model would let the run leave at this tick.
+pub fn can_drive(world: World, next: Run, departure: Int) -> Bool {
+  for leg in next.start..next.stop {
+    if not world.may_enter(leg, departure + world.drives[next.start..leg].sum()) { return false }
+  }
+
+  true
+}
