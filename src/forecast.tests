@@ -143,6 +143,9 @@ test "by the model's rules, each run can be driven on what has been granted when
   expect finished > 500
 }
 
+// This is stricter than the rule, which is that dates aren't worked out again when an application
+// is left out. A run that loses all of its applications can leave later than it needs to, as a test
+// in trim.tests shows. None of these seeds has such a run, but other seeds do.
 test "if waiting is enough for a run, it applies for nothing, and leaves as soon as it can" {
   has_hours = each(false, true)
   var waited = 0

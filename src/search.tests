@@ -65,6 +65,17 @@ test "after a long delay, the survey is left late enough to last" {
   expect outline(trip, 0, 2) == "survey 965, permit 975, leave 1000"
 }
 
+test "a survey leaves time for a later run's permit, even one that's already held" {
+  var trip = start(Plan(sample_route(), [
+    paper(:survey, "survey", "a b c d"),
+    paper(:permit, "permit", "d", lead: 50, needs: "survey"),
+  ]))
+  approve(edit trip, "survey permit")
+  trip.record(hour(0), :roadworks("a", hours(0, 10)))
+  trip.record(hour(0), :delay(hour(100)))
+  expect outline(trip, 0, 2) == "survey 50, leave 100"
+}
+
 test "a survey has to last for its permit's lead time and the drive" {
   permit = paper(:permit, "permit", "a b c d", lead: 20, needs: "survey")
   enough = Plan(sample_route(), [paper(:survey, "survey", "a", lifetime: 24), permit])

@@ -85,6 +85,10 @@ fn works_out(world: model.World, trip: Journey, made: [Application], next: Run) 
   can_drive(on_leaving, next, ticks_to(next.departure()))
 }
 
+// This is stricter than the rule, which is that paperwork waits for a prerequisite that's listed
+// under its own run or an earlier one. `works_out` accepts an older approval of the prerequisite,
+// so it can call an application needless, or listed too soon, that the rule keeps where it is. None
+// of these seeds fails for that, but other seeds do.
 test "no application could be left out, and each is listed under the first run that needs it" {
   // In one of these an application has to stay early, and in the other a run needs two of a kind.
   rare = [36565, 55442]
