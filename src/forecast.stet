@@ -65,23 +65,24 @@ fn first_draft(trip: Journey, origin: PlaceId, ready: Moment) -> Draft {
   claim is_workable(trip, result.runs)
 
   var draft = Draft { origin, ready }
-  while draft.add_run(trip, []) {
-    if draft.guess_join(trip) is some(joined) { draft = joined }
-  }
+  while draft.add_run(trip, []) { draft.guess_join(trip) }
 
   draft
 }
 
 // Joins the last run to the nearest that applies for the same thing, if the joined run takes fewer
 // applications than those that it replaces.
-fn Draft.guess_join(self, trip: Journey) -> Draft? {
-  claim if is_workable(trip, @runs) and result is some(joined) { is_workable(trip, joined.runs) }
+fn Draft.guess_join(edit self, trip: Journey) {
+  claim if is_workable(trip, old @runs) { is_workable(trip, @runs) }
 
   last = @runs[@runs.size - 1]
   wanted = applied_for(last)
-  first = try @runs[..@runs.size - 1].find_last_where(each => applies_for_any(each, wanted))
-  joined = try @joined(trip, first, last.stop)
-  if application_count(joined.runs) < application_count(@runs) { joined } else { none }
+  first = @runs[..@runs.size - 1].find_last_where(each => applies_for_any(each, wanted)) else return
+  joined = @joined_run(trip, first, last.stop) else return
+  if joined.applications.size < application_count(@runs[first..]) {
+    @runs.truncate(first)
+    @runs.push(joined)
+  }
 }
 
 // Goes once round the runs, beginning at `from`. Returns the first better candidate that splitting
@@ -103,12 +104,13 @@ fn Candidate.better_split(self, trip: Journey, at: Int) -> Candidate? {
 
   run = @draft.runs[at]
   bays = bays_passed(trip, run)
-  if bays.size > 1 and @better_ending(trip, @draft.before(at), bays + [run.stop]) is some(better) {
+  begun = @draft.before(at)
+  if bays.size > 1 and @better_ending(trip, begun, bays + [run.stop]) is some(better) {
     return better
   }
 
   for bay in bays {
-    if @better_ending(trip, @draft.before(at), [bay, run.stop]) is some(better) { return better }
+    if @better_ending(trip, begun, [bay, run.stop]) is some(better) { return better }
   }
 
   none
@@ -123,8 +125,10 @@ fn Candidate.better_join(self, trip: Journey, at: Int) -> Candidate? {
     if not applies_for_any(later, wanted) { continue }
 
     // Whatever rules out this run rules out any longer one.
-    joined = try @draft.joined(trip, at, later.stop)
-    if @better_ending(trip, joined, [later.stop]) is some(better) { return better }
+    joined = try @draft.joined_run(trip, at, later.stop)
+    var begun = @draft.before(at)
+    begun.runs.push(joined)
+    if @better_ending(trip, begun, [later.stop]) is some(better) { return better }
   }
 
   none
@@ -171,20 +175,20 @@ fn Draft.add_run(edit self, trip: Journey, halts: [PlaceId]) -> Bool {
   true
 }
 
-// The runs before `first`, and then one from there to `stop`. There's none if the hours or one set
-// of paperwork won't allow that run, or if it would keep the convoy any longer where it doesn't
-// fit.
-fn Draft.joined(self, trip: Journey, first: Size, stop: PlaceId) -> Draft? {
+// One run in place of those from `first` as far as `stop`. There's none if the hours or one set of
+// paperwork won't allow it, or if it would keep the convoy any longer where it doesn't fit.
+fn Draft.joined_run(self, trip: Journey, first: Size, stop: PlaceId) -> Run? {
   require first < @runs.size
-  claim if is_workable(trip, @runs) and result is some(joined) { is_workable(trip, joined.runs) }
+  claim if is_workable(trip, @runs) and result is some(joined) {
+    is_workable(trip, @runs[..first] + [joined])
+  }
 
   replaced = @runs[first]
   run = best_run(trip, @runs[..first], replaced.start, stop, @ready_for(first)) catch _ {
     return none
   }
 
-  if not trip.convoy_fits(run.start) and run.departure() > replaced.departure() { return none }
-  Draft { origin: @origin, ready: @ready, runs: @runs[..first] + [run] }
+  if trip.convoy_fits(run.start) or run.departure() <= replaced.departure() { run } else { none }
 }
 
 fn Draft.before(self, at: Int) -> Draft {

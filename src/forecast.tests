@@ -213,6 +213,9 @@ test "with long lifetimes and room at the end, there's always a whole forecast" 
   expect from_here(world.journey()).obstacle is none
 }
 
+// The rest of this file tests the choice of halts, against other forecasts that it plans and ranks
+// by itself.
+
 // A forecast's runs that go to each of these places in turn, and then a stop at a time. Where one
 // can't be driven without a halt, the convoy goes to the next bay and tries again.
 fn by_way_of(world: model.World, trip: Journey, halts: [Int]) -> List<Run> {

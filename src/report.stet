@@ -32,12 +32,8 @@ pub fn summary(trip: Journey, view: Outlook) -> Text {
 fn situation(trip: Journey) -> Text {
   size = trip.convoy
   here = trip.plan.route.places[trip.position]
-  warning = if trip.convoy_fits(trip.position) {
-    ""
-  } else {
-    ", which is NOT a safe stopping place for it"
-  }
-
+  fits = trip.convoy_fits(trip.position)
+  warning = if fits { "" } else { ", which is NOT a safe stopping place for it" }
   "As of {format_moment(trip.now)} the convoy is at {here.name}{warning}.\n"
     + "It is {number(size.length)} m long, {number(size.width)} m wide and "
     + "{number(size.height)} m high, and weighs {number(size.weight)} t.\n"

@@ -201,10 +201,8 @@ fn wait_for_held_or_plan_hours(plan: Plan, passages: [Passage], gaps: [Gap]) -> 
   var longest = wait_for_plan_hours(plan, [], passages)
   for id, clearance in plan.clearances {
     for lack in gaps[id] {
-      longest = max(
-        longest,
-        least(clearance.wait_for_approval_hours(clearance.hours, lack.passage), lack.wait),
-      )
+      if_renewed = clearance.wait_for_approval_hours(clearance.hours, lack.passage)
+      longest = max(longest, least(if_renewed, lack.wait))
     }
   }
 
