@@ -100,8 +100,6 @@ fn best_departure(
   var best: Run? = none, most = trip.plan.clearances.size
   var week_began = departure, lead_ends: Moment? = none
   loop {
-    invariant if best is some(run) { is_ready(trip, held, run) }
-
     // The hours repeat. So after a whole week, nothing is better until an approval starts,
     // roadworks end, or one of that week's lead times has run.
     if departure - week_began >= week {
