@@ -95,7 +95,7 @@ fn best_departure(
   claim if result is some(run) { run.start == start and run.stop == stop }
 
   road = trip.plan.route
-  soonest = try lined_up(trip.plan, with_fixed_hours(trip.plan, held), start, stop, ready)
+  soonest = try lined_up(trip.plan, with_fixed_hours(trip), start, stop, ready)
   var departure = soonest[0].period.from
   var best: Run? = none, most = trip.plan.clearances.size
   var week_began = departure, lead_ends: Moment? = none
@@ -162,14 +162,14 @@ fn first_in_plan_hours(
   }
 }
 
-// The clearances whose hours bind whichever approval is used.
-fn with_fixed_hours(plan: Plan, held: Holdings) -> List<ClearanceId> {
+// The clearances whose hours bind whichever approval is used. Only a logged one can have its own.
+fn with_fixed_hours(trip: Journey) -> List<ClearanceId> {
   replaced = Set.of(
-    held.approvals
-      .filter(each => each.hours != plan.clearances[each.clearance].hours)
+    trip.approvals
+      .filter(each => each.hours != trip.plan.clearances[each.clearance].hours)
       .map(each => each.clearance)
   )
-  with_hours(plan).filter(id => not replaced.has(id))
+  with_hours(trip.plan).filter(id => not replaced.has(id))
 }
 
 fn wait_for_roadworks(trip: Journey, passages: [Passage]) -> Duration? {
