@@ -63,6 +63,18 @@ test "the example's status" with scenarios {
   expect run_example("") == CommandResult { stdout: example_status }
 }
 
+const readme: Str = embed "../README.md"
+
+test "README.md shows the example as it runs" with scenarios {
+  for text in [example_plan, example_log, example_status] {
+    expect readme.contains("```text\n{text}```")
+  }
+
+  output = run_example("--at 2027-03-09T12:00 --slack").stdout
+  line = try output.lines().first_where(each => each.starts_with("Cleared to leave"))
+  expect readme.contains("```text\n{line}\n```")
+}
+
 test "a convoy that has arrived needs nothing" with scenarios {
   ran = run_on([example_plan], [example_log, "2027-03-20T07:00 reached windy-rigg"])
   expect ran.stdout.ends_with("62 t.\n\nArrived at windy-rigg.\n")
